@@ -1,0 +1,29 @@
+# Notes
+
+## Open questions
+- **Under which version does a machine with several count?** Under one only, so that a product's
+  versions add up to the product: the oldest. If that one is supported and another can't be read,
+  it counts under "unreadable".
+- **Is a machine flagged if its version is blank or can't be read?** It isn't flagged, and it isn't
+  called supported either. It's counted as "unreadable", in a column of its own.
+- **What if a machine has two inventories of one date?** Nothing says which is later, so they're
+  one inventory, and an old version in either flags it. If they name different offices, the machine
+  is listed once, under an office such as "Berlin + Paris".
+- **What if a date is in the future?** It's still the latest. The top of the screen gives the range
+  of the dates that count, so that a wrong clock shows.
+- **Can two offices use the same machine name?** It's taken to be one machine that has moved.
+- **What if a product is numbered in two ways,** as Office is by 2016 and 16.0, or Java by 8.0.381
+  and 8.0.3810? The inputs have nothing that relates the two, so the numbers are compared as they
+  stand. The supported version has to use the numbering that the machines report.
+
+## Rules that must always hold
+1. Only a machine's latest inventory counts, in whatever order I load the files.
+2. A machine counts once per product, however many versions or spellings of it are installed.
+3. A machine is flagged if any installed version is below the supported one, and only then. A newer
+   copy never hides an older one.
+4. A name that could belong to two products is given to neither.
+5. Nothing in a latest inventory disappears. I can find each name, with the reason that it's there,
+   under its product or among the unassigned.
+6. A version that can't be read is never shown as supported.
+
+## Other rules
