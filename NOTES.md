@@ -27,3 +27,9 @@
 6. A version that can't be read is never shown as supported.
 
 ## Other rules
+- A version starts with a number, after an optional "v" or a word for "version". Dots, commas and
+  underscores separate its numbers, which are compared one by one. A missing number is zero.
+- An alpha, a beta or a release candidate is below its release.
+- Numbers in a suffix ("SP2", "(26186)") or a lone letter ("1.1.1w") only break a tie. Other words,
+  an architecture ("x64") and a package's epoch ("1:") are ignored.
+- Java's 8u381, 8 Update 381 and 1.8.0_381 all mean 8.0.381.

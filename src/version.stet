@@ -1,0 +1,146 @@
+// Reads the many ways of writing a version into one form that can be compared.
+import text_search
+import unicode
+
+pub table Stage | label: Str {
+  alpha         | " alpha"
+  beta          | " beta"
+  candidate     | " rc"
+  released      | ""
+}
+
+// Zeros at the end are dropped, so that 2.1 and 2.1.0 are equal.
+type Numbers = List<Int> where it.last() != 0
+
+// `build` holds the numbers that come after the main ones, as in "2.1 beta 3" or "2.1 SP3".
+pub data Version { numbers: Numbers, stage: Stage, build: Numbers }
+
+// Versions are in the order of their ranks.
+pub type Rank = (List<Int>, Int, List<Int>)
+
+pub fn Version.rank(self) -> Rank { (@numbers, Int(@stage), @build) }
+
+pub fn Version.is_below(self, other: Version) -> Bool { @rank() < other.rank() }
+
+pub fn Version.label(self) -> Text {
+  var numbers: List<Int> = copy @numbers
+  numbers.grow_to(2, 0)
+  build = if @build.is_empty() { "" } else { " ({dotted(@build)})" }
+  "{dotted(numbers)}{@stage.label}{build}"
+}
+
+fn dotted(numbers: [Int]) -> Text { numbers.map(number => "{number}").join(".") }
+
+const words_for_version: List<Text> = [
+  "v", "ver", "version", "versione", "versão", "versie", "versjon", "versio", "verze", "verzió",
+  "wersja", "sürüm", "версия", "バージョン", "版本", "버전",
+].map(word => text_search.fold(word))
+
+// `word` has to be folded already.
+pub fn is_word_for_version(word: Str) -> Bool { words_for_version.has(word) }
+
+// Returns none unless the text starts with a number, after any word for "version".
+pub fn Version.read(written: Str) -> Version? {
+  text = text_search.fold(unicode.nfkc(written))
+    .replace(", ", ",")  // Windows resources write 1.2.3 as "1, 2, 3".
+    .replace("x86_64", "x64")
+  (prefix, rest) = unicode.split_prefix_where(text, char => not char.is_digit())
+  lead = prefix.trim_chars(ascii_set(" \t.:"))
+  if not lead.is_empty() and not is_word_for_version(lead) { return none }
+
+  parts = without_dialect(try split_parts(rest))
+  last = try parts.find_where(part => part.after is not "." | "," | "_")
+  (main, tail) = (parts[..=last], parts[last + 1..])
+  suffix = parts[last].after
+  Version {
+    numbers: without_last_zeros(main.map(part => part.number)),
+    stage: stage_of(parts[last..]),
+    build: without_last_zeros(build_numbers(suffix, tail)),
+  }
+}
+
+// A number, and the text between it and the next one.
+data Part { number: Int, after: Str }
+
+// Returns none if a number is too large to be part of a version.
+fn split_parts(text: Str) -> List<Part>? {
+  var parts = List<Part>(), rest = text.trim_chars(ascii_set(" \t.,_"))
+  while not rest.is_empty() {
+    (digits, tail) = unicode.split_prefix_where(rest, char => char.is_digit())
+    (after, next) = unicode.split_prefix_where(tail, char => not char.is_digit())
+    parts.push(Part { number: try digits.to_int(), after })
+    rest = next
+  }
+
+  parts
+}
+
+// Drops the epoch of a Linux package, as in 1:2.39, and rewrites Java's 1.8.0_381, 8u381 and
+// 8 Update 381 as 8.0.381.
+fn without_dialect(take parts: List<Part>) -> List<Part> {
+  match parts {
+    [Part { after: ":", .. }, _, ..] => _ = parts.remove(0)
+    [
+      Part { number: 1, after: "." },
+      Part { number: 5..=8, after: "." },
+      Part { number: 0, after: "_" },
+      _,
+      ..,
+    ] => _ = parts.remove(0)
+    [Part { after: "u" | " update ", .. }, _, ..] => {
+      parts[0].after = "."
+      parts.insert(1, Part { number: 0, after: "." })
+    }
+    else => {}
+  }
+
+  parts
+}
+
+// `parts` starts at the last of the main numbers.
+fn stage_of(parts: [Part]) -> Stage {
+  if parts is [Part { after: "a", .. }, _, ..] { return :alpha }
+  if parts is [Part { after: "b", .. }, _, ..] { return :beta }
+  parts.flat_map(part => words_in(part.after)).filter_map(stage_named).first() else :released
+}
+
+table stage_named(word: Str) -> Stage? {
+  "alpha" or "dev" or "nightly" or "snapshot" => :alpha
+  "beta" or "pre" or "preview" or "ea"        => :beta
+  "rc"                                        => :candidate
+  else                                        => none
+}
+
+// `suffix` is the text right after the main numbers, and `tail` is all that follows it.
+fn build_numbers(suffix: Str, tail: [Part]) -> List<Int> {
+  var numbers = List<Int>(), before = suffix
+
+  // A lone letter, as in OpenSSL's 1.1.1w, counts patches. One before a number, as in 3.0b2,
+  // doesn't.
+  (letters, rest) = unicode.split_prefix_where(suffix, char => char is 'a'..='z')
+  if letters.size == 1 and (tail.is_empty() or not rest.is_empty()) {
+    numbers.push(letters[0] - 'a' + 1)
+  }
+
+  for part in tail {
+    if not is_architecture(before, part.after) { numbers.push(part.number) }
+    before = part.after
+  }
+
+  numbers
+}
+
+// Whether a number between these texts is one like the 64 of "x64" or "64-bit".
+fn is_architecture(before: Str, after: Str) -> Bool {
+  words_in(before).last() is some("x" | "amd" | "arm" | "win")
+    or words_in(after).first() is some("bit" | "bits")
+}
+
+fn words_in(text: Str) -> List<Str> {
+  unicode.split_where(text, char => char is not 'a'..='z').filter(word => not word.is_empty())
+}
+
+fn without_last_zeros(take numbers: List<Int>) -> Numbers {
+  while numbers.last() == 0 { _ = numbers.pop() }
+  numbers
+}

@@ -1,0 +1,70 @@
+fn version(text: Str) -> Version { Version.read(text) else panic("{text} can't be read") }
+
+test "each style of a version has the same label" {
+  for (written, label) in [
+    ("3.0.18", "3.0.18"),
+    (" v3.0.18.0 ", "3.0.18"),
+    ("3,0,18", "3.0.18"),
+    ("3, 0, 18, 0", "3.0.18"),
+    ("3_0_18", "3.0.18"),
+    ("Versión 3.00.018.", "3.0.18"),
+    ("バージョン ３．０．１８", "3.0.18"),
+    ("3.0.18 (x64)", "3.0.18"),
+    ("3.0.18 x86_64", "3.0.18"),
+    ("3.0.18 64-bit", "3.0.18"),
+    ("1:3.0.18", "3.0.18"),
+    ("115.3.1esr", "115.3.1"),
+    ("8u381", "8.0.381"),
+    ("8 Update 381", "8.0.381"),
+    ("1.8.0_381", "8.0.381"),
+    ("19", "19.0"),
+    ("0", "0.0"),
+    ("5.16 (26186)", "5.16 (26186)"),
+    ("120.0b3", "120.0 beta (3)"),
+    ("120-Beta.3", "120.0 beta (3)"),
+  ] {
+    expect version(written).label() == label
+  }
+}
+
+test "what isn't a version can't be read" {
+  expect Version.read(each("", " ", "v", "n/a", "x64", "error 404", "-1", "1.99999999999999999999"))
+    is none
+}
+
+test "versions are in order" {
+  rising = [
+    "0.9", "1.1.1", "1.1.1a", "1.1.1k (x64)", "1.1.1w", "1.1.2", "1.9", "1.10", "2.0a1", "2.0 beta",
+    "2.0b2", "2.0 beta 10", "2.0-rc1", "2", "2.0 SP1 (64-bit)", "2.0 SP2", "2.0 (9000)", "2.0.1",
+    "10",
+  ]
+  for i, a in rising {
+    for j, b in rising { expect version(a).is_below(version(b)) == (i < j) }
+  }
+}
+
+test "the first number that differs decides, and a missing one is zero" (a: [u8; 3], b: [u8; 2]) {
+  (long, short) = (version("{a[0]}.{a[1]}.{a[2]}"), version("{b[0]},{b[1]}"))
+  expect long.is_below(short) == ((a[0], a[1]) < (b[0], b[1]))
+  expect short.is_below(long) == ((b[0], b[1], u8(0)) < (a[0], a[1], a[2]))
+}
+
+test "a label reads back as its version, so two versions never share one" (
+  numbers: List<u16>,
+  stage: Stage,
+  build: List<u16>,
+) {
+  original = Version {
+    numbers: without_last_zeros(numbers.map(number => Int(number))),
+    stage,
+    build: without_last_zeros(build.map(number => Int(number))),
+  }
+
+  expect version(original.label()) == original
+}
+
+test "any text can be tried" (text: Text) {
+  if Version.read("{each("", "1.2")}{text}") is some(found) {
+    expect version(found.label()) == found
+  }
+}
