@@ -33,3 +33,6 @@
 - Numbers in a suffix ("SP2", "(26186)") or a lone letter ("1.1.1w") only break a tie. Other words,
   an architecture ("x64") and a package's epoch ("1:") are ignored.
 - Java's 8u381, 8 Update 381 and 1.8.0_381 all mean 8.0.381.
+- Names are compared without case, accents, spacing, trademark signs or punctuation other than +
+  and #. Languages, editions, architectures and version numbers are noise, and src/noise.stet lists
+  the words. A name's first word is never noise.

@@ -31,13 +31,10 @@ pub fn Version.label(self) -> Text {
 
 fn dotted(numbers: [Int]) -> Text { numbers.map(number => "{number}").join(".") }
 
-const words_for_version: List<Text> = [
-  "v", "ver", "version", "versione", "versão", "versie", "versjon", "versio", "verze", "verzió",
+pub const words_for_version: List<Text> = [
+  "ver", "version", "versione", "versão", "versie", "versjon", "versio", "verze", "verzió",
   "wersja", "sürüm", "версия", "バージョン", "版本", "버전",
 ].map(word => text_search.fold(word))
-
-// `word` has to be folded already.
-pub fn is_word_for_version(word: Str) -> Bool { words_for_version.has(word) }
 
 // Returns none unless the text starts with a number, after any word for "version".
 pub fn Version.read(written: Str) -> Version? {
@@ -46,7 +43,7 @@ pub fn Version.read(written: Str) -> Version? {
     .replace("x86_64", "x64")
   (prefix, rest) = unicode.split_prefix_where(text, char => not char.is_digit())
   lead = prefix.trim_chars(ascii_set(" \t.:"))
-  if not lead.is_empty() and not is_word_for_version(lead) { return none }
+  if lead is not "" | "v" and not words_for_version.has(lead) { return none }
 
   parts = without_dialect(try split_parts(rest))
   last = try parts.find_where(part => part.after is not "." | "," | "_")

@@ -1,0 +1,164 @@
+// Splits a program's name into its core, which says what product it is, and the noise around that.
+import text_search
+import unicode
+import ./noise { Kind }
+import ./version { words_for_version }
+
+// Two names have the same `key` if they differ only in noise, case, accents, spacing or
+// punctuation. `core` is the same part of the name as it was written.
+pub data Name { key: Text, core: Text, noise: List<Noise> }
+
+// `qualifiers` say which edition or number this is, in one spelling for all languages. Noise that
+// has none can't tell two products apart.
+pub data Noise { kind: Kind, written: Text, qualifiers: List<Text> }
+
+pub fn Name.qualifiers(self) -> Set<Text> { Set.of(@noise.flat_map(piece => piece.qualifiers)) }
+
+pub fn Name.of(raw: Str) -> Name {
+  text = without_decoration(raw)
+  words = split_words(text)
+  var name = Name { key: "", core: "", noise: [] }
+  for span in split_spans(words) {
+    (first, last) = (words[span.start], words[span.end - 1])
+    if span.meaning is some(meaning) {
+      written = text[first.start..last.end]
+      name.noise.push(Noise { kind: meaning.kind, written, qualifiers: meaning.qualifiers })
+      continue
+    }
+
+    if span.start > 0 {
+      gap = text[words[span.start - 1].end..first.start]
+      name.core.add(if gap.size <= 1 { gap } else { " " })
+    }
+
+    name.core.add(text[first.start..first.end])
+    name.key.add(first.folded)
+  }
+
+  name
+}
+
+// Trademark signs have to go first, since NFKC would turn ™ into letters.
+fn without_decoration(raw: Str) -> Text {
+  var text = unicode.split_where(raw, unicode.is_default_ignorable).join("")
+  for sign in ["™", "(TM)", "(tm)", "(R)", "(r)"] { text = text.replace(sign, " ") }
+  unicode.nfkc(text)
+}
+
+// `start` and `end` are byte offsets in the name.
+data Word { folded: Text, start: Size, end: Size }
+
+// Chinese, Japanese and Korean don't need spaces, so each wide character is a word of its own.
+fn split_words(text: Str) -> List<Word> {
+  var ranges = List<(Size, Size)>(), is_open = false
+  for (at, char) in unicode.char_indices(text) {
+    end = at + char.utf8_size()
+    if not is_in_word(char) and not is_inside_number(text, at) {
+      is_open = false
+      continue
+    }
+
+    is_wide = unicode.char_width(char) == 2
+    if is_open and not is_wide { ranges[ranges.size - 1].1 = end } else { ranges.push((at, end)) }
+    is_open = not is_wide
+  }
+
+  ranges.map(((start, end)) => Word { folded: text_search.fold(text[start..end]), start, end })
+}
+
+// The signs tell Notepad from Notepad++, and C++ from C#.
+fn is_in_word(char: Char) -> Bool {
+  unicode.is_letter(char)
+    or unicode.is_digit(char)
+    or char is '+' | '#'
+    or unicode.category(char) is :nonspacing_mark | :spacing_mark
+}
+
+fn is_inside_number(text: Str, at: Size) -> Bool {
+  text.bytes.slice(at - 1, at + 2) is some(['0'..='9', '.' | ',' | '_', '0'..='9'])
+}
+
+data Meaning { kind: Kind, qualifiers: List<Text> = [] }
+
+// One word of the core, which has no `meaning`, or one phrase of noise. It's a range of words.
+data Span { start: Size, end: Size, meaning: Meaning? }
+
+fn split_spans(words: [Word]) -> List<Span> {
+  var spans = List<Span>(), at: Size = 0
+  while at < words.size {
+    // The first word is never noise, as in "7-Zip" and "Enterprise Architect".
+    found = if at == 0 { none } else { listed_phrase_at(words, at) else version_at(words, at) }
+    span = found else Span { start: at, end: at + 1, meaning: none }
+    at = span.end
+    spans.push(span)
+  }
+
+  for i in reverse 1..spans.size {
+    if spans[i].meaning is not none { continue }
+    if not language_codes.has(words[spans[i].start].folded) { break }
+    spans[i].meaning = Meaning { kind: :language }
+  }
+
+  spans
+}
+
+fn listed_phrase_at(words: [Word], start: Size) -> Span? {
+  for end in reverse start + 1..min(start + longest_phrase, words.size) + 1 {
+    if phrases.get(phrase_key(words[start..end])) is some(meaning) {
+      return Span { start, end, meaning }
+    }
+  }
+
+  none
+}
+
+fn version_at(words: [Word], at: Size) -> Span? {
+  if not has_number_at(words, at) { return none }
+
+  // "Java 8 Update 381" is Java, but "Edge Update 1.3" isn't Edge.
+  has_update = words.get(at + 1)?.folded == "update" and has_number_at(words, at + 2)
+  meaning = Meaning { kind: :version, qualifiers: leading_parts(words[at].folded) }
+  Span { start: at, end: at + if has_update { 3 } else { 1 }, meaning }
+}
+
+// Accepts 2019, v3, 8u381 and 115.3esr, but not 3D.
+fn has_number_at(words: [Word], at: Int) -> Bool {
+  word = words.get(at) else return false
+  (major, rest) = unicode.split_prefix_where(word.folded.trim_prefix("v"), char => char.is_digit())
+  not major.is_empty() and rest.bytes is [] | ['.' | ',' | '_' | 'u', '0'..='9', ..]
+}
+
+// Gives 3, 3.12 and 3.12.1 for 3.12.1, so that an alias such as "Python 3" covers its releases.
+fn leading_parts(number: Str) -> List<Text> {
+  parts = unicode.split_where(number.trim_prefix("v"), char => char is '.' | ',' | '_' | 'u')
+  List.filled_by(parts.size, last => parts[..=last].join("."))
+}
+
+fn phrase_key(words: [Word]) -> List<Text> { words.map(word => word.folded) }
+
+const phrases = index_phrases()
+const longest_phrase = phrases.keys().map(key => key.size).max() else 0
+const language_codes = Set.of(noise.locales.map(locale => split_words(locale)[0].folded))
+
+fn index_phrases() -> Map<List<Text>, Meaning> {
+  var index = Map<List<Text>, Meaning>()
+  add_phrases(edit index, noise.languages + noise.locales, Meaning { kind: :language })
+  add_phrases(edit index, noise.words_for_edition, Meaning { kind: :edition })
+  add_phrases(edit index, words_for_version, Meaning { kind: :version })
+  for spellings in noise.editions {
+    add_phrases(edit index, spellings, Meaning { kind: :edition, qualifiers: [spellings[0]] })
+  }
+
+  add_phrases(edit index, noise.architectures, Meaning { kind: :architecture })
+  for bit in noise.words_for_bit {
+    add_phrases(edit index, ["32 {bit}", "32{bit}", "64 {bit}", "64{bit}"], Meaning {
+      kind: :architecture,
+    })
+  }
+
+  index
+}
+
+fn add_phrases(edit index: Map<List<Text>, Meaning>, spellings: [Text], meaning: Meaning) {
+  for spelling in spellings { index[phrase_key(split_words(spelling))] = meaning }
+}

@@ -1,0 +1,76 @@
+fn key(raw: Str) -> Text { Name.of(raw).key }
+
+fn noise_in(raw: Str) -> Text {
+  Name.of(raw).noise.map(piece => "{piece.kind.name}={piece.written}").join(" ")
+}
+
+test "spelling and noise don't change the key" {
+  raw = each(
+    "Mozilla Firefox",
+    "  MOZILLA   firefox ",
+    "MozillaFirefox",
+    "Mozilla® Firefox™",
+    "Mozilla(R) Fire\u{200b}fox(TM)",
+    "Ｍｏｚｉｌｌａ　Ｆｉｒｅｆｏｘ",
+    "MOZİLLA FİREFOX",
+    "mozılla fırefox",
+    "Mozilla-Fírefox",
+    "Mozilla Firefox (x64 de)",
+    "Mozilla Firefox 115.3.1esr (x86_64 pt-BR)",
+    "Mozilla Firefox (it) ESR",
+    "Mozilla Firefox日本語版（64ビット）",
+    "Mozilla Firefox 한국어 64비트",
+    "Mozilla Firefox – Édition Professionnelle",
+    "Mozilla Firefox, version française",
+    "Mozilla Firefox バージョン 3",
+    "Mozilla Firefox v3,0,18 (Русская версия)",
+  )
+  expect key(raw) == "mozillafirefox"
+}
+
+test "different programs keep different keys" {
+  for (a, b) in [
+    ("Notepad", "Notepad++"),
+    ("Visual C++", "Visual C#"),
+    ("Visual Studio", "Visual Studio Code"),
+    ("Microsoft Edge 1.3", "Microsoft Edge Update 1.3"),
+    ("Office 2016 German", "Office 2016 Language Pack German"),
+    ("Skype", "Skype for Business"),
+    ("Paint", "Paint 3D"),
+    ("Zip", "7-Zip"),
+    ("Architect", "Enterprise Architect"),
+    ("Acme Manager", "Acme IT Manager"),
+    ("Microsoft App", "Microsoft App-V"),
+    ("微信", "企业微信"),
+  ] {
+    expect key(a) != key(b)
+  }
+}
+
+test "the noise is kept as it was written" {
+  expect noise_in("Office Professionnel Plus 2019 - fr-fr (64 bits)")
+    == "edition=Professionnel Plus version=2019 language=fr-fr architecture=64 bits"
+  expect noise_in("Java 8 Update 381") == "version=8 Update 381"
+  expect noise_in("微信简体中文版") == "language=简体中文版"
+}
+
+expect Name.of("7-Zip 19.00 (x64 edition)").core == "7-Zip"
+expect Name.of("Visual C++ 2015 (x64) Redistributable").core == "Visual C++ Redistributable"
+expect key(" (?) ") == ""
+
+test "only editions and numbers are qualifiers, in any language" {
+  expect Set.of<Text>(["Professional", "11", "11.0", "11.0.2"])
+    == Name.of("Acrobat 11.0.2 专业版 (x64 zh-CN)").qualifiers()
+  expect Name.of("Acrobat Pro").qualifiers() != Name.of("Acrobat Standard").qualifiers()
+  expect Name.of("Acrobat Deutsche Ausgabe 64-Bit").qualifiers().is_empty()
+}
+
+test "each listed phrase is stripped" {
+  for phrase in noise.languages + noise.locales + noise.editions.flatten() + noise.architectures {
+    expect key("Writer ({phrase})") == "writer"
+  }
+}
+
+test "noise can be added to any name" (raw: Text) {
+  expect key("A{raw} (Deutsch) x64") == key("A{raw}")
+}
