@@ -36,3 +36,8 @@
 - Names are compared without case, accents, spacing, trademark signs or punctuation other than +
   and #. Languages, editions, architectures and version numbers are noise, and src/noise.stet lists
   the words. A name's first word is never noise.
+- A name matches a product's name, its publisher and name, or an alias, with the noise taken off
+  both sides. Nothing is matched by likeness or by a part, so a misspelling needs an alias.
+- If a name matches two products, an edition or a number in it can decide, as "Acrobat
+  Professionnel" does between Acrobat and Acrobat Pro. A language or an architecture never decides,
+  and a product's own name doesn't outrank another's alias.

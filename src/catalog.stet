@@ -1,0 +1,93 @@
+// The products that the analyst knows, their aliases, and the rule that gives a name its product.
+import unicode
+import ./names { Name }
+import ./version { Version }
+
+pub data Product { publisher: Text, name: Text, oldest_supported: Version }
+
+pub fn Product.full_name(self) -> Text { "{@name} ({@publisher})" }
+
+pub type Origin = product_name | alias
+
+// One way to write a product's name.
+pub data Spelling { product: Frozen<Product>, text: Text, origin: Origin, qualifiers: Set<Text> }
+
+pub type Match = assigned(Spelling) | ambiguous(List<Spelling>) | unknown
+
+pub table Refusal  | message: Str {
+  repeated_product | "that product is already listed"
+  unlisted_product | "that publisher and product aren't in the list of supported versions"
+  no_words         | "the name has no letters or digits"
+}
+
+// `spellings` are filed under their names' keys.
+pub type Catalog {
+  products: Map<(Text, Text), Frozen<Product>>,
+  spellings: Map<Text, List<Spelling>>,
+}
+
+pub fn Catalog.new() -> Catalog { Catalog { products: Map(), spellings: Map() } }
+
+// A product is known by its own name, with or without its publisher's in front.
+pub fn Catalog.add_product(edit self, take listed: Product) {
+  key = product_key(listed.publisher, listed.name)
+  if @products.has(key) { fail Refusal.repeated_product }
+  product = Frozen.of(listed)
+  @add_spelling(product, product.name, :product_name)
+  @add_spelling(product, "{product.publisher} {product.name}", :product_name)
+  @products[key] = product
+}
+
+pub fn Catalog.add_alias(edit self, alias: Str, publisher: Str, name: Str) {
+  product = @products.get(product_key(publisher, name)) else fail Refusal.unlisted_product
+  @add_spelling(product, alias, :alias)
+}
+
+fn product_key(publisher: Str, name: Str) -> (Text, Text) {
+  (unicode.name_key(publisher), unicode.name_key(name))
+}
+
+fn Catalog.add_spelling(edit self, product: Frozen<Product>, text: Str, origin: Origin) {
+  name = Name.of(text)
+  if name.key.is_empty() { fail Refusal.no_words }
+  qualifiers = name.qualifiers()
+  edit known = @spellings.get_or_insert(name.key, [])
+  if known.any(other => other.product == product and other.qualifiers == qualifiers) { return }
+  known.push(Spelling { product, text, origin, qualifiers })
+}
+
+pub fn Catalog.resolve(self, name: Name) -> Match {
+  similar = @spellings.get(name.key) else return :unknown
+  decide(contenders(similar, name.qualifiers()))
+}
+
+// Noise can be all that tells two products apart, as it is for Acrobat and Acrobat Pro. So a
+// spelling drops out if the name has all the qualifiers of a different one, and has none that only
+// this one would explain.
+fn contenders(similar: [Spelling], qualifiers: Set<Text>) -> List<Spelling> {
+  fitting = similar.filter(spelling => qualifiers.has_all(spelling.qualifiers))
+  similar.filter(spelling => {
+    explained = spelling.qualifiers.intersection(qualifiers)
+    not fitting.any(
+      rival => rival.qualifiers != spelling.qualifiers and rival.qualifiers.has_all(explained)
+    )
+  })
+}
+
+fn decide(candidates: [Spelling]) -> Match {
+  claim (result is :unknown) == candidates.is_empty()
+
+  // A name is never given to one product while it could be another's.
+  claim if result is :assigned(chosen) {
+    every candidate in candidates { candidate.product == chosen.product }
+  }
+
+  // It's held back only if there really are two.
+  claim if result is :ambiguous(_) {
+    any candidate in candidates { candidate.product != candidates[0].product }
+  }
+
+  first = candidates.first() else return :unknown
+  if candidates.all(other => other.product == first.product) { return :assigned(first) }
+  :ambiguous(candidates)
+}

@@ -1,0 +1,76 @@
+import ./fixtures { product, small_catalog }
+
+fn Catalog.outcome(self, raw: Str) -> Text {
+  match @resolve(Name.of(raw)) {
+    :assigned(spelling) => spelling.product.name
+    :ambiguous(spellings) => spellings.map(spelling => spelling.product.name).join(" or ")
+    :unknown => "unknown"
+  }
+}
+
+fn catalog_of(product_names: [Str]) -> Catalog {
+  var catalog = Catalog.new()
+  for name in product_names { catalog.add_product(product("Acme", name, "1")) }
+  catalog
+}
+
+test "a product is found by its name, its publisher and name, or an alias" {
+  expect small_catalog().outcome(each("firefox", "Mozilla Firefox ESR (x64 de)", "火狐中文版"))
+    == "Firefox"
+}
+
+test "a name that only contains a product's is unknown" {
+  expect small_catalog().outcome(each("Firefox Helper", "Mozilla", "", "?")) == "unknown"
+}
+
+test "an alias of two products is given to neither" {
+  expect small_catalog().outcome(each("Reader", "READER 11 (Deutsch)"))
+    == "Acrobat Reader or PDF Reader"
+}
+
+test "a product's own name doesn't beat another's alias, and nor does a language" {
+  var catalog = catalog_of(["Notes", "Mail"])
+  catalog.add_alias("Notes (Deutsch)", "Acme", "Mail")
+  expect catalog.outcome(each("Notes", "Notes (Deutsch)")) == "Notes or Mail"
+}
+
+test "the publisher tells two products of one name apart" {
+  var catalog = catalog_of(["Backup"])
+  catalog.add_product(product("Zenith", "Backup", "1"))
+  expect catalog.outcome("Backup") == "Backup or Backup"
+  expect catalog.resolve(Name.of("Zenith Backup")) is :assigned(found)
+    and found.product.publisher == "Zenith"
+}
+
+test "an edition or a number tells products apart only if the name has it" {
+  catalog = catalog_of(["Draw Pro", "Draw Standard", "Python 2", "Python 3.11", "Python 3.12"])
+  expect catalog.outcome("Draw Professionnel 9") == "Draw Pro"
+  expect catalog.outcome(each("Draw", "Draw Home", "Draw Pro Standard"))
+    == "Draw Pro or Draw Standard"
+  expect catalog.outcome("Python 2.7.18") == "Python 2"
+  expect catalog.outcome("Python 3.12.1 (64-bit)") == "Python 3.12"
+}
+
+test "a plain product doesn't get a name that hints at another" {
+  catalog = catalog_of(["Draw", "Draw Pro 2020"])
+  expect catalog.outcome(each("Draw", "Draw Home")) == "Draw"
+  expect catalog.outcome("Draw 2020 Pro") == "Draw Pro 2020"
+  expect catalog.outcome("Draw Pro") == "Draw or Draw Pro 2020"
+}
+
+test "whatever other aliases there are, one that two products share is never assigned" {
+  variants = ["Draw", "Draw Pro", "Draw 2", "Draw Pro 2", "Draw Home (Deutsch)"]
+  shared = variants[each(0..5)]
+  var catalog = catalog_of(["A", "B"])
+  catalog.add_alias(variants[each(0..5)], "Acme", each("A", "B"))
+  catalog.add_alias(shared, "Acme", "A")
+  catalog.add_alias(shared, "Acme", "B")
+  expect catalog.resolve(Name.of(shared)) is :ambiguous(_)
+}
+
+test "mistakes in the lists are refused" {
+  var catalog = small_catalog()
+  expect catalog.add_product(product("mozilla", "FIREFOX", "1")) fails :repeated_product
+  expect catalog.add_alias("Fox", "Adobe", "Firefox") fails :unlisted_product
+  expect catalog.add_alias("--", "Mozilla", "Firefox") fails :no_words
+}

@@ -1,0 +1,20 @@
+// What the tests of several modules share.
+import ./catalog { Catalog, Product }
+import ./version { Version }
+
+pub fn product(publisher: Str, name: Str, oldest: Str) -> Product {
+  Product { publisher, name, oldest_supported: Version.read(oldest) else panic("not a version") }
+}
+
+// "Reader" could be either of two products.
+pub fn small_catalog() -> Catalog {
+  var known = Catalog.new()
+  known.add_product(product("Mozilla", "Firefox", "115"))
+  known.add_product(product("Mozilla", "Thunderbird", "102"))
+  known.add_product(product("Adobe", "Acrobat Reader", "23.6"))
+  known.add_product(product("Foxit", "PDF Reader", "12"))
+  known.add_alias("火狐", "Mozilla", "Firefox")
+  known.add_alias("Reader", "Adobe", "Acrobat Reader")
+  known.add_alias("Reader", "foxit", "pdf reader")
+  known
+}
