@@ -1,5 +1,7 @@
 // What the tests of several modules share.
+import time { Date }
 import ./catalog { Catalog, Product }
+import ./fleet { Fleet, Program, Row }
 import ./version { Version }
 
 pub fn product(publisher: Str, name: Str, oldest: Str) -> Product {
@@ -17,4 +19,16 @@ pub fn small_catalog() -> Catalog {
   known.add_alias("Reader", "Adobe", "Acrobat Reader")
   known.add_alias("Reader", "foxit", "pdf reader")
   known
+}
+
+// The date is that day of March 2026.
+pub fn row(machine: Str, office: Str, day: Int, name: Str, written_version: Str) -> Row {
+  date = Date.of(2026, 3, day) else panic("not a day of March")
+  Row { machine, office, date, program: Program { name, version: written_version } }
+}
+
+pub fn fleet_of(rows: [Row]) -> Fleet {
+  var machines = Fleet.new()
+  for next in rows { machines.record(next) }
+  machines
 }

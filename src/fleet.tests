@@ -1,0 +1,32 @@
+import ./fixtures { fleet_of, row }
+
+fn program_names(rows: [Row]) -> List<List<Text>> {
+  fleet_of(rows).latest
+    .map((_, inventory) => inventory.programs.map(program => program.name).sorted())
+}
+
+test "only the latest inventory counts, in any order" {
+  var rows = [
+    row("pc1", "Oslo", 1, "Old", "1"),
+    row("pc1", "Oslo", 9, "A", "1"),
+    row("pc1", "Oslo", 5, "Older", "1"),
+    row("PC1", "Oslo", 9, "B", "1"),
+  ]
+  for at in 0..3 { rows.swap(at, each(at..4)) }
+  expect program_names(rows) == [["A", "B"]]
+}
+
+test "each machine has its own latest date" {
+  expect program_names([row("pc1", "Oslo", 9, "A", "1"), row("pc2", "Oslo", 1, "B", "1")])
+    == [["A"], ["B"]]
+}
+
+test "a machine that has moved is only in its new office" {
+  moved = fleet_of([row("pc1", "Oslo", 1, "A", "1"), row("pc1", "Rome", 2, "A", "1")])
+  expect moved.latest.map((_, inventory) => inventory.offices) == [["Rome"]]
+}
+
+test "an empty inventory replaces an earlier one" {
+  empty = Row { ..row("pc1", "Oslo", 2, "", ""), program: none }
+  expect program_names([empty, row("pc1", "Oslo", 1, "A", "1")]) == [[]]
+}
