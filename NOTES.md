@@ -41,3 +41,5 @@
 - If a name matches two products, an edition or a number in it can decide, as "Acrobat
   Professionnel" does between Acrobat and Acrobat Pro. A language or an architecture never decides,
   and a product's own name doesn't outrank another's alias.
+- An unassigned name flags no machine, since it has no supported version.
+- Machines, offices and publishers are compared without case, and shown in one of their spellings.

@@ -1,0 +1,53 @@
+// One reported program, judged against the catalog.
+import ./catalog { Catalog, Match, Product }
+import ./names { Name }
+import ./version { Version }
+
+// A raw name, and what became of it.
+pub data Naming { raw: Text, parts: Name, outcome: Match }
+
+pub fn Naming.of(raw: Str, known: Catalog) -> Naming {
+  parts = Name.of(raw)
+  Naming { raw, parts, outcome: known.resolve(parts) }
+}
+
+// What a machine counts once for. An unassigned name stands for itself.
+pub type Subject = product(Frozen<Product>) | unassigned(Text)
+
+pub fn Naming.subject(self) -> Subject {
+  if @outcome is :assigned(spelling) { :product(spelling.product) } else { :unassigned(@raw) }
+}
+
+// The most urgent comes first.
+pub type Standing = behind | unreadable | supported | unassigned
+
+pub type Install {
+  pub readonly naming: Frozen<Naming>,
+  pub readonly written_version: Text,
+  pub readonly version: Version?,
+  pub readonly standing: Standing,
+}
+  claim (@standing is :behind) == is_too_old(@naming.outcome, @version)
+  claim if @standing is :supported { @version is not none and @naming.outcome is :assigned(_) }
+
+pub spec fn is_too_old(outcome: Match, installed: Version?) -> Bool {
+  outcome is :assigned(spelling)
+    and installed is some(found)
+    and found.is_below(spelling.product.oldest_supported)
+}
+
+pub fn Install.new(naming: Frozen<Naming>, written_version: Str) -> Install {
+  installed = Version.read(written_version)
+  Install {
+    naming,
+    written_version,
+    version: installed,
+    standing: judge(naming.outcome, installed),
+  }
+}
+
+fn judge(outcome: Match, installed: Version?) -> Standing {
+  :assigned(spelling) = outcome else return :unassigned
+  found = installed else return :unreadable
+  if found.is_below(spelling.product.oldest_supported) { :behind } else { :supported }
+}
