@@ -22,16 +22,20 @@ pub table Refusal  | message: Str {
 
 // `spellings` are filed under their names' keys.
 pub type Catalog {
+  publishers: Map<Text, Text>,
   products: Map<(Text, Text), Frozen<Product>>,
   spellings: Map<Text, List<Spelling>>,
 }
 
-pub fn Catalog.new() -> Catalog { Catalog { products: Map(), spellings: Map() } }
+pub fn Catalog.new() -> Catalog {
+  Catalog { publishers: Map(), products: Map(), spellings: Map() }
+}
 
 // A product is known by its own name, with or without its publisher's in front.
 pub fn Catalog.add_product(edit self, take listed: Product) {
   key = product_key(listed.publisher, listed.name)
   if @products.has(key) { fail Refusal.repeated_product }
+  listed.publisher = @publishers.get_or_insert(key.0, listed.publisher)
   product = Frozen.of(listed)
   @add_spelling(product, product.name, :product_name)
   @add_spelling(product, "{product.publisher} {product.name}", :product_name)

@@ -12,7 +12,7 @@ pub fn product(publisher: Str, name: Str, oldest: Str) -> Product {
 pub fn small_catalog() -> Catalog {
   var known = Catalog.new()
   known.add_product(product("Mozilla", "Firefox", "115"))
-  known.add_product(product("Mozilla", "Thunderbird", "102"))
+  known.add_product(product("MOZILLA", "Thunderbird", "102"))
   known.add_product(product("Adobe", "Acrobat Reader", "23.6"))
   known.add_product(product("Foxit", "PDF Reader", "12"))
   known.add_alias("火狐", "Mozilla", "Firefox")

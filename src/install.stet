@@ -18,6 +18,10 @@ pub fn Naming.subject(self) -> Subject {
   if @outcome is :assigned(spelling) { :product(spelling.product) } else { :unassigned(@raw) }
 }
 
+pub fn Naming.subject_label(self) -> Str {
+  if @outcome is :assigned(spelling) { spelling.product.name } else { @raw }
+}
+
 // The most urgent comes first.
 pub type Standing = behind | unreadable | supported | unassigned
 
@@ -45,6 +49,8 @@ pub fn Install.new(naming: Frozen<Naming>, written_version: Str) -> Install {
     standing: judge(naming.outcome, installed),
   }
 }
+
+pub fn Install.version_label(self) -> Text { @version?.label() else "unreadable" }
 
 fn judge(outcome: Match, installed: Version?) -> Standing {
   :assigned(spelling) = outcome else return :unassigned

@@ -29,7 +29,9 @@ fn Holding.of(take installs: List<Frozen<Install>>) -> Holding {
 
 fn is_worse(a: Install, b: Install) -> Bool {
   if a.standing != b.standing { return Int(a.standing) < Int(b.standing) }
-  a.version is some(first) and b.version is some(second) and first.is_below(second)
+  second = b.version else return false
+  first = a.version else return true
+  first.is_below(second)
 }
 
 pub type Machine {
