@@ -43,3 +43,5 @@
   and a product's own name doesn't outrank another's alias.
 - An unassigned name flags no machine, since it has no supported version.
 - Machines, offices and publishers are compared without case, and shown in one of their spellings.
+- A row that can't be read, a product that's listed twice or an alias of an unlisted product stops
+  the program before it shows anything. No row is skipped unless it's blank.

@@ -1,0 +1,82 @@
+// Reads the three kinds of CSV file. A bad row fails the whole file, since skipping it could leave
+// an older inventory to count, or a machine unflagged.
+import csv
+import time { Date }
+import unicode
+import ./catalog { Catalog, Product }
+import ./fleet { Fleet, Program, Row }
+import ./version { Version }
+
+pub data Problem { line: Size?, message: Text }
+
+pub fn read_supported(contents: [u8], edit known: Catalog) {
+  each_row(contents, ["publisher", "product", "oldest_supported"], cells => {
+    oldest_supported = Version.read(cells[2])
+      else fail BadRow { message: "\"{cells[2]}\" isn't a version" }
+    product = Product {
+      publisher: required(cells[0], "publisher"),
+      name: cells[1],
+      oldest_supported,
+    }
+
+    known.add_product(product) catch refusal { fail BadRow { message: refusal.message } }
+  })
+}
+
+pub fn read_aliases(contents: [u8], edit known: Catalog) {
+  each_row(contents, ["alias", "publisher", "product"], cells => {
+    known.add_alias(cells[0], cells[1], cells[2]) catch refusal {
+      fail BadRow { message: refusal.message }
+    }
+  })
+}
+
+pub fn read_inventory(contents: [u8], edit machines: Fleet) {
+  each_row(contents, ["machine", "office", "date", "name", "version"], cells => {
+    date = Date.parse(cells[2])
+      else fail BadRow { message: "\"{cells[2]}\" isn't a date such as 2026-12-31" }
+    is_empty = cells[3].is_empty() and cells[4].is_empty()
+    program = if is_empty { none } else { Program { name: cells[3], version: cells[4] } }
+    machines.record(Row { machine: required(cells[0], "machine"), office: cells[1], date, program })
+  })
+}
+
+type BadRow { message: Text }
+
+fn required(cell: Str, column: Str) -> Text {
+  if cell.is_empty() { fail BadRow { message: "the {column} is blank" } }
+  cell
+}
+
+// Passes `handle` the trimmed cells of each row that isn't blank, in the order of `columns`.
+fn each_row(contents: [u8], columns: [Str], handle: fn([Str]) fails BadRow) {
+  if contents.utf8() is some(text) { return each_row_of_text(text, columns, handle) }
+  decoded = from_utf16(contents)
+    else fail Problem { line: none, message: "it isn't in UTF-8 or UTF-16" }
+  each_row_of_text(decoded, columns, handle)
+}
+
+fn each_row_of_text(text: Str, columns: [Str], handle: fn([Str]) fails BadRow) {
+  {
+    var reader = csv.named_reader(text, csv.guess_separator(text.cut('\n').0))
+    reader.rename_columns(name => name.trim().lower_ascii().replace(" ", "_"))
+    positions = columns.map(column => reader.names.find(column)
+      else fail Problem { line: none, message: "it has no column named {column}" })
+    while reader.next() {
+      if reader.row.all(cell => cell.is_blank()) { continue }
+      handle(positions.map(at => unicode.trim(reader.row[at]))) catch bad {
+        fail Problem { line: reader.line, message: bad.message }
+      }
+    }
+  } catch csv.ParseError(invalid) {
+    fail Problem { line: invalid.line, message: "{invalid.kind.message()}" }
+  }
+}
+
+// Windows writes UTF-16 in little-endian order, with a byte-order mark.
+fn from_utf16(contents: [u8]) -> Text? {
+  body = try contents.strip_prefix([0xff, 0xfe])
+  var units = List<u16>()
+  for at in 0..body.size by 2 { units.push(try body.le16(at)) }
+  Text.from_utf16(units)
+}
