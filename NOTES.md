@@ -45,3 +45,7 @@
 - Machines, offices and publishers are compared without case, and shown in one of their spellings.
 - A row that can't be read, a product that's listed twice or an alias of an unlisted product stops
   the program before it shows anything. No row is skipped unless it's blank.
+- At a publisher, a machine counts once, and is behind only for that publisher's products. A machine
+  that's behind isn't counted as unreadable too.
+- Groups with the most machines behind come first, and the unassigned last. Versions go from oldest
+  to newest. A product that no machine has isn't listed.

@@ -56,6 +56,10 @@ pub fn Group.children(self) -> List<Frozen<Group>> {
   children
 }
 
+// One of the installs that the group is counted by. They all agree on what's at the group's level
+// and above it.
+pub fn Group.example(self) -> Frozen<Install> { @members[0].holding().counted }
+
 fn section_of(member: Member) -> Section {
   match member.holding().counted.naming.outcome {
     :assigned(_) => :assigned

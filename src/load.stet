@@ -1,0 +1,54 @@
+// Reads the files that the command line names.
+import io
+import ./catalog { Catalog }
+import ./fleet { Fleet }
+import ./sheets
+import ./survey { Survey }
+
+pub data LoadError { message: Text }
+
+pub fn read_survey(supported: Path, aliases: Path?, inventories: [Path]) -> Survey {
+  var known = Catalog.new(), machines = Fleet.new()
+  read_file(supported, contents => sheets.read_supported(contents, edit known))
+  if aliases is some(path) {
+    read_file(path, contents => sheets.read_aliases(contents, edit known))
+  }
+
+  for named in inventories {
+    paths = if is_folder(named) { sheets_below(named) } else { [named] }
+    if paths.is_empty() {
+      fail LoadError { message: "{named.display()}: it has no .csv files" }
+    }
+
+    for path in paths {
+      read_file(path, contents => sheets.read_inventory(contents, edit machines))
+    }
+  }
+
+  Survey.of(machines, known)
+}
+
+fn read_file(path: Path, parse: fn([u8]) fails sheets.Problem) {
+  contents = io.read(path)
+  parse(contents) catch problem {
+    place = if problem.line is some(line) { ":{line}" } else { "" }
+    fail LoadError { message: "{path.display()}{place}: {problem.message}" }
+  }
+}
+
+fn is_folder(path: Path) -> Bool { io.stat(path)?.kind == :folder }
+
+fn sheets_below(folder: Path) -> List<Path> {
+  var found = List<Path>()
+  for name in io.list_names(folder) {
+    if name.starts_with(".") { continue }
+    path: Path = "{folder}/{name}"
+    if is_folder(path) {
+      found.append(sheets_below(path))
+    } else if name.lower_ascii().ends_with(".csv") {
+      found.push(path)
+    }
+  }
+
+  found
+}
