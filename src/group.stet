@@ -13,7 +13,7 @@ pub table Level | title: Str {
   machine       | "Machine"
 }
 
-pub fn Level.below(self) -> Level? { Level.all.get(Int(self) + 1) }
+fn Level.below(self) -> Level? { Level.all.get(Int(self) + 1) }
 
 // Unassigned names go under two headings beside the publishers, where each stands as a product.
 pub type Section = assigned | ambiguous | unknown

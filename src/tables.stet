@@ -1,12 +1,23 @@
 // Draws the rows of a page.
 import extra/term_ui as ui
 import extra/tui { Style }
-import ./browser { Page }
+import ./folding { Folded }
 import ./group { Group }
-import ./install { Install, Standing }
+import ./install { Standing }
+import ./page { Page }
 
 // Returns the row that's now selected.
-pub fn show(page: Page) -> Size { group_table(page, page.rows.value) }
+pub fn show(shown: Page) -> Size {
+  match shown.rows.value {
+    :groups([]) | :names([]) => {
+      ui.label("Nothing to show.")
+      ui.spacer()
+      0
+    }
+    :groups(groups) => group_table(groups, shown.selected)
+    :names(names) => name_table(names, shown.selected)
+  }
+}
 
 table style_for(standing: Standing) -> Style {
   :behind     => Style { color: :red, bold: true }
@@ -27,16 +38,15 @@ fn count_cell(count: Int, style: Style = Style {}) {
   )
 }
 
-fn group_table(page: Page, groups: [Frozen<Group>]) -> Size {
-  level = page.group.level.below() else panic("a machine has no groups")
+fn group_table(groups: [Frozen<Group>], selected: Size) -> Size {
   columns = [
-    ui.TableColumn { title: level.title },
+    ui.TableColumn { title: groups[0].level.title },
     count_column("Machines"),
     count_column("Behind"),
     count_column("Unreadable"),
     ui.TableColumn { title: "" },
   ]
-  ui.table_list("groups", columns, groups.size, page.selected, (row, column) => {
+  ui.table_list("groups", columns, groups.size, selected, (row, column) => {
     child = groups[row]
     is_assigned = child.section is :assigned
     match column {
@@ -70,3 +80,30 @@ fn share_bar(part: Int, whole: Int) -> Text {
 }
 
 const bar_width = 20
+
+fn name_table(names: [Folded], selected: Size) -> Size {
+  columns = [
+    ui.TableColumn { title: "Raw name" },
+    count_column("Machines"),
+    ui.TableColumn { title: "Reason" },
+  ]
+  chosen = ui.table_list("names", columns, names.size, selected, (row, column) => {
+    folded = names[row]
+    match column {
+      0 => ui.label(folded.naming.raw)
+      1 => count_cell(folded.machines)
+      else => ui.label(folding.reason(folded.naming.value))
+    }
+  })
+
+  name_details(names[chosen])
+  chosen
+}
+
+// A row has no room for a whole reason.
+fn name_details(folded: Folded) {
+  ui.separator()
+  ui.text(folded.naming.raw, style: Style { bold: true })
+  ui.text("Reason: {folding.reason(folded.naming.value)}")
+  ui.label("Versions as reported: {folded.versions.map(written => "\"{written}\"").join(", ")}")
+}

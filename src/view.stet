@@ -10,7 +10,8 @@ pub fn show(edit state: Browser) {
     ui.separator()
 
     // Each page gets its own scroll position and column widths.
-    ui.component(trail(state), () => state.select(tables.show(state.page)))
+    ui.component(trail(state), () => state.select(tables.show(state.current)))
+    ui.separator()
     ui.key_help()
   })
 
@@ -18,8 +19,8 @@ pub fn show(edit state: Browser) {
 }
 
 fn trail(state: Browser) -> Text {
-  if state.above.is_empty() { return state.page.group.label }
-  (state.above[1..].map(page => page.group.label) + [state.page.group.label]).join(" › ")
+  if state.above.is_empty() { return state.current.title }
+  (state.above[1..].map(page => page.title) + [state.current.title]).join(" › ")
 }
 
 fn handle_keys(edit state: Browser) {
@@ -28,5 +29,6 @@ fn handle_keys(edit state: Browser) {
     state.go_back()
   }
 
+  if ui.is_pressed(:char('n'), help: "names") { state.open_names() }
   if ui.is_pressed(:char('q'), help: "quit") { ui.quit() }
 }

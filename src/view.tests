@@ -61,6 +61,15 @@ test "going back returns to the row that was opened" {
   expect screen_after("\r{left}{left}") == screen_after("")
 }
 
+test "n opens a group at any level, to show its raw names and their reasons" {
+  screen = screen_after("\r".repeat(each(0..5)) + "n" + down)
+  expect screen.contains("Raw names in") and not screen.contains("Acrobat")
+  expect screen.replace("\n", " ").contains(
+    `Reason: product name "Mozilla Firefox"; ignored edition "ESR", architecture "x64", language "de"`
+  )
+  expect screen.contains(`Versions as reported: "102,3"`)
+}
+
 test "no keys break the browser, on any screen and with any data" (
   choices: List<u8>,
   width: u8,
