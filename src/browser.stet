@@ -15,8 +15,11 @@ pub fn Browser.select(edit self, row: Size) { @current.selected = row }
 
 pub fn Browser.descend(edit self) {
   child = @current.selected_group() else return
-  if child.level is :machine { return }
-  @open(Page.below(child.value))
+  if child.level is :machine {
+    @open(Page.of_machine(child.members[0].machine.value))
+  } else {
+    @open(Page.below(child.value))
+  }
 }
 
 pub fn Browser.open_names(edit self) {

@@ -18,6 +18,10 @@ pub fn Naming.subject(self) -> Subject {
   if @outcome is :assigned(spelling) { :product(spelling.product) } else { :unassigned(@raw) }
 }
 
+pub fn Naming.product(self) -> Frozen<Product>? {
+  if @outcome is :assigned(spelling) { spelling.product } else { none }
+}
+
 pub fn Naming.subject_label(self) -> Str {
   if @outcome is :assigned(spelling) { spelling.product.name } else { @raw }
 }

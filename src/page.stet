@@ -2,11 +2,13 @@
 import text_search
 import ./folding { Folded }
 import ./group { Group }
+import ./install { Install }
+import ./machine { Machine }
 
-pub type Rows = groups(List<Frozen<Group>>) | names(List<Folded>)
+pub type Rows = groups(List<Frozen<Group>>) | names(List<Folded>) | installs(List<Frozen<Install>>)
 
 // The state is copied at each key, so everything large in it is frozen.
-pub data Page { title: Text, rows: Frozen<Rows>, selected: Size = 0 }
+pub data Page { title: Text, caption: Text? = none, rows: Frozen<Rows>, selected: Size = 0 }
 
 pub fn Page.below(parent: Group) -> Page {
   var children = parent.children()
@@ -24,6 +26,15 @@ pub fn Page.below(parent: Group) -> Page {
 pub fn Page.of_names(title: Str, take names: List<Folded>) -> Page {
   names.sort_by(folded => (-folded.machines, text_search.fold(folded.naming.raw)))
   Page { title, rows: Frozen.of(:names(names)) }
+}
+
+// The machine's whole latest inventory, and not just the product that led to it.
+pub fn Page.of_machine(computer: Machine) -> Page {
+  var installs = computer.holdings.flat_map(holding => holding.installs)
+  installs.sort_by(one => (Int(one.standing), text_search.fold(one.naming.subject_label())))
+  flag = if computer.is_flagged() { "flagged" } else { "not flagged" }
+  caption = "Latest inventory {computer.date}: {flag}"
+  Page { title: computer.name, caption, rows: Frozen.of(:installs(installs)) }
 }
 
 pub fn Page.selected_group(self) -> Frozen<Group>? {

@@ -2,20 +2,21 @@
 import extra/term_ui as ui
 import extra/tui { Style }
 import ./folding { Folded }
-import ./group { Group }
-import ./install { Standing }
+import ./group { Group, Tally }
+import ./install { Install, Naming, Standing }
 import ./page { Page }
 
 // Returns the row that's now selected.
 pub fn show(shown: Page) -> Size {
   match shown.rows.value {
-    :groups([]) | :names([]) => {
+    :groups([]) | :names([]) | :installs([]) => {
       ui.label("Nothing to show.")
       ui.spacer()
       0
     }
     :groups(groups) => group_table(groups, shown.selected)
     :names(names) => name_table(names, shown.selected)
+    :installs(installs) => install_table(installs, shown.selected)
   }
 }
 
@@ -63,23 +64,29 @@ fn group_table(groups: [Frozen<Group>], selected: Size) -> Size {
 fn remark(child: Group) -> Text {
   example = child.example()
   match child.level {
-    :version => example.standing.name
+    :company | :publisher => if child.section is :assigned { share_bar(child.tally) } else { "" }
+    :product if child.section is :assigned =>
+      "{share_bar(child.tally)} needs {needed(example.naming.value)}"
+    :product => folding.reason(example.naming.value)
+    :version | :office if example.standing is :behind =>
+      "behind, needs {needed(example.naming.value)}"
+    :version | :office => example.standing.name
     :machine => {
       versions = child.members[0].holding().installs.map(one => one.version_label())
       "{example.standing.name}: {Set.of([example.version_label()] + versions).keys().join(", ")}"
     }
-    _ if child.section is :assigned => share_bar(child.tally.behind, child.tally.machines)
-    else => ""
   }
 }
 
-// This rounds up, so that one machine in thousands still shows.
-fn share_bar(part: Int, whole: Int) -> Text {
-  filled = (part * bar_width).ceil_div(whole)
+fn needed(naming: Naming) -> Text { naming.product()?.oldest_supported.label() else "" }
+
+// Shows the share that's behind. It rounds up, so that one machine in thousands still shows.
+fn share_bar(tally: Tally) -> Text {
+  filled = (tally.behind * bar_width).ceil_div(tally.machines)
   "■".repeat(filled) + "·".repeat(bar_width - filled)
 }
 
-const bar_width = 20
+const bar_width = 10
 
 fn name_table(names: [Folded], selected: Size) -> Size {
   columns = [
@@ -96,14 +103,38 @@ fn name_table(names: [Folded], selected: Size) -> Size {
     }
   })
 
-  name_details(names[chosen])
+  name_details(names[chosen].naming.value)
+  versions = names[chosen].versions.map(written => "\"{written}\"")
+  ui.label("Versions as reported: {versions.join(", ")}")
+  chosen
+}
+
+fn install_table(installs: [Frozen<Install>], selected: Size) -> Size {
+  columns = [
+    ui.TableColumn { title: "Raw name", width: :weighted(2) },
+    ui.TableColumn { title: "Product" },
+    ui.TableColumn { title: "Version", width: :at_most(18) },
+    ui.TableColumn { title: "Needs", width: :at_most(18) },
+    ui.TableColumn { title: "Status", width: :fit },
+  ]
+  chosen = ui.table_list("installs", columns, installs.size, selected, (row, column) => {
+    one = installs[row]
+    match column {
+      0 => ui.label(one.naming.raw)
+      1 => ui.label(one.naming.product()?.name else "")
+      2 => ui.label(one.written_version)
+      3 => ui.label(needed(one.naming.value))
+      else => ui.label(one.standing.name, style: style_for(one.standing))
+    }
+  })
+
+  name_details(installs[chosen].naming.value)
   chosen
 }
 
 // A row has no room for a whole reason.
-fn name_details(folded: Folded) {
+fn name_details(naming: Naming) {
   ui.separator()
-  ui.text(folded.naming.raw, style: Style { bold: true })
-  ui.text("Reason: {folding.reason(folded.naming.value)}")
-  ui.label("Versions as reported: {folded.versions.map(written => "\"{written}\"").join(", ")}")
+  ui.text(naming.raw, style: Style { bold: true })
+  ui.text("Reason: {folding.reason(naming)}")
 }

@@ -6,7 +6,8 @@ import ./tables
 
 pub fn show(edit state: Browser) {
   ui.column(height: :fill, padding: (1, 0), () => {
-    ui.label(trail(state), style: Style { bold: true })
+    ui.text(trail(state), style: Style { bold: true })
+    if state.current.caption is some(caption) { ui.label(caption) }
     ui.separator()
 
     // Each page gets its own scroll position and column widths.

@@ -36,17 +36,17 @@ fn screen_after(keys: Str, rows: List<Row> = office_rows()) -> Text {
 test "publishers come first, with the most behind at the top and the unassigned after them" {
   expect screen_after("").contains("""
     Publisher Machines Behind Unreadable
-    Mozilla 3 1 1 ■■■■■■■·············
-    Adobe 1 0 0 ····················
+    Mozilla 3 1 1 ■■■■······
+    Adobe 1 0 0 ··········
     Unassigned: ambiguous 1
     Unassigned: unknown 1
     """)
 }
 
 test "Enter descends to product, version, office and machine" {
-  expect screen_after("\r").contains("Firefox 3 1 1")
+  expect screen_after("\r").contains("Firefox 3 1 1 ■■■■······ needs 115.0")
   expect screen_after("\r\r").contains("""
-    102.3 1 1 0 behind
+    102.3 1 1 0 behind, needs 115.0
     120.0 1 0 0 supported
     unreadable 1 0 1 unreadable
     """)
@@ -54,6 +54,24 @@ test "Enter descends to product, version, office and machine" {
   machines = screen_after("\r\r\r\r")
   expect machines.contains("Mozilla › Firefox › 102.3 › Berlin")
   expect machines.contains("ber-1 1 1 0 behind: 102.3, 120.0")
+}
+
+test "a machine opens to show its whole latest inventory" {
+  screen = screen_after("\r\r\r\r\r")
+  expect screen.contains("ber-1\nLatest inventory 2026-03-09: flagged")
+  expect screen.contains("""
+    Raw name Product Version Needs Status
+    Mozilla Firefox ESR (x64 de) Firefox 102,3 115.0 behind
+    Acrobat Reader Acrobat Reader 24 23.6 supported
+    Firefox Firefox 120 115.0 supported
+    ─
+    """)
+}
+
+test "an unassigned name leads to its machines too" {
+  expect screen_after("{down}{down}\r").contains("Reader (Deutsch) 1 could be Acrobat Reader")
+  expect screen_after("{down}{down}\r\r\r\r\r")
+    .contains("ber-2\nLatest inventory 2026-03-08: not flagged")
 }
 
 test "going back returns to the row that was opened" {
