@@ -1,14 +1,37 @@
 // Where the analyst is in the tree. This module knows nothing about the screen.
-import ./folding
-import ./group { Group }
+import time { Date }
+import ./folding { Folded }
+import ./group { Group, Tally }
 import ./page { Page }
 import ./survey { Survey }
 
+// What's true of the whole company, whichever page is open. `dates` are those of the earliest and
+// the latest inventories that count.
+pub data Summary { tally: Tally, dates: (Date, Date)?, unassigned: Frozen<List<Folded>> }
+
+fn date_range(surveyed: Survey) -> (Date, Date)? {
+  dates = surveyed.machines.map(computer => computer.date)
+  (try dates.min(), try dates.max())
+}
+
 // `above` holds the pages that led to the current one, from the top down.
-pub type Browser { pub readonly current: Page, pub readonly above: List<Page> = [] }
+pub type Browser {
+  pub readonly summary: Summary,
+  pub readonly current: Page,
+  pub readonly above: List<Page> = [],
+}
 
 pub fn Browser.new(surveyed: Survey) -> Browser {
-  Browser { current: Page.below(Group.company(surveyed)) }
+  company = Group.company(surveyed)
+  unassigned =
+    folding.names_in(company.members.filter(member => member.holding().standing() is :unassigned))
+  summary = Summary {
+    tally: company.tally,
+    dates: date_range(surveyed),
+    unassigned: Frozen.of(unassigned),
+  }
+
+  Browser { summary, current: Page.below(company) }
 }
 
 pub fn Browser.select(edit self, row: Size) { @current.selected = row }
@@ -24,7 +47,12 @@ pub fn Browser.descend(edit self) {
 
 pub fn Browser.open_names(edit self) {
   child = @current.selected_group() else return
-  @open(Page.of_names("Raw names in {child.label}", folding.names_in(child.value)))
+  @open(Page.of_names("Raw names in {child.label}", folding.names_in(child.members)))
+}
+
+pub fn Browser.open_unassigned(edit self) {
+  while not @above.is_empty() { @go_back() }
+  @open(Page.of_names("Unassigned names", @summary.unassigned.value))
 }
 
 fn Browser.open(edit self, take next: Page) { @above.push(replace(edit @current, next)) }

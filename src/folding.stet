@@ -1,15 +1,15 @@
 // The raw names that were folded into a group, and the reason for each.
 import ./catalog { Spelling }
-import ./group { Group }
+import ./group { Member }
 import ./install { Naming }
 import ./names { Name }
 
 // `versions` are as the machines wrote them.
 pub data Folded { naming: Frozen<Naming>, machines: Int = 0, versions: Set<Text> = Set() }
 
-pub fn names_in(parent: Group) -> List<Folded> {
+pub fn names_in(members: [Member]) -> List<Folded> {
   var found = Map<Text, Folded>()
-  for member in parent.members {
+  for member in members {
     installs = member.holding().installs
     for at, one in installs {
       raw = one.naming.raw

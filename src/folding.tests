@@ -1,4 +1,5 @@
 import ./fixtures { fleet_of, product, row, small_catalog }
+import ./group { Group }
 import ./survey { Survey }
 
 fn reason_for(raw: Str) -> Text {
@@ -31,7 +32,7 @@ test "each name is under exactly one heading, with its machines counted once" (
     picks.map(((computer, name, release)) => ("pc{computer % 3}", raws[name % 7], "{release % 3}"))
   rows = reports.map(((computer, raw, release)) => row(computer, "Oslo", 1, raw, release))
   company = Group.company(Survey.of(fleet_of(rows), small_catalog()))
-  listed = company.children().flat_map(child => names_in(child.value))
+  listed = company.children().flat_map(child => names_in(child.members))
 
   expected = reports.group_by(report => "{report.1}")
   expect listed.map(folded => folded.naming.raw).sorted() == expected.keys().sorted()

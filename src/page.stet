@@ -24,7 +24,14 @@ pub fn Page.below(parent: Group) -> Page {
 }
 
 pub fn Page.of_names(title: Str, take names: List<Folded>) -> Page {
-  names.sort_by(folded => (-folded.machines, text_search.fold(folded.naming.raw)))
+  // Ambiguous names go before unknown ones, which are usually many more.
+  names.sort_by(
+    folded => (
+      folded.naming.outcome is :unknown,
+      -folded.machines,
+      text_search.fold(folded.naming.raw),
+    )
+  )
   Page { title, rows: Frozen.of(:names(names)) }
 }
 

@@ -5,8 +5,7 @@ import ./fleet { Fleet, Program }
 import ./install { Install, Naming }
 import ./machine { Machine }
 
-// `namings` has each raw name of the latest inventories once.
-pub data Survey { machines: List<Frozen<Machine>>, namings: List<Frozen<Naming>> }
+pub data Survey { machines: List<Frozen<Machine>> }
 
 pub fn Survey.of(reported: Fleet, known: Catalog) -> Survey {
   var seen = Seen {}, machines = List<Frozen<Machine>>()
@@ -16,7 +15,7 @@ pub fn Survey.of(reported: Fleet, known: Catalog) -> Survey {
     machines.push(Frozen.of(Machine.new(inventory.machine, office, inventory.date, installs)))
   }
 
-  Survey { machines, namings: seen.namings.values() }
+  Survey { machines }
 }
 
 // Thousands of machines report the same program, so each is judged once and shared.

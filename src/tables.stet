@@ -20,7 +20,7 @@ pub fn show(shown: Page) -> Size {
   }
 }
 
-table style_for(standing: Standing) -> Style {
+pub table style_for(standing: Standing) -> Style {
   :behind     => Style { color: :red, bold: true }
   :unreadable => Style { color: :yellow }
   :supported  => Style {}

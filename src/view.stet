@@ -1,11 +1,13 @@
 // The frame of the screen, and what each key does.
 import extra/term_ui as ui
-import extra/tui { Style }
-import ./browser { Browser }
-import ./tables
+import extra/tui { Run, Style }
+import ./browser { Browser, Summary }
+import ./tables { style_for }
 
 pub fn show(edit state: Browser) {
   ui.column(height: :fill, padding: (1, 0), () => {
+    show_summary(state.summary)
+    ui.separator()
     ui.text(trail(state), style: Style { bold: true })
     if state.current.caption is some(caption) { ui.label(caption) }
     ui.separator()
@@ -17,6 +19,25 @@ pub fn show(edit state: Browser) {
   })
 
   handle_keys(edit state)
+}
+
+fn show_summary(summary: Summary) {
+  ui.row(() => {
+    ui.label("Installed Software Inventory", style: Style { color: :cyan, bold: true })
+    ui.spacer()
+    if summary.dates is some((first, last)) { ui.label("scanned {first} to {last}") }
+  })
+
+  tally = summary.tally
+  ui.styled_text([
+    Run { text: "Machines {tally.machines.with_commas()}   " },
+    Run { text: "Flagged {tally.behind.with_commas()}   ", style: style_for(:behind) },
+    Run { text: "Unreadable {tally.unreadable.with_commas()}   ", style: style_for(:unreadable) },
+    Run {
+      text: "Unassigned names {summary.unassigned.value.size.with_commas()}",
+      style: style_for(:unassigned),
+    },
+  ])
 }
 
 fn trail(state: Browser) -> Text {
@@ -31,5 +52,6 @@ fn handle_keys(edit state: Browser) {
   }
 
   if ui.is_pressed(:char('n'), help: "names") { state.open_names() }
+  if ui.is_pressed(:char('u'), help: "unassigned") { state.open_unassigned() }
   if ui.is_pressed(:char('q'), help: "quit") { ui.quit() }
 }

@@ -88,6 +88,19 @@ test "n opens a group at any level, to show its raw names and their reasons" {
   expect screen.contains(`Versions as reported: "102,3"`)
 }
 
+test "every page has the company's totals" {
+  expect screen_after(each("", "\r\r", "n")).starts_with("""
+    Installed Software Inventory scanned 2026-03-07 to 2026-03-09
+    Machines 3 Flagged 1 Unreadable 1 Unassigned names 2
+    """)
+}
+
+test "u lists the unassigned names from anywhere" {
+  screen = screen_after(each("u", "\r\r\ru", "uu"))
+  expect screen.contains("Reason\nReader (Deutsch) 1 could be Acrobat Reader (Adobe)")
+  expect screen.contains("Mystery Tool 2 1 no product or alias")
+}
+
 test "no keys break the browser, on any screen and with any data" (
   choices: List<u8>,
   width: u8,
