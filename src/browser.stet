@@ -19,6 +19,8 @@ pub type Browser {
   pub readonly summary: Summary,
   pub readonly current: Page,
   pub readonly above: List<Page> = [],
+  pub readonly is_behind_only: Bool = false,
+  pub is_typing: Bool = false,
 }
 
 pub fn Browser.new(surveyed: Survey) -> Browser {
@@ -55,8 +57,20 @@ pub fn Browser.open_unassigned(edit self) {
   @open(Page.of_names("Unassigned names", @summary.unassigned.value))
 }
 
-fn Browser.open(edit self, take next: Page) { @above.push(replace(edit @current, next)) }
+fn Browser.open(edit self, take next: Page) {
+  next.filter("", @is_behind_only)
+  @above.push(replace(edit @current, next))
+}
 
 pub fn Browser.go_back(edit self) {
-  if @above.pop() is some(previous) { @current = previous }
+  @current = @above.pop() else return
+  @find(@current.query)
+}
+
+// Narrows the current page to the rows that mention `query`.
+pub fn Browser.find(edit self, query: Str) { @current.filter(query, @is_behind_only) }
+
+pub fn Browser.toggle_behind_only(edit self) {
+  @is_behind_only = not @is_behind_only
+  @find(@current.query)
 }

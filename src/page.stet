@@ -7,8 +7,21 @@ import ./machine { Machine }
 
 pub type Rows = groups(List<Frozen<Group>>) | names(List<Folded>) | installs(List<Frozen<Install>>)
 
-// The state is copied at each key, so everything large in it is frozen.
-pub data Page { title: Text, caption: Text? = none, rows: Frozen<Rows>, selected: Size = 0 }
+// The state is copied at each key, so everything large in it is frozen. `rows` are those of
+// `all_rows` that pass the filters.
+pub type Page {
+  pub readonly title: Text,
+  pub readonly caption: Text?,
+  all_rows: Frozen<Rows>,
+  pub readonly rows: Frozen<Rows>,
+  pub readonly query: Text = "",
+  pub selected: Size = 0,
+}
+
+fn Page.new(title: Str, take rows: Rows, caption: Text? = none) -> Page {
+  all_rows = Frozen.of(rows)
+  Page { title, caption, all_rows, rows: all_rows }
+}
 
 pub fn Page.below(parent: Group) -> Page {
   var children = parent.children()
@@ -20,7 +33,7 @@ pub fn Page.below(parent: Group) -> Page {
     )
   }
 
-  Page { title: parent.label, rows: Frozen.of(:groups(children)) }
+  Page.new(parent.label, :groups(children))
 }
 
 pub fn Page.of_names(title: Str, take names: List<Folded>) -> Page {
@@ -32,7 +45,7 @@ pub fn Page.of_names(title: Str, take names: List<Folded>) -> Page {
       text_search.fold(folded.naming.raw),
     )
   )
-  Page { title, rows: Frozen.of(:names(names)) }
+  Page.new(title, :names(names))
 }
 
 // The machine's whole latest inventory, and not just the product that led to it.
@@ -41,12 +54,41 @@ pub fn Page.of_machine(computer: Machine) -> Page {
   installs.sort_by(one => (Int(one.standing), text_search.fold(one.naming.subject_label())))
   flag = if computer.is_flagged() { "flagged" } else { "not flagged" }
   caption = "Latest inventory {computer.date}: {flag}"
-  Page { title: computer.name, caption, rows: Frozen.of(:installs(installs)) }
+  Page.new(computer.name, :installs(installs), caption)
 }
 
 pub fn Page.selected_group(self) -> Frozen<Group>? {
   :groups(groups) = @rows.value else return none
   groups.get(@selected)
+}
+
+// `is_behind_only` never hides what's unassigned, since that may be behind too.
+pub fn Page.filter(edit self, query: Str, is_behind_only: Bool) {
+  before = @selected_group()
+  wanted = text_search.fold(query)
+  @query = query
+  @rows = Frozen.of(match @all_rows.value {
+    :groups(groups) => :groups(groups.filter(child => {
+      is_hidden = is_behind_only and child.section is :assigned and child.tally.behind == 0
+      not is_hidden and mentions(child.label, wanted)
+    }))
+    :names(names) => :names(names.filter(folded => mentions(folded.naming.raw, wanted)))
+    :installs(installs) => :installs(
+      installs.filter(
+        one => mentions(one.naming.raw, wanted) or mentions(one.naming.subject_label(), wanted)
+      )
+    )
+  })
+
+  @selected = @position_of(before) else 0
+}
+
+fn mentions(text: Str, wanted: Str) -> Bool { text_search.fold(text).contains(wanted) }
+
+fn Page.position_of(self, sought: Frozen<Group>?) -> Size? {
+  :groups(groups) = @rows.value else return none
+  target = try sought
+  groups.find_where(child => child.section == target.section and child.label == target.label)
 }
 
 // An unreadable version comes last.

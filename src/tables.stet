@@ -47,7 +47,7 @@ fn group_table(groups: [Frozen<Group>], selected: Size) -> Size {
     count_column("Unreadable"),
     ui.TableColumn { title: "" },
   ]
-  ui.table_list("groups", columns, groups.size, selected, (row, column) => {
+  ui.table_list("groups", columns, groups.size, selected, takes_focus: false, (row, column) => {
     child = groups[row]
     is_assigned = child.section is :assigned
     match column {
@@ -94,14 +94,21 @@ fn name_table(names: [Folded], selected: Size) -> Size {
     count_column("Machines"),
     ui.TableColumn { title: "Reason" },
   ]
-  chosen = ui.table_list("names", columns, names.size, selected, (row, column) => {
-    folded = names[row]
-    match column {
-      0 => ui.label(folded.naming.raw)
-      1 => count_cell(folded.machines)
-      else => ui.label(folding.reason(folded.naming.value))
-    }
-  })
+  chosen = ui.table_list(
+    "names",
+    columns,
+    names.size,
+    selected,
+    takes_focus: false,
+    (row, column) => {
+      folded = names[row]
+      match column {
+        0 => ui.label(folded.naming.raw)
+        1 => count_cell(folded.machines)
+        else => ui.label(folding.reason(folded.naming.value))
+      }
+    },
+  )
 
   name_details(names[chosen].naming.value)
   versions = names[chosen].versions.map(written => "\"{written}\"")
@@ -117,16 +124,23 @@ fn install_table(installs: [Frozen<Install>], selected: Size) -> Size {
     ui.TableColumn { title: "Needs", width: :at_most(18) },
     ui.TableColumn { title: "Status", width: :fit },
   ]
-  chosen = ui.table_list("installs", columns, installs.size, selected, (row, column) => {
-    one = installs[row]
-    match column {
-      0 => ui.label(one.naming.raw)
-      1 => ui.label(one.naming.product()?.name else "")
-      2 => ui.label(one.written_version)
-      3 => ui.label(needed(one.naming.value))
-      else => ui.label(one.standing.name, style: style_for(one.standing))
-    }
-  })
+  chosen = ui.table_list(
+    "installs",
+    columns,
+    installs.size,
+    selected,
+    takes_focus: false,
+    (row, column) => {
+      one = installs[row]
+      match column {
+        0 => ui.label(one.naming.raw)
+        1 => ui.label(one.naming.product()?.name else "")
+        2 => ui.label(one.written_version)
+        3 => ui.label(needed(one.naming.value))
+        else => ui.label(one.standing.name, style: style_for(one.standing))
+      }
+    },
+  )
 
   name_details(installs[chosen].naming.value)
   chosen

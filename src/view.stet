@@ -15,10 +15,11 @@ pub fn show(edit state: Browser) {
     // Each page gets its own scroll position and column widths.
     ui.component(trail(state), () => state.select(tables.show(state.current)))
     ui.separator()
+    show_filters(edit state)
     ui.key_help()
   })
 
-  handle_keys(edit state)
+  if not state.is_typing { handle_keys(edit state) }
 }
 
 fn show_summary(summary: Summary) {
@@ -45,6 +46,26 @@ fn trail(state: Browser) -> Text {
   (state.above[1..].map(page => page.title) + [state.current.title]).join(" › ")
 }
 
+fn show_filters(edit state: Browser) {
+  if state.is_behind_only and state.current.rows.value is :groups(_) {
+    ui.label("Showing only what's behind or unassigned", style: style_for(:behind))
+  }
+
+  if not state.is_typing and state.current.query.is_empty() { return }
+  ui.row(gap: 1, () => {
+    ui.label("Find:")
+    if not state.is_typing { return ui.label(state.current.query) }
+    var query = copy state.current.query
+    if ui.text_input("find", edit query) { state.is_typing = false }
+    if query != state.current.query { state.find(query) }
+  })
+
+  if ui.is_pressed(:escape, help: "clear") {
+    state.is_typing = false
+    state.find("")
+  }
+}
+
 fn handle_keys(edit state: Browser) {
   if ui.is_pressed(:enter, help: "open") or ui.is_pressed(:right) { state.descend() }
   if ui.is_pressed(:escape, help: "back") or ui.is_pressed(:left) or ui.is_pressed(:backspace) {
@@ -53,5 +74,7 @@ fn handle_keys(edit state: Browser) {
 
   if ui.is_pressed(:char('n'), help: "names") { state.open_names() }
   if ui.is_pressed(:char('u'), help: "unassigned") { state.open_unassigned() }
+  if ui.is_pressed(:char('b'), help: "behind") { state.toggle_behind_only() }
+  if ui.is_pressed(:char('/'), help: "find") { state.is_typing = true }
   if ui.is_pressed(:char('q'), help: "quit") { ui.quit() }
 }

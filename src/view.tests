@@ -101,6 +101,28 @@ test "u lists the unassigned names from anywhere" {
   expect screen.contains("Mystery Tool 2 1 no product or alias")
 }
 
+test "b hides the groups with nobody behind, but not the unassigned" {
+  screen = screen_after(each("b", "\rb{left}"))
+  expect screen.contains("Mozilla") and screen.contains("Unassigned: ambiguous")
+  expect not screen.contains("Adobe")
+  expect not screen_after("b\r\r").contains("120.0")
+  expect screen_after("bb") == screen_after("")
+}
+
+test "the selection stays on its group when others are hidden" {
+  expect screen_after("{down}{down}b\r").contains("Reader (Deutsch)")
+}
+
+test "/ narrows a page as it's typed, and Escape clears it" {
+  expect not screen_after("/ÁDO").contains("Mozilla")
+  expect screen_after("/ado\r\r").contains("Acrobat Reader 1 0 0")
+  expect screen_after("/unass{down}\rn").contains("Mystery Tool 2")
+  expect screen_after("/qbnu").contains("Nothing to show.")
+  expect not screen_after("u/myst").contains("Reader")
+  expect not screen_after("\r\r\r\r\r/acro").contains("ESR")
+  expect screen_after(each("/ado\x1b", "/ado\r\x1b")) == screen_after("")
+}
+
 test "no keys break the browser, on any screen and with any data" (
   choices: List<u8>,
   width: u8,
