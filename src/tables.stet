@@ -4,6 +4,7 @@ import extra/tui { Style }
 import ./folding { Folded }
 import ./group { Group, Tally }
 import ./install { Install, Naming, Standing }
+import ./machine { Holding }
 import ./page { Page }
 
 // Returns the row that's now selected.
@@ -14,6 +15,7 @@ pub fn show(shown: Page) -> Size {
       ui.spacer()
       0
     }
+    :groups(groups) if groups[0].level is :machine => machine_table(groups, shown.selected)
     :groups(groups) => group_table(groups, shown.selected)
     :names(names) => name_table(names, shown.selected)
     :installs(installs) => install_table(installs, shown.selected)
@@ -71,10 +73,7 @@ fn remark(child: Group) -> Text {
     :version | :office if example.standing is :behind =>
       "behind, needs {needed(example.naming.value)}"
     :version | :office => example.standing.name
-    :machine => {
-      versions = child.members[0].holding().installs.map(one => one.version_label())
-      "{example.standing.name}: {Set.of([example.version_label()] + versions).keys().join(", ")}"
-    }
+    :machine => panic("machines have a table of their own")
   }
 }
 
@@ -88,9 +87,35 @@ fn share_bar(tally: Tally) -> Text {
 
 const bar_width = 10
 
+fn machine_table(groups: [Frozen<Group>], selected: Size) -> Size {
+  columns = [
+    ui.TableColumn { title: "Machine" },
+    ui.TableColumn { title: "Scanned", width: :fixed(11) },
+    ui.TableColumn { title: "Status", width: :fixed(11) },
+    ui.TableColumn { title: "Versions installed" },
+  ]
+  ui.table_list("machines", columns, groups.size, selected, takes_focus: false, (row, column) => {
+    member = groups[row].members[0]
+    standing = member.holding().standing()
+    match column {
+      0 => ui.label(member.machine.name)
+      1 => ui.label("{member.machine.date}")
+      2 => ui.label(standing.name, style: style_for(standing))
+      else => ui.label(installed_versions(member.holding()))
+    }
+  })
+}
+
+// The version that the machine counts under comes first.
+fn installed_versions(holding: Holding) -> Text {
+  var labels: List<Text> = [holding.counted.version_label()]
+  for one in holding.installs { labels.push_unique(one.version_label()) }
+  labels.join(", ")
+}
+
 fn name_table(names: [Folded], selected: Size) -> Size {
   columns = [
-    ui.TableColumn { title: "Raw name" },
+    ui.TableColumn { title: "Raw name", width: :at_most(48) },
     count_column("Machines"),
     ui.TableColumn { title: "Reason" },
   ]

@@ -53,7 +53,7 @@ test "Enter descends to product, version, office and machine" {
   expect screen_after("\r\r\r").contains("Berlin 1 1 0")
   machines = screen_after("\r\r\r\r")
   expect machines.contains("Mozilla › Firefox › 102.3 › Berlin")
-  expect machines.contains("ber-1 1 1 0 behind: 102.3, 120.0")
+  expect machines.contains("ber-1 2026-03-09 behind 102.3, 120.0")
 }
 
 test "a machine opens to show its whole latest inventory" {
