@@ -27,8 +27,10 @@
 6. A version that can't be read is never shown as supported.
 
 ## Other rules
-- A version starts with a number, after an optional "v" or a word for "version". Dots, commas and
-  underscores separate its numbers, which are compared one by one. A missing number is zero.
+- A version starts with a number, after an optional "v" or a word for "version". Dots, commas or
+  underscores separate its numbers, or else dashes throughout. They're compared one by one, and a
+  missing number is zero. A mix of dots and commas can't be read, since it may be a list. A number
+  in the program's name is never taken as its version.
 - An alpha, a beta or a release candidate is below its release.
 - Numbers in a suffix ("SP2", "(26186)") or a lone letter ("1.1.1w") only break a tie. Other words,
   an architecture ("x64") and a package's epoch ("1:") are ignored.

@@ -46,7 +46,7 @@ pub fn Version.read(written: Str) -> Version? {
   if lead is not "" | "v" and not words_for_version.has(lead) { return none }
 
   parts = without_dialect(try split_parts(rest))
-  last = try parts.find_where(part => part.after is not "." | "," | "_")
+  last = try last_main_number(parts)
   (main, tail) = (parts[..=last], parts[last + 1..])
   suffix = parts[last].after
   Version {
@@ -70,6 +70,17 @@ fn split_parts(text: Str) -> List<Part>? {
   }
 
   parts
+}
+
+// Returns none for what only looks like a version: "64-bit", or a list such as "120.0, 99.0".
+fn last_main_number(parts: [Part]) -> Size? {
+  first = try parts.first()
+  if is_architecture("", first.after) { return none }
+  if first.after == "-" { return parts.find_where(part => part.after != "-") }
+
+  last = try parts.find_where(part => part.after is not "." | "," | "_")
+  separators = parts[..last].map(part => part.after)
+  if separators.has(".") and separators.has(",") { none } else { last }
 }
 
 // Drops the epoch of a Linux package, as in 1:2.39, and rewrites Java's 1.8.0_381, 8u381 and

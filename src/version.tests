@@ -6,6 +6,8 @@ test "each style of a version has the same label" {
     (" v3.0.18.0 ", "3.0.18"),
     ("3,0,18", "3.0.18"),
     ("3, 0, 18, 0", "3.0.18"),
+    ("3-0-18", "3.0.18"),
+    ("3.0.18-2", "3.0.18 (2)"),
     ("3_0_18", "3.0.18"),
     ("Versión 3.00.018.", "3.0.18"),
     ("バージョン ３．０．１８", "3.0.18"),
@@ -28,6 +30,7 @@ test "each style of a version has the same label" {
 }
 
 test "what isn't a version can't be read" {
+  expect Version.read(each("64-bit", "120.0, 99.0")) is none
   expect Version.read(each("", " ", "v", "n/a", "x64", "error 404", "-1", "1.99999999999999999999"))
     is none
 }
