@@ -46,6 +46,14 @@ pub type Machine {
 pub fn Machine.new(name: Str, office: Str, date: Date, installs: [Frozen<Install>]) -> Machine {
   claim result.is_flagged() == installs.any(one => is_too_old(one.naming.outcome, one.version))
 
+  // No install is lost, or counted for another product.
+  claim every one in installs {
+    any holding in result.holdings {
+      holding.subject() == one.naming.subject()
+        and any kept in holding.installs { identical(kept, one) }
+    }
+  }
+
   by_subject = installs.group_by(one => one.naming.subject())
   Machine { name, office, date, holdings: by_subject.map((_, copies) => Holding.of(copies)) }
 }
