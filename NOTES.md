@@ -1,17 +1,6 @@
 # Notes
 
 ## Open questions
-- **Under which version does a machine with several count?** Under one only, so that a product's
-  versions add up to the product: the oldest. If that one is supported and another can't be read,
-  it counts under "unreadable".
-- **Is a machine flagged if its version is blank or can't be read?** It isn't flagged, and it isn't
-  called supported either. It's counted as "unreadable", in a column of its own.
-- **What if a machine has two inventories of one date?** Nothing says which is later, so they're
-  one inventory, and an old version in either flags it. If they name different offices, the machine
-  is listed once, under an office such as "Berlin + Paris".
-- **What if a date is in the future?** It's still the latest. The top of the screen gives the range
-  of the dates that count, so that a wrong clock shows.
-- **Can two offices use the same machine name?** It's taken to be one machine that has moved.
 - **What if a product is numbered in two ways,** as Office is by 2016 and 16.0, or Java by 8.0.381
   and 8.0.3810? The inputs have nothing that relates the two, so the numbers are compared as they
   stand. The supported version has to use the numbering that the machines report.
@@ -27,6 +16,14 @@
 6. A version that can't be read is never shown as supported.
 
 ## Other rules
+- A machine with several versions of a product counts under the oldest. If that one is supported and
+  another can't be read, it counts under "unreadable".
+- A version that's blank or can't be read flags nothing, and is counted in a column of its own.
+- A machine's inventories of one date are merged. If they name different offices, the machine is
+  listed once, under an office such as "Berlin + Paris".
+- A date in the future is still the latest. The top of the screen gives the range of the dates that
+  count, so that a wrong clock shows.
+- A machine's name is unique across the company, so one name in two offices is a machine that moved.
 - A version starts with a number, after an optional "v" or a word for "version". Dots, commas or
   underscores separate its numbers, or else dashes throughout. They're compared one by one, and a
   missing number is zero. A mix of dots and commas can't be read, since it may be a list. A number
