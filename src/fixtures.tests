@@ -21,6 +21,13 @@ pub fn small_catalog() -> Catalog {
   known
 }
 
+pub fn catalog_with(listed: Product, aliases: [Str] = []) -> Catalog {
+  var known = Catalog.new()
+  known.add_product(listed)
+  for alias in aliases { known.add_alias(alias, listed.publisher, listed.name) }
+  known
+}
+
 // The date is that day of March 2026.
 pub fn row(machine: Str, office: Str, day: Int, name: Str, written_version: Str) -> Row {
   date = Date.of(2026, 3, day) else panic("not a day of March")

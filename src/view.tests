@@ -1,5 +1,6 @@
 // A Session runs the view with no terminal.
-import ./fixtures { fleet_of, row, small_catalog }
+import ./catalog { Catalog }
+import ./fixtures { catalog_with, fleet_of, product, row, small_catalog }
 import ./fleet { Row }
 import ./survey { Survey }
 
@@ -21,9 +22,11 @@ fn office_rows() -> List<Row> {
 
 fn browser_of(rows: [Row]) -> Browser { Browser.new(Survey.of(fleet_of(rows), small_catalog())) }
 
+fn screen_after(keys: Str) -> Text { screen_of(small_catalog(), office_rows(), keys) }
+
 // Returns the screen after these keys, with one space between words and no blank lines.
-fn screen_after(keys: Str, rows: List<Row> = office_rows()) -> Text {
-  var state = browser_of(rows), session = ui.Session.new((80, 24))
+fn screen_of(known: Catalog, rows: [Row], keys: Str) -> Text {
+  var state = Browser.new(Survey.of(fleet_of(rows), known)), session = ui.Session.new((80, 24))
   session.send_keys(keys, uses_alt: false)
   frame = session.render((edit provider) => with ui.View = edit provider { show(edit state) })
   frame.text()
@@ -121,6 +124,62 @@ test "/ narrows a page as it's typed, and Escape clears it" {
   expect not screen_after("u/myst").contains("Reader")
   expect not screen_after("\r\r\r\r\r/acro").contains("ESR")
   expect screen_after(each("/ado\x1b", "/ado\r\x1b")) == screen_after("")
+}
+
+// Each report is a name and a version, from a machine of its own.
+fn one_machine_each(reports: [(Str, Str)]) -> List<Row> {
+  List.filled_by(reports.size, at => row("pc{at}", "Oslo", 1, reports[at].0, reports[at].1))
+}
+
+fn java_catalog() -> Catalog { catalog_with(product("Oracle", "Java", "8u381")) }
+
+test "Java from Windows is judged, grouped and ordered with Java from Linux" {
+  rows = one_machine_each([
+    ("Java 8 Update 202 (64-bit)", "8.0.2020.8"),
+    ("Java", "1.8.0_202"),
+    ("Java 8 Update 51", "8.0.510"),
+    ("Java 8 Update 381", "8.0.3810.9"),
+    ("Java", "1.8.0_401"),
+  ])
+  screen = screen_of(java_catalog(), rows, "\r\r")
+  expect screen.contains("Machines 5 Flagged 3")
+  expect screen.contains("""
+    8.0.51 1 1 0 behind, needs 8.0.381
+    8.0.202 2 2 0 behind, needs 8.0.381
+    8.0.381 1 0 0 supported
+    8.0.401 1 0 0 supported
+    """)
+}
+
+test "a machine counts under its oldest Java update, and shows both as reported" {
+  rows = [
+    row("pc1", "Oslo", 1, "Java 8 Update 401", "8.0.4010.10"),
+    row("pc1", "Oslo", 1, "JAVA(TM) 8 UPDATE 40", "8.0.400"),
+  ]
+  expect screen_of(java_catalog(), rows, "\r\r").contains("""
+    Version Machines Behind Unreadable
+    8.0.40 1 1 0 behind, needs 8.0.381
+    ─
+    """)
+  inventory = screen_of(java_catalog(), rows, "\r\r\r\r\r")
+  expect inventory.contains("2026-03-01: flagged")
+  expect inventory.contains("""
+    JAVA(TM) 8 UPDATE 40 Java 8.0.400 8.0.381 behind
+    Java 8 Update 401 Java 8.0.4010.10 8.0.381 supported
+    """)
+}
+
+test "a version stands as reported unless it's ten times the name's update" {
+  rows = one_machine_each([
+    ("Java", "8.0.510"),
+    ("Java 8 Update 202", "8.0.401"),
+    ("Java 8 Update 202", ""),
+  ])
+  expect screen_of(java_catalog(), rows, "\r\r").contains("""
+    8.0.401 1 0 0 supported
+    8.0.510 1 0 0 supported
+    unreadable 1 0 1 unreadable
+    """)
 }
 
 test "no keys break the browser, on any screen and with any data" (
