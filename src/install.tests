@@ -1,0 +1,41 @@
+import ./fixtures { catalog_with, product }
+
+fn java_install(raw: Str, written: Str, oldest: Str = "8u381") -> Install {
+  known = catalog_with(product("Oracle", "Java", oldest))
+  Install.new(Frozen.of(Naming.of(raw, known)), written)
+}
+
+// These are the releases of Java that are also written like 1.8.0_202.
+type Major = Int where 5 <= it <= 8
+
+test "however a Java update is reported, its own number gives its version and verdict" (
+  major: Major,
+  update: u16,
+  build: u8,
+  needed: u16,
+) {
+  for (raw, written) in [
+    ("Java", "1.{major}.0_{update}"),
+    ("Java", "{major}u{update}"),
+    ("Java {major} Update {update}", "{major}.0.{update}"),
+    ("Java {major} Update {update}", "1.{major}.0_{update}"),
+    ("Java {major} Update {update}", "{major}.0.{update}0"),
+    ("Java {major} Update {update} (64-bit)", "{major}.0.{update}0.{build}"),
+    ("JAVA™ {major}  ＵＰＤＡＴＥ 0{update} - de-de", "v{major}, 0, {update}0, {build}"),
+    ("Oracle Java v{major} (Update {update})", "{major}.0.{update}0-ea-b{build}"),
+  ] {
+    found = java_install(raw, written, "{major}u{needed}")
+    expect found.version == Version.read("{major}.0.{update}")
+    expect found.standing == if update < needed { :behind } else { :supported }
+  }
+}
+
+test "a name changes no other version" {
+  (major, minor, third) = (each(7, 8, 18), each(0, 1), each(0, 4, 40, 401, 400, 410, 4000))
+  written = "{major}.{minor}.{third}.9"
+  expected = if (major, minor, third) == (8, 0, 400) { "8.0.40" } else { written }
+  expect java_install("Java 8 Update 40", written).version_label() == expected
+  for raw in ["Java", "Java 8", "Java 8u40", "Java 8 40", "Java Update 40", "Java 8.1 Update 40"] {
+    expect java_install(raw, written).version_label() == written
+  }
+}
