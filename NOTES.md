@@ -1,9 +1,7 @@
 # Notes
 
 ## Open questions
-- **What if a product is numbered in two ways,** as Office is by 2016 and 16.0, or Java by 8.0.381
-  and 8.0.3810? The inputs have nothing that relates the two, so the numbers are compared as they
-  stand. The supported version has to use the numbering that the machines report.
+None.
 
 ## Rules that must always hold
 1. Only a machine's latest inventory counts, in whatever order I load the files.
@@ -14,6 +12,8 @@
 5. Nothing in a latest inventory disappears. I can find each name, with the reason that it's there,
    under its product or among the unassigned.
 6. A version that can't be read is never shown as supported.
+7. A Java update gets the same version and the same verdict, whether it's reported in Windows' style
+   or as 1.8.0_202.
 
 ## Other rules
 - A machine with several versions of a product counts under the oldest. If that one is supported and
@@ -27,11 +27,14 @@
 - A version starts with a number, after an optional "v" or a word for "version". Dots, commas or
   underscores separate its numbers, or else dashes throughout. They're compared one by one, and a
   missing number is zero. A mix of dots and commas can't be read, since it may be a list. A number
-  in the program's name is never taken as its version.
+  in the program's name never stands in for a version that's blank or can't be read.
 - An alpha, a beta or a release candidate is below its release.
 - Numbers in a suffix ("SP2", "(26186)") or a lone letter ("1.1.1w") only break a tie. Other words,
   an architecture ("x64") and a package's epoch ("1:") are ignored.
 - Java's 8u381, 8 Update 381 and 1.8.0_381 all mean 8.0.381.
+- If a name says "N Update U", and its version's first three numbers as written are N, 0 and ten
+  times U, the version is N.0.U, whatever follows. It's judged, grouped and ordered as that. A
+  machine's inventory and a group's raw names show it as reported.
 - Names are compared without case, accents, spacing, trademark signs or punctuation other than +
   and #. Languages, editions, architectures and version numbers are noise, and src/noise.stet lists
   the words. A name's first word is never noise.

@@ -31,6 +31,10 @@ Columns can be in any order, and others are ignored. Dates look like 2026-12-31.
 one date are one inventory, and a row with no name or version records an empty one. A bad row stops
 the program with its file and line, and exit code 1.
 
+Write Java's supported version like 8u381, and not in Windows' numbering (8.0.3810). A machine that
+reports "Java 8 Update 202" at 8.0.2020.8 has 8.0.202, as does one that reports 1.8.0_202. Any other
+product with two numberings is compared as written, so list it in the one that the machines report.
+
 To assign an unknown name, add an alias and start again. To settle an ambiguous one, remove the alias
 that's wrong; its reason names both. NOTES.md has the rules for matching names and reading versions.
 

@@ -45,7 +45,7 @@ pub spec fn is_too_old(outcome: Match, installed: Version?) -> Bool {
 }
 
 pub fn Install.new(naming: Frozen<Naming>, written_version: Str) -> Install {
-  installed = Version.read(written_version)
+  installed = Version.read(written_version, naming.parts.updates)
   Install {
     naming,
     written_version,

@@ -39,3 +39,16 @@ test "a name changes no other version" {
     expect java_install(raw, written).version_label() == written
   }
 }
+
+test "Java's other styles aren't taken for Windows'" {
+  expect java_install("Java 8 Update 40", each("8u400", "1.8.0_400")).version_label() == "8.0.400"
+}
+
+test "a name doesn't make a list of versions readable" {
+  expect java_install("Java 8 Update 401", "8.0.4010, 8.0.400").standing is :unreadable
+}
+
+test "an update can be too large for any version" {
+  raw = "Java 8 Update {each("9223372036854775807", "99999999999999999999")}"
+  expect java_install(raw, "8.0.10").version_label() == "8.0.10"
+}

@@ -2,11 +2,11 @@
 import text_search
 import unicode
 import ./noise { Kind }
-import ./version { words_for_version }
+import ./version { Update, words_for_version }
 
 // Two names have the same `key` if they differ only in noise, case, accents, spacing or
 // punctuation. `core` is the same part of the name as it was written.
-pub data Name { key: Text, core: Text, noise: List<Noise> }
+pub data Name { key: Text, core: Text, noise: List<Noise>, updates: List<Update> }
 
 // `qualifiers` say which edition or number this is, in one spelling for all languages. Noise that
 // has none can't tell two products apart.
@@ -17,7 +17,7 @@ pub fn Name.qualifiers(self) -> Set<Text> { Set.of(@noise.flat_map(piece => piec
 pub fn Name.of(raw: Str) -> Name {
   text = without_decoration(raw)
   words = split_words(text)
-  var name = Name { key: "", core: "", noise: [] }
+  var name = Name { key: "", core: "", noise: [], updates: updates_in(words) }
   for span in split_spans(words) {
     (first, last) = (words[span.start], words[span.end - 1])
     if span.meaning is some(meaning) {
@@ -76,6 +76,20 @@ fn is_in_word(char: Char) -> Bool {
 
 fn is_inside_number(text: Str, at: Size) -> Bool {
   text.bytes.slice(at - 1, at + 2) is some(['0'..='9', '.' | ',' | '_', '0'..='9'])
+}
+
+fn updates_in(words: [Word]) -> List<Update> {
+  var updates = List<Update>()
+  for at in 0..words.size {
+    if words[at..] is [before, word, after, ..]
+        and word.folded == "update"
+        and before.folded.trim_prefix("v").to_int() is some(major)
+        and after.folded.to_int() is some(number) {
+      updates.push(Update { major, number })
+    }
+  }
+
+  updates
 }
 
 data Meaning { kind: Kind, qualifiers: List<Text> = [] }

@@ -36,8 +36,12 @@ pub const words_for_version: List<Text> = [
   "wersja", "sürüm", "версия", "バージョン", "版本", "버전",
 ].map(word => text_search.fold(word))
 
-// Returns none unless the text starts with a number, after any word for "version".
-pub fn Version.read(written: Str) -> Version? {
+// What a program's name means by "8 Update 202".
+pub data Update { major: Int, number: Int }
+
+// Returns none unless the text starts with a number, after any word for "version". `updates` are
+// those in the name of the program that has this version.
+pub fn Version.read(written: Str, updates: [Update] = []) -> Version? {
   text = text_search.fold(unicode.nfkc(written))
     .replace(", ", ",")  // Windows resources write 1.2.3 as "1, 2, 3".
     .replace("x86_64", "x64")
@@ -45,8 +49,15 @@ pub fn Version.read(written: Str) -> Version? {
   lead = prefix.trim_chars(ascii_set(" \t.:"))
   if lead is not "" | "v" and not words_for_version.has(lead) { return none }
 
-  parts = without_dialect(try split_parts(rest))
+  reported = try split_parts(rest)
+  windows_update = updates.first_where(update => is_windows_style(reported, update))
+  parts = without_dialect(reported)
   last = try last_main_number(parts)
+  if windows_update is some(update) {
+    numbers = without_last_zeros([update.major, 0, update.number])
+    return Version { numbers, stage: :released, build: [] }
+  }
+
   (main, tail) = (parts[..=last], parts[last + 1..])
   suffix = parts[last].after
   Version {
@@ -81,6 +92,13 @@ fn last_main_number(parts: [Part]) -> Size? {
   last = try parts.find_where(part => part.after is not "." | "," | "_")
   separators = parts[..last].map(part => part.after)
   if separators.has(".") and separators.has(",") { none } else { last }
+}
+
+// Windows reports Java 8 Update 202 as 8.0.2020, and may add a build number.
+fn is_windows_style(parts: [Part], update: Update) -> Bool {
+  parts is [major, Part { number: 0, .. }, tenfold, ..]
+    and major.number == update.major
+    and update.number.checked_mul(10) == tenfold.number
 }
 
 // Drops the epoch of a Linux package, as in 1:2.39, and rewrites Java's 1.8.0_381, 8u381 and
