@@ -1,4 +1,4 @@
-import ./fixtures { product, small_catalog }
+import ./fixtures { catalog_with, product, small_catalog }
 
 fn Catalog.outcome(self, raw: Str) -> Text {
   match @resolve(Name.of(raw)) {
@@ -66,6 +66,27 @@ test "whatever other aliases there are, one that two products share is never ass
   catalog.add_alias(shared, "Acme", "A")
   catalog.add_alias(shared, "Acme", "B")
   expect catalog.resolve(Name.of(shared)) is :ambiguous(_)
+}
+
+test "another release isn't folded into a numbered product" {
+  catalog = catalog_with(product("Microsoft", "Office 2021", "16.0"))
+  expect catalog.outcome("Microsoft Office Professional Plus 2016 - de-de") == "unknown"
+  expect catalog.outcome("Microsoft Office Standard 2021 (64-bit)") == "Office 2021"
+  expect catalog.outcome("Microsoft Office Standard (64-bit)") == "Office 2021"
+  expect catalog_of(["Windows 11"]).outcome("Windows 10 Pro") == "unknown"
+}
+
+test "a number can agree with the listed name, or with an alias that the name matches" {
+  catalog =
+    catalog_with(product("Microsoft", "Office 2021", "16.0"), ["MS Office", "Microsoft Office 16"])
+  expect catalog.outcome(each("MS Office 2021", "Microsoft Office 16.0.14332")) == "Office 2021"
+  expect catalog.outcome(each("MS Office 2016", "MS Office 16")) == "unknown"
+}
+
+test "numbers agree as far as the shorter goes" {
+  catalog = catalog_of(["Python 3.12"])
+  expect catalog.outcome(each("Python 3.12.1 (64-bit)", "Python 3")) == "Python 3.12"
+  expect catalog.outcome(each("Python 3.11.4", "Python 3.1")) == "unknown"
 }
 
 test "mistakes in the lists are refused" {

@@ -182,6 +182,22 @@ test "a version stands as reported unless it's ten times the name's update" {
     """)
 }
 
+test "another release is found among the unknown names, with its reason" {
+  known = catalog_with(product("Microsoft", "Office 2021", "16.0"))
+  rows = one_machine_each([("Microsoft Office Professional Plus 2016 - de-de", "16.0.4266")])
+  expect screen_of(known, rows, "").contains("Unreadable\nUnassigned: unknown 1\n─")
+  expect screen_of(known, rows, each("u", "n", "\r\r\r\r\r"))
+    .contains("Reason: not Office 2021 (Microsoft): the numbers differ")
+}
+
+test "an alias's number doesn't limit a product that's listed without one" {
+  known = catalog_with(product("Simon Tatham", "PuTTY", "0.81"), ["PuTTY release 0.76 (64-bit)"])
+  rows = one_machine_each([("PuTTY release 0.70", "0.70")])
+  screen = screen_of(known, rows, "\r\r\r\r\r")
+  expect screen.contains("PuTTY release 0.70 PuTTY 0.70 0.81 behind")
+  expect screen.contains(`Reason: alias "PuTTY release 0.76 (64-bit)"; ignored version "0.70"`)
+}
+
 test "no keys break the browser, on any screen and with any data" (
   choices: List<u8>,
   width: u8,
