@@ -1,6 +1,6 @@
 // The products that the analyst knows, their aliases, and the rule that gives a name its product.
 import unicode
-import ./names { Name }
+import ./names { Name, Number }
 import ./version { Version }
 
 pub data Product { publisher: Text, name: Text, oldest_supported: Version }
@@ -9,8 +9,17 @@ pub fn Product.full_name(self) -> Text { "{@name} ({@publisher})" }
 
 pub type Origin = product_name | alias
 
-// One way to write a product's name.
-pub data Spelling { product: Frozen<Product>, text: Text, origin: Origin, qualifiers: Set<Text> }
+// One way to write a product's name. `releases` are the numbers in the product's listed name, and
+// then an alias's own. It's empty if the listed name has none, since that product is every release.
+pub data Spelling { product: Frozen<Product>, text: Text, origin: Origin, qualifiers: Set<Text>, releases: List<Number> }
+
+pub spec fn is_other_release(numbers: [Number], spelling: Spelling) -> Bool {
+  numbers.size > 0
+    and spelling.releases.size > 0
+    and every number in numbers {
+      every release in spelling.releases { not number.agrees_with(release) }
+    }
+}
 
 pub type Match = assigned(Spelling) | ambiguous(List<Spelling>) | unknown
 
@@ -55,9 +64,11 @@ fn Catalog.add_spelling(edit self, product: Frozen<Product>, text: Str, origin: 
   name = Name.of(text)
   if name.key.is_empty() { fail Refusal.no_words }
   qualifiers = name.qualifiers()
+  var releases = Name.of(product.name).numbers()
+  if origin is :alias and not releases.is_empty() { releases += name.numbers() }
   edit known = @spellings.get_or_insert(name.key, [])
   if known.any(other => other.product == product and other.qualifiers == qualifiers) { return }
-  known.push(Spelling { product, text, origin, qualifiers })
+  known.push(Spelling { product, text, origin, qualifiers, releases })
 }
 
 pub fn Catalog.resolve(self, name: Name) -> Match {

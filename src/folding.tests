@@ -1,4 +1,4 @@
-import ./fixtures { fleet_of, product, row, small_catalog }
+import ./fixtures { catalog_with, fleet_of, product, row, small_catalog }
 import ./group { Group }
 import ./survey { Survey }
 
@@ -40,5 +40,64 @@ test "each name is under exactly one heading, with its machines counted once" (
     own = expected.get(folded.naming.raw) else panic("it was just seen")
     expect folded.machines == Set.of(own.map(report => report.0)).size
     expect folded.versions == Set.of(own.map(report => report.2))
+  }
+}
+
+// A name as its parts, from few enough that two names often share some.
+type Core = draw | sketch
+type Part = Int where 1 <= it <= 2
+type Dotted = List<Part> where 1 <= it.size <= 3
+type Numbering = List<Dotted> where it.size <= 2
+data Title { core: Core, is_pro: Bool, numbers: Numbering }
+type Aliases = List<Title> where it.size <= 4
+
+fn dotted(number: Dotted) -> Text { number.map(part => "{part}").join(".") }
+
+fn Title.raw(self) -> Text {
+  edition = if @is_pro { " Pro" } else { "" }
+  "{@core.name}{edition} {@numbers.map(number => dotted(number)).join(" ")} (64-bit)"
+}
+
+fn model_agrees(number: Dotted, titles: [Title]) -> Bool {
+  titles.flat_map(title => title.numbers).any(other => {
+    (a, b) = ("{dotted(number)}.", "{dotted(other)}.")
+    a.starts_with(b) or b.starts_with(a)
+  })
+}
+
+fn naming_of(reported: Title, listed: Title, aliases: [Title]) -> Naming {
+  var known = catalog_with(product("Acme", listed.raw(), "1"))
+  for alias in aliases { known.add_alias(alias.raw(), "Acme", listed.raw()) }
+  Naming.of(reported.raw(), known)
+}
+
+test "a matching name is assigned unless its numbers all differ, and then it says so" (
+  reported: Title,
+  listed: Title,
+  aliases: Aliases,
+) {
+  matched = aliases.filter(alias => alias.core == reported.core)
+  is_match = reported.core == listed.core or not matched.is_empty()
+  differs = not listed.numbers.is_empty()
+    and not reported.numbers.is_empty()
+    and not reported.numbers.any(number => model_agrees(number, matched + [listed]))
+
+  naming = naming_of(reported, listed, aliases)
+  expect (naming.product() is not none) == (is_match and not differs)
+  expect reason(naming).starts_with("not {listed.raw()} (Acme): the numbers differ")
+    == (is_match and differs)
+}
+
+test "a reason says that a number agrees only if it does" (
+  reported: Title,
+  listed: Title,
+  aliases: Aliases,
+) {
+  matched = aliases.filter(alias => alias.core == reported.core)
+  given = reason(naming_of(reported, listed, aliases))
+  for number in reported.numbers {
+    if given.contains("version \"{dotted(number)}\" agrees") {
+      expect model_agrees(number, matched + [listed])
+    }
   }
 }

@@ -1,10 +1,12 @@
 // One reported program, judged against the catalog.
-import ./catalog { Catalog, Match, Product }
+import ./catalog { Catalog, Match, Product, is_other_release }
 import ./names { Name }
 import ./version { Version }
 
 // A raw name, and what became of it.
-pub data Naming { raw: Text, parts: Name, outcome: Match }
+pub type Naming { pub readonly raw: Text, pub readonly parts: Name, pub readonly outcome: Match }
+  // A name is never counted as a numbered product when it has numbers and none of them agrees.
+  claim if @outcome is :assigned(spelling) { not is_other_release(@parts.numbers(), spelling) }
 
 pub fn Naming.of(raw: Str, known: Catalog) -> Naming {
   parts = Name.of(raw)

@@ -10,7 +10,25 @@ pub data Name { key: Text, core: Text, noise: List<Noise>, updates: List<Update>
 
 // `qualifiers` say which edition or number this is, in one spelling for all languages. Noise that
 // has none can't tell two products apart.
-pub data Noise { kind: Kind, written: Text, qualifiers: List<Text> }
+pub data Noise { kind: Kind, written: Text, qualifiers: List<Text>, number: Number? }
+
+// A number that's version noise. Each part is digits without leading zeros, kept as text since it
+// can be any length. In "8 Update 202" the number is 8, and `update` holds the 202.
+pub data Number { parts: List<Text>, update: List<Text> }
+
+pub fn Number.agrees_with(self, other: Number) -> Bool {
+  claim result
+    == every at in 0..min(@parts.size, other.parts.size) { @parts[at] == other.parts[at] }
+
+  start_alike(@parts, other.parts)
+}
+
+fn start_alike(a: [Text], b: [Text]) -> Bool {
+  shorter = min(a.size, b.size)
+  a[..shorter] == b[..shorter]
+}
+
+pub fn Name.numbers(self) -> List<Number> { @noise.filter_map(piece => piece.number) }
 
 pub fn Name.qualifiers(self) -> Set<Text> { Set.of(@noise.flat_map(piece => piece.qualifiers)) }
 
@@ -22,7 +40,13 @@ pub fn Name.of(raw: Str) -> Name {
     (first, last) = (words[span.start], words[span.end - 1])
     if span.meaning is some(meaning) {
       written = text[first.start..last.end]
-      name.noise.push(Noise { kind: meaning.kind, written, qualifiers: meaning.qualifiers })
+      name.noise.push(Noise {
+        kind: meaning.kind,
+        written,
+        qualifiers: meaning.qualifiers,
+        number: meaning.number,
+      })
+
       continue
     }
 
@@ -92,7 +116,7 @@ fn updates_in(words: [Word]) -> List<Update> {
   updates
 }
 
-data Meaning { kind: Kind, qualifiers: List<Text> = [] }
+data Meaning { kind: Kind, qualifiers: List<Text> = [], number: Number? = none }
 
 // One word of the core, which has no `meaning`, or one phrase of noise. It's a range of words.
 data Span { start: Size, end: Size, meaning: Meaning? }
@@ -131,7 +155,12 @@ fn version_at(words: [Word], at: Size) -> Span? {
 
   // "Java 8 Update 381" is Java, but "Edge Update 1.3" isn't Edge.
   has_update = words.get(at + 1)?.folded == "update" and has_number_at(words, at + 2)
-  meaning = Meaning { kind: :version, qualifiers: leading_parts(words[at].folded) }
+  number = Number {
+    parts: numeric_parts(words[at].folded),
+    update: if has_update { numeric_parts(words[at + 2].folded) } else { [] },
+  }
+
+  meaning = Meaning { kind: :version, qualifiers: leading_parts(words[at].folded), number }
   Span { start: at, end: at + if has_update { 3 } else { 1 }, meaning }
 }
 
@@ -144,9 +173,24 @@ fn has_number_at(words: [Word], at: Int) -> Bool {
 
 // Gives 3, 3.12 and 3.12.1 for 3.12.1, so that an alias such as "Python 3" covers its releases.
 fn leading_parts(number: Str) -> List<Text> {
-  parts = unicode.split_where(number.trim_prefix("v"), char => char is '.' | ',' | '_' | 'u')
+  parts = unicode.split_where(number.trim_prefix("v"), is_between_parts)
   List.filled_by(parts.size, last => parts[..=last].join("."))
 }
+
+// Gives 22 and 4 for v22.04lts.
+fn numeric_parts(word: Str) -> List<Text> {
+  (number, _) = unicode.split_prefix_where(
+    word.trim_prefix("v"),
+    char => char.is_digit() or is_between_parts(char),
+  )
+  unicode.split_where(number, is_between_parts)
+    .filter(digits => not digits.is_empty())
+    .map(digits => without_leading_zeros(digits))
+}
+
+fn without_leading_zeros(digits: Str) -> Text { digits[digits.skip(0, "0")..] }
+
+fn is_between_parts(char: Char) -> Bool { char is '.' | ',' | '_' | 'u' }
 
 fn phrase_key(words: [Word]) -> List<Text> { words.map(word => word.folded) }
 

@@ -74,3 +74,11 @@ test "each listed phrase is stripped" {
 test "noise can be added to any name" (raw: Text) {
   expect key("A{raw} (Deutsch) x64") == key("A{raw}")
 }
+
+test "a name's numbers are those that are version noise" {
+  expect Name.of(each("7-Zip (64-bit)", "Paint 3D x86_64", "Writer, version française"))
+    .numbers()
+    .is_empty()
+  expect Name.of("Java 8 Update 21 v22.04lts").numbers().map(number => number.parts.join("."))
+    == ["8", "22.4"]
+}
