@@ -9,11 +9,12 @@ None.
 3. A machine is flagged if any installed version is below the supported one, and only then. A newer
    copy never hides an older one.
 4. A name that could belong to two products is given to neither.
-5. Nothing in a latest inventory disappears. I can find each name, with the reason that it's there,
+5. Nothing in a latest inventory disappears. I can find each name, with a reason that's true,
    under its product or among the unassigned.
 6. A version that can't be read is never shown as supported.
 7. A Java update gets the same version and the same verdict, whether it's reported in Windows' style
    or as 1.8.0_202.
+8. A name is never counted as a numbered product when it has numbers and none of them agrees.
 
 ## Other rules
 - A machine with several versions of a product counts under the oldest. If that one is supported and
@@ -43,6 +44,15 @@ None.
 - If a name matches two products, an edition or a number in it can decide, as "Acrobat
   Professionnel" does between Acrobat and Acrobat Pro. A language or an architecture never decides,
   and a product's own name doesn't outrank another's alias.
+- If a name would go to a product whose listed name has a number, and it has numbers too, one has to
+  agree with one in the listed name, or in an alias of that product that it matches. Otherwise it's
+  unknown, and its reason names the product and says that the numbers differ. This never settles an
+  ambiguous name.
+- Two numbers agree if their parts are the same as far as the shorter goes: 3.12 agrees with 3 and
+  3.12.1, but not with 3.1 or 3.11.4. Leading zeros and a suffix ("115.3esr") don't count. A reason
+  says "agrees" of a number only if it does, and never of two different updates.
+- A name's numbers are those that are version noise, so not the 64 of "64-bit", or the 7 of a name
+  that starts with "7-Zip". The number of "8 Update 202" is 8.
 - An unassigned name flags no machine, since it has no supported version.
 - Machines, offices and publishers are compared without case, and shown in one of their spellings.
 - A row that can't be read, a product that's listed twice or an alias of an unlisted product stops

@@ -35,6 +35,10 @@ Write Java's supported version like 8u381, and not in Windows' numbering (8.0.38
 reports "Java 8 Update 202" at 8.0.2020.8 has 8.0.202, as does one that reports 1.8.0_202. Any other
 product with two numberings is compared as written, so list it in the one that the machines report.
 
+A product that's listed with a number is just that release: "Office 2021" doesn't take "Office 2016",
+which is shown as unknown. To judge that too, list it as a product of its own. To let a release go by
+a second number, add an alias that has it, such as "Microsoft Office 16".
+
 To assign an unknown name, add an alias and start again. To settle an ambiguous one, remove the alias
 that's wrong; its reason names both. NOTES.md has the rules for matching names and reading versions.
 

@@ -11,17 +11,22 @@ pub type Origin = product_name | alias
 
 // One way to write a product's name. `releases` are the numbers in the product's listed name, and
 // then an alias's own. It's empty if the listed name has none, since that product is every release.
-pub data Spelling { product: Frozen<Product>, text: Text, origin: Origin, qualifiers: Set<Text>, releases: List<Number> }
-
-pub spec fn is_other_release(numbers: [Number], spelling: Spelling) -> Bool {
-  numbers.size > 0
-    and spelling.releases.size > 0
-    and every number in numbers {
-      every release in spelling.releases { not number.agrees_with(release) }
-    }
+pub data Spelling {
+  product: Frozen<Product>,
+  text: Text,
+  origin: Origin,
+  qualifiers: Set<Text>,
+  releases: List<Number>,
 }
 
-pub type Match = assigned(Spelling) | ambiguous(List<Spelling>) | unknown
+pub spec fn is_other_release(numbers: [Number], spelling: Spelling) -> Bool {
+  numbers.size > 0 and spelling.releases.size > 0 and every number in numbers {
+    every release in spelling.releases { not number.agrees_with(release) }
+  }
+}
+
+// An unknown name holds a product if only its numbers kept it from being that one.
+pub type Match = assigned(Spelling) | ambiguous(List<Spelling>) | unknown(Frozen<Product>?)
 
 pub table Refusal  | message: Str {
   repeated_product | "that product is already listed"
@@ -63,17 +68,52 @@ fn product_key(publisher: Str, name: Str) -> (Text, Text) {
 fn Catalog.add_spelling(edit self, product: Frozen<Product>, text: Str, origin: Origin) {
   name = Name.of(text)
   if name.key.is_empty() { fail Refusal.no_words }
-  qualifiers = name.qualifiers()
   var releases = Name.of(product.name).numbers()
   if origin is :alias and not releases.is_empty() { releases += name.numbers() }
   edit known = @spellings.get_or_insert(name.key, [])
-  if known.any(other => other.product == product and other.qualifiers == qualifiers) { return }
-  known.push(Spelling { product, text, origin, qualifiers, releases })
+  spelling = Spelling { product, text, origin, qualifiers: name.qualifiers(), releases }
+  if not known.any(earlier => spelling.repeats(earlier)) { known.push(spelling) }
+}
+
+fn Spelling.repeats(self, earlier: Spelling) -> Bool {
+  @product == earlier.product
+    and @qualifiers == earlier.qualifiers
+    and @releases.all(release => earlier.releases.any(other => other.parts == release.parts))
 }
 
 pub fn Catalog.resolve(self, name: Name) -> Match {
-  similar = @spellings.get(name.key) else return :unknown
-  decide(contenders(similar, name.qualifiers()))
+  similar = @spellings.get(name.key) else return :unknown(none)
+  outcome = decide(contenders(similar, name.qualifiers()))
+
+  // This comes last, so that ruling out one product never gives an ambiguous name to another.
+  if outcome is :assigned(chosen) {
+    check_release(chosen, similar, name.numbers())
+  } else {
+    outcome
+  }
+}
+
+// Any alias of the chosen product that the name matches can have the number that agrees.
+fn check_release(chosen: Spelling, similar: [Spelling], numbers: [Number]) -> Match {
+  claim match result {
+    :assigned(spelling) =>
+      spelling.product == chosen.product and not is_other_release(numbers, spelling)
+    :ambiguous(_) => false
+    :unknown(product) => product == chosen.product and every spelling in similar {
+      if spelling.product == chosen.product { is_other_release(numbers, spelling) }
+    }
+  }
+
+  if chosen.admits(numbers) { return :assigned(chosen) }
+  alias = similar.first_where(other => other.product == chosen.product and other.admits(numbers))
+    else return :unknown(chosen.product)
+  :assigned(alias)
+}
+
+fn Spelling.admits(self, numbers: [Number]) -> Bool {
+  @releases.is_empty()
+    or numbers.is_empty()
+    or numbers.any(number => @releases.any(release => number.agrees_with(release)))
 }
 
 // Noise can be all that tells two products apart, as it is for Acrobat and Acrobat Pro. So a
@@ -90,7 +130,7 @@ fn contenders(similar: [Spelling], qualifiers: Set<Text>) -> List<Spelling> {
 }
 
 fn decide(candidates: [Spelling]) -> Match {
-  claim (result is :unknown) == candidates.is_empty()
+  claim (result is :unknown(_)) == candidates.is_empty()
 
   // A name is never given to one product while it could be another's.
   claim if result is :assigned(chosen) {
@@ -102,7 +142,7 @@ fn decide(candidates: [Spelling]) -> Match {
     any candidate in candidates { candidate.product != candidates[0].product }
   }
 
-  first = candidates.first() else return :unknown
+  first = candidates.first() else return :unknown(none)
   if candidates.all(other => other.product == first.product) { return :assigned(first) }
   :ambiguous(candidates)
 }

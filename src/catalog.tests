@@ -4,7 +4,7 @@ fn Catalog.outcome(self, raw: Str) -> Text {
   match @resolve(Name.of(raw)) {
     :assigned(spelling) => spelling.product.name
     :ambiguous(spellings) => spellings.map(spelling => spelling.product.name).join(" or ")
-    :unknown => "unknown"
+    :unknown(_) => "unknown"
   }
 }
 
@@ -87,6 +87,32 @@ test "numbers agree as far as the shorter goes" {
   catalog = catalog_of(["Python 3.12"])
   expect catalog.outcome(each("Python 3.12.1 (64-bit)", "Python 3")) == "Python 3.12"
   expect catalog.outcome(each("Python 3.11.4", "Python 3.1")) == "unknown"
+}
+
+test "a number agrees however it's written" {
+  raw = "Draw {each("v22.4", "22,04", "022_4_1", "22.04lts", "22.4.99999999999999999999")}"
+  expect catalog_of(["Draw 22.04"]).outcome(raw) == "Draw 22.04"
+}
+
+test "an update, an architecture or a publisher doesn't make a number agree" {
+  var catalog = catalog_of(["Java 21", "Draw 64", "7-Zip 23"])
+  catalog.add_product(product("Studio 54", "Mixer 2", "1"))
+  raw = each("Java 7 Update 21", "Draw 2 (64-bit)", "Acme 7-Zip 19", "Studio 54 Mixer 3")
+  expect catalog.outcome(raw) == "unknown"
+}
+
+test "an alias's number counts even if another spelling fits the name better" {
+  catalog = catalog_with(product("Acme", "Office 2021", "16"), ["Office Pro", "Office 16.0"])
+  expect catalog.outcome("Office Pro 16") == "Office 2021"
+  expect catalog_with(product("Acme", "Python 3.12", "3"), ["Python 3 (3.12)"])
+      .outcome("Python 3.11")
+    == "Python 3.12"
+}
+
+test "an ambiguous name stays so, whichever numbers differ" {
+  expect catalog_of(["Office 2019", "Office 2021"]).outcome("Office 2016")
+    == "Office 2019 or Office 2021"
+  expect catalog_of(["Python", "Python 3.12"]).outcome("Python 3.11") == "Python or Python 3.12"
 }
 
 test "mistakes in the lists are refused" {

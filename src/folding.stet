@@ -2,7 +2,7 @@
 import ./catalog { Spelling }
 import ./group { Member }
 import ./install { Naming }
-import ./names { Name }
+import ./names { Name, Noise }
 
 // `versions` are as the machines wrote them.
 pub data Folded { naming: Frozen<Naming>, machines: Int = 0, versions: Set<Text> = Set() }
@@ -30,13 +30,15 @@ pub fn reason(naming: Naming) -> Text {
       choices = spellings.map(spelling => "{spelling.product.full_name()} by {source(spelling)}")
       ("could be {choices.join(", or ")}", none)
     }
-    :unknown => ("no product or alias is \"{naming.parts.core}\"", none)
+    :unknown(some(product)) => ("not {product.full_name()}: the numbers differ", none)
+    :unknown(none) => ("no product or alias is \"{naming.parts.core}\"", none)
   }
 
   var clauses: List<Text> = [verdict], ignored = List<Text>()
   for piece in naming.parts.noise {
+    if naming.outcome is :unknown(some(_)) and piece.number is not none { continue }
     words = "{piece.kind.name} \"{piece.written}\""
-    agrees = matched is some(spelling) and piece.qualifiers.any(one => spelling.qualifiers.has(one))
+    agrees = matched is some(spelling) and is_confirmed(piece, spelling)
     if agrees { clauses.push("{words} agrees") } else { ignored.push(words) }
   }
 
@@ -46,6 +48,12 @@ pub fn reason(naming: Naming) -> Text {
 
   if not ignored.is_empty() { clauses.push("ignored {ignored.join(", ")}") }
   clauses.join("; ")
+}
+
+fn is_confirmed(piece: Noise, spelling: Spelling) -> Bool {
+  number = piece.number else return piece.qualifiers.any(one => spelling.qualifiers.has(one))
+  expected = spelling.releases + Name.of(spelling.text).numbers()
+  expected.any(other => number.agrees_in_full(other))
 }
 
 fn source(spelling: Spelling) -> Text {

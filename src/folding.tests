@@ -24,6 +24,25 @@ test "a reason says why a name is unassigned" {
     == `could be Acrobat Reader (Adobe) by alias "Reader", or PDF Reader (Foxit) by alias "Reader"`
 }
 
+test "the number that ruled a product out isn't called ignored" {
+  known = catalog_with(product("Microsoft", "Office 2021", "16.0"))
+  expect reason(Naming.of("Office 2016 - de-de", known))
+    == `not Office 2021 (Microsoft): the numbers differ; ignored language "de-de"`
+}
+
+test "a number agrees with the listed name, or with the alias that the reason gives" {
+  known = catalog_with(product("Microsoft", "Office 2021", "16.0"), ["MS Office", "Office 16"])
+  expect reason(Naming.of("MS Office 2021", known)) == `alias "MS Office"; version "2021" agrees`
+  expect reason(Naming.of("Office 16.0.14332 v2", known))
+    == `alias "Office 16"; version "16.0.14332" agrees; ignored version "v2"`
+}
+
+test "one update isn't said to agree with another" {
+  known = catalog_with(product("Oracle", "Java", "8u381"), [each("JRE 8 Update 381", "JRE 8u381")])
+  expect reason(Naming.of("JRE 8 Update 381", known)).ends_with(`version "8 Update 381" agrees`)
+  expect reason(Naming.of("JRE 8 Update 202", known)).ends_with(`ignored version "8 Update 202"`)
+}
+
 test "each name is under exactly one heading, with its machines counted once" (
   picks: List<(u8, u8, u8)>,
 ) {

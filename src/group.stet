@@ -64,7 +64,7 @@ fn section_of(member: Member) -> Section {
   match member.holding().counted.naming.outcome {
     :assigned(_) => :assigned
     :ambiguous(_) => :ambiguous
-    :unknown => :unknown
+    :unknown(_) => :unknown
   }
 }
 
@@ -75,7 +75,7 @@ fn label_of(member: Member, level: Level) -> Text {
     :publisher => match counted.naming.outcome {
       :assigned(spelling) => spelling.product.publisher
       :ambiguous(_) => "Unassigned: ambiguous"
-      :unknown => "Unassigned: unknown"
+      :unknown(_) => "Unassigned: unknown"
     }
     :product => counted.naming.subject_label()
     :version => counted.version_label()

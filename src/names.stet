@@ -23,6 +23,13 @@ pub fn Number.agrees_with(self, other: Number) -> Bool {
   start_alike(@parts, other.parts)
 }
 
+// A reason quotes all of "8 Update 202", so it mustn't say that that agrees with "8 Update 381".
+pub fn Number.agrees_in_full(self, other: Number) -> Bool {
+  claim if result { @agrees_with(other) }
+
+  start_alike(@parts + @update, other.parts + other.update)
+}
+
 fn start_alike(a: [Text], b: [Text]) -> Bool {
   shorter = min(a.size, b.size)
   a[..shorter] == b[..shorter]

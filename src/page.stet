@@ -40,7 +40,7 @@ pub fn Page.of_names(title: Str, take names: List<Folded>) -> Page {
   // Ambiguous names go before unknown ones, which are usually many more.
   names.sort_by(
     folded => (
-      folded.naming.outcome is :unknown,
+      folded.naming.outcome is :unknown(_),
       -folded.machines,
       text_search.fold(folded.naming.raw),
     )
