@@ -1,7 +1,8 @@
 # Notes
 
 ## Open questions
-None.
+- **Is the 7 of "Igor Pavlov 7-Zip" a number?** Only a name's first word is never noise, so here it
+  is one. If the product is listed as "7-Zip 23", that name is unknown unless it has a 23 too.
 
 ## Rules that must always hold
 1. Only a machine's latest inventory counts, in whatever order I load the files.

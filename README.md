@@ -55,8 +55,12 @@ Proved:
   machine doesn't hide it.
 - A name is assigned only if all its candidates are one product, and is ambiguous only if they
   aren't. Stripping noise and finding the candidates are only tested.
+- A name that has numbers is assigned to a numbered product only if one of them agrees, and is turned
+  away for its numbers only if none does. Finding the numbers in the raw name, the listed name and the
+  aliases that it matches is only tested.
 
 The rest is only tested. Every group's counts are compared with a slow model on generated
-inventories. The files, reasons, screens and keys have examples, and a script runs the built program
-on a million rows. Measured by hand, five million rows from 50,000 machines load in about 7 seconds
-and 1.2 GB.
+inventories. Generated Java updates are reported in each style, and generated names check when a
+reason says that numbers agree or differ. The files, reasons, screens and keys have examples, and a
+script runs the built program on a million rows. Measured by hand, five million rows from 50,000
+machines load in about 7 seconds and 1.2 GB.
