@@ -10,7 +10,7 @@ pub table Stage | label: Str {
 }
 
 // Zeros at the end are dropped, so that 2.1 and 2.1.0 are equal.
-type Numbers = List<Int> where it.last() != 0
+type Numbers = List<Int> where it.last() != 0 and it.all(number => number >= 0)
 
 // `build` holds the numbers that come after the main ones, as in "2.1 beta 3" or "2.1 SP3".
 pub data Version { numbers: Numbers, stage: Stage, build: Numbers }
@@ -20,7 +20,36 @@ pub type Rank = (List<Int>, Int, List<Int>)
 
 pub fn Version.rank(self) -> Rank { (@numbers, Int(@stage), @build) }
 
-pub fn Version.is_below(self, other: Version) -> Bool { @rank() < other.rank() }
+pub fn Version.is_below(self, other: Version) -> Bool {
+  // The main numbers decide, then the stage, and then the numbers after it.
+  claim result
+    == if @numbers != other.numbers {
+      are_lower(@numbers, other.numbers)
+    } else if @stage != other.stage {
+      (@stage, other.stage) is (:alpha, _) | (:beta, :candidate) | (_, :released)
+    } else {
+      are_lower(@build, other.build)
+    }
+
+  @rank() < other.rank()
+}
+
+// The first number that differs decides, and a missing one is zero.
+spec fn are_lower(a: [Int], b: [Int]) -> Bool {
+  any at in 0..max(a.size, b.size) {
+    number_at(a, at) < number_at(b, at)
+      and every earlier in 0..at { number_at(a, earlier) == number_at(b, earlier) }
+  }
+}
+
+spec fn number_at(numbers: [Int], at: Int) -> Int { numbers.get(at) else 0 }
+
+// Of two different versions exactly one is lower, and no three go round in a circle.
+pub proof fn versions_are_in_one_order(a: Version, b: Version, c: Version) {
+  claim (a == b) == (not a.is_below(b) and not b.is_below(a))
+  claim not (a.is_below(b) and b.is_below(a))
+  claim if a.is_below(b) and b.is_below(c) { a.is_below(c) }
+}
 
 pub fn Version.label(self) -> Text {
   var numbers: List<Int> = copy @numbers
