@@ -39,6 +39,8 @@ pub type Install {
 }
   claim (@standing is :behind) == is_too_old(@naming.outcome, @version)
   claim if @standing is :supported { @version is not none and @naming.outcome is :assigned(_) }
+  claim (@standing is :unreadable) == (@version is none and @naming.outcome is :assigned(_))
+  claim (@standing is :unassigned) == (@naming.outcome is not :assigned(_))
 
 pub spec fn is_too_old(outcome: Match, installed: Version?) -> Bool {
   outcome is :assigned(spelling)

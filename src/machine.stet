@@ -10,6 +10,13 @@ pub type Holding {
   // A newer copy never hides an older one, or one that can't be read.
   claim every other in @installs { Int(@counted.standing) <= Int(other.standing) }
   claim any other in @installs { identical(other, @counted) }
+  claim every other in @installs { other.naming.subject() == @counted.naming.subject() }
+  // No copy is older than the one that the machine counts under.
+  claim every other in @installs { not is_older(other.value, @counted.value) }
+
+spec fn is_older(a: Install, b: Install) -> Bool {
+  a.version is some(first) and b.version is some(second) and first.is_below(second)
+}
 
 pub fn Holding.standing(self) -> Standing { @counted.standing }
 
@@ -17,10 +24,14 @@ pub fn Holding.subject(self) -> Subject { @counted.naming.subject() }
 
 fn Holding.of(take installs: List<Frozen<Install>>) -> Holding {
   require not installs.is_empty()
+  proved require every one in installs { one.naming.subject() == installs[0].naming.subject() }
   claim identical(result.installs, old installs)
 
   var worst: Size = 0
   for at in 1..installs.size {
+    invariant every i in 0..at { not is_older(installs[i].value, installs[worst].value) }
+    invariant every i in 0..at { Int(installs[worst].standing) <= Int(installs[i].standing) }
+
     if is_worse(installs[at].value, installs[worst].value) { worst = at }
   }
 
@@ -54,8 +65,32 @@ pub fn Machine.new(name: Str, office: Str, date: Date, installs: [Frozen<Install
     }
   }
 
+  // Nor is any made up.
+  claim every holding in result.holdings {
+    every kept in holding.installs {
+      any one in installs { identical(kept, one) }
+    }
+  }
+
+  claim result.name == name and result.office == office and result.date == date
+
   by_subject = installs.group_by(one => one.naming.subject())
-  Machine { name, office, date, holdings: by_subject.map((_, copies) => Holding.of(copies)) }
+  holdings = by_subject.map((_, copies) => Holding.of(copies))
+  prove every _, copies in by_subject {
+    every kept in copies {
+      any one in installs { identical(kept, one) }
+    }
+  }
+
+  prove every at, holding in holdings {
+    identical(holding.installs, by_subject.entry_list()[at].value)
+  }
+
+  prove every holding in holdings {
+    any one in installs { identical(holding.counted, one) }
+  }
+
+  Machine { name, office, date, holdings }
 }
 
 pub fn Machine.is_flagged(self) -> Bool { @holdings.any(holding => holding.standing() is :behind) }

@@ -36,6 +36,7 @@ pub fn Version.is_below(self, other: Version) -> Bool {
 
 // The first number that differs decides, and a missing one is zero.
 spec fn are_lower(a: [Int], b: [Int]) -> Bool {
+  opaque
   any at in 0..max(a.size, b.size) {
     number_at(a, at) < number_at(b, at)
       and every earlier in 0..at { number_at(a, earlier) == number_at(b, earlier) }
