@@ -16,14 +16,68 @@ pub data Inventory {
   programs: List<Program> = [],
 }
 
-// The keys are the `name_key`s of the machines' names.
-pub type Fleet { pub readonly latest: Map<Text, Inventory> }
+// `rows` are all those that were ever recorded. Only proofs keep them.
+pub type Fleet {
+  pub readonly latest: Map<Text, Inventory>,
+  pub readonly rows: ProofOnly<List<Row>> = proof_only([]),
+}
+  // Each machine that reported has one inventory, which is its latest.
+  claim every row in @rows { @latest.has(key_of(row.machine)) }
+  claim every key, inventory in @latest { key == key_of(inventory.machine) }
+  claim every _, inventory in @latest { inventory.is_latest_in(@rows) }
 
-pub fn Fleet.new() -> Fleet { Fleet { latest: Map() } }
+pub fn key_of(machine: Str) -> Text { unicode.name_key(machine) }
+
+pub spec fn Row.is_from(self, machine: Str) -> Bool { key_of(@machine) == key_of(machine) }
+
+spec fn Row.is_in(self, inventory: Inventory) -> Bool {
+  @is_from(inventory.machine) and @date == inventory.date
+}
+
+// It has the machine's last date, and just the programs and offices of that date's rows.
+spec fn Inventory.is_latest_in(self, rows: [Row]) -> Bool {
+  (any row in rows { row.is_in(self) })
+    and (every row in rows {
+      if row.is_from(@machine) { row.date <= @date }
+    })
+    and (every row in rows {
+      if row.is_in(self) { @offices.has(row.office) }
+    })
+    and (every row in rows {
+      if row.is_in(self) and row.program is some(program) { @programs.has(program) }
+    })
+    and (every office in @offices {
+      any row in rows { row.is_in(self) and row.office == office }
+    })
+    and every program in @programs {
+      any row in rows { row.is_in(self) and row.program == program }
+    }
+}
+
+// The same rows, in any order and however often each is repeated, give the same inventories.
+pub proof fn order_of_rows_is_ignored(a: Fleet, b: Fleet, key: Text) {
+  require every row in a.rows { b.rows.has(row) }
+  require every row in b.rows { a.rows.has(row) }
+  claim a.latest.has(key) == b.latest.has(key)
+  claim if a.latest.get(key) is some(first) and b.latest.get(key) is some(second) {
+    first.date == second.date
+      and (every office: Text { first.offices.has(office) == second.offices.has(office) })
+      and every program: Program { first.programs.has(program) == second.programs.has(program) }
+  }
+}
+
+pub fn Fleet.new() -> Fleet {
+  claim result.rows.is_empty()
+
+  Fleet { latest: Map() }
+}
 
 pub fn Fleet.record(edit self, row: Row) {
-  edit inventory = @latest.get_or_insert_by(unicode.name_key(row.machine), () => started_by(row))
+  claim @rows == old @rows + [row]
+
+  edit inventory = @latest.get_or_insert_by(key_of(row.machine), () => started_by(row))
   inventory.update(row)
+  @rows = proof_only(@rows + [row])
 }
 
 fn started_by(row: Row) -> Inventory { Inventory { machine: row.machine, date: row.date } }

@@ -15,12 +15,12 @@ test "an inventory is read however the office's tools wrote it" {
     "\u{feff}Version; Name ;User;DATE;Office;Machine\r\n3,1; 火狐 ;ann;2026-03-02;Zürich;pc1\r\n;;;;;\r\n",
     "machine\toffice\tdate\tname\tversion\n\npc1\tZürich\t2026-03-02\t火狐\t3,1",
   )
-  expected = fleet_of([row("pc1", "Zürich", 2, "火狐", "3,1")])
-  expect fleet_in(text) == expected
+  expected = fleet_of([row("pc1", "Zürich", 2, "火狐", "3,1")]).latest
+  expect fleet_in(text).latest == expected
 
   var wide: List<u8> = [0xff, 0xfe]
   for char in text.trim_prefix("\u{feff}").chars { wide.put_le16(u16(Int(char))) }
-  expect fleet_in(wide) == expected
+  expect fleet_in(wide).latest == expected
 }
 
 test "a row with no name or version is an empty inventory" {
