@@ -5,12 +5,25 @@ import ./version { Version }
 
 // A raw name, and what became of it.
 pub type Naming { pub readonly raw: Text, pub readonly parts: Name, pub readonly outcome: Match }
+  claim is_split_from(@parts, @raw)
   // A name is never counted as a numbered product when it has numbers and none of them agrees.
   claim if @outcome is :assigned(spelling) { not is_other_release(@parts.numbers(), spelling) }
 
+spec fn is_split_from(parts: Name, raw: Str) -> Bool {
+  opaque
+  parts == Name.of(raw)
+}
+
 pub fn Naming.of(raw: Str, known: Catalog) -> Naming {
+  claim result.raw == raw and result.is_resolved_by(known)
+
   parts = Name.of(raw)
   Naming { raw, parts, outcome: known.resolve(parts) }
+}
+
+pub spec fn Naming.is_resolved_by(self, known: Catalog) -> Bool {
+  opaque
+  identical(@outcome, known.resolve(@parts))
 }
 
 // What a machine counts once for. An unassigned name stands for itself.
@@ -37,10 +50,16 @@ pub type Install {
   pub readonly version: Version?,
   pub readonly standing: Standing,
 }
+  claim is_read_from(@version, @written_version, @naming.parts)
   claim (@standing is :behind) == is_too_old(@naming.outcome, @version)
   claim if @standing is :supported { @version is not none and @naming.outcome is :assigned(_) }
   claim (@standing is :unreadable) == (@version is none and @naming.outcome is :assigned(_))
   claim (@standing is :unassigned) == (@naming.outcome is not :assigned(_))
+
+spec fn is_read_from(installed: Version?, written: Str, name: Name) -> Bool {
+  opaque
+  installed == Version.read(written, name.updates)
+}
 
 pub spec fn is_too_old(outcome: Match, installed: Version?) -> Bool {
   outcome is :assigned(spelling)
@@ -49,6 +68,8 @@ pub spec fn is_too_old(outcome: Match, installed: Version?) -> Bool {
 }
 
 pub fn Install.new(naming: Frozen<Naming>, written_version: Str) -> Install {
+  claim identical(result.naming, naming) and result.written_version == written_version
+
   installed = Version.read(written_version, naming.parts.updates)
   Install {
     naming,

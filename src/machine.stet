@@ -29,8 +29,15 @@ fn Holding.of(take installs: List<Frozen<Install>>) -> Holding {
 
   var worst: Size = 0
   for at in 1..installs.size {
-    invariant every i in 0..at { not is_older(installs[i].value, installs[worst].value) }
-    invariant every i in 0..at { Int(installs[worst].standing) <= Int(installs[i].standing) }
+    invariant every i in 0..at { not is_worse(installs[i].value, installs[worst].value) }
+
+    prove every i in 0..at {
+      if is_worse(installs[at].value, installs[worst].value) {
+        not is_worse(installs[i].value, installs[at].value)
+      }
+    } by {
+      worse_is_transitive(installs[i].value, installs[at].value, installs[worst].value)
+    }
 
     if is_worse(installs[at].value, installs[worst].value) { worst = at }
   }
@@ -38,7 +45,14 @@ fn Holding.of(take installs: List<Frozen<Install>>) -> Holding {
   Holding { counted: installs[worst], installs }
 }
 
+proof fn worse_is_transitive(a: Install, b: Install, c: Install) {
+  claim if is_worse(a, b) and is_worse(b, c) { is_worse(a, c) }
+}
+
 fn is_worse(a: Install, b: Install) -> Bool {
+  // Of two copies of one product, the older is the worse.
+  claim if a.naming.subject() == b.naming.subject() and is_older(a, b) { result }
+
   if a.standing != b.standing { return Int(a.standing) < Int(b.standing) }
   second = b.version else return false
   first = a.version else return true

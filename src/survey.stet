@@ -1,33 +1,70 @@
 // Judges every machine's latest inventory against the catalog.
 import unicode
 import ./catalog { Catalog }
-import ./fleet { Fleet, Program }
+import ./fleet { Fleet, Inventory, Program }
 import ./install { Install, Naming }
 import ./machine { Machine }
 
-pub data Survey { machines: List<Frozen<Machine>> }
+pub type Survey { pub readonly machines: List<Frozen<Machine>> }
+  // No machine is listed twice.
+  claim @machines.all_distinct(computer => fleet.key_of(computer.name))
 
 pub fn Survey.of(reported: Fleet, known: Catalog) -> Survey {
-  var seen = Seen {}, machines = List<Frozen<Machine>>()
-  for _, inventory in reported.latest {
-    installs = inventory.programs.map(program => seen.install_of(program, known))
-    office = seen.office_of(inventory.offices)
-    machines.push(Frozen.of(Machine.new(inventory.machine, office, inventory.date, installs)))
+  claim result.machines.size == reported.latest.size
+  claim every at, computer in result.machines {
+    shows(computer.value, reported.latest.entry_list()[at].value, known)
   }
+
+  var seen = Seen { known }, machines = List<Frozen<Machine>>()
+  for _, inventory in reported.latest { machines.push(Frozen.of(seen.machine_of(inventory))) }
 
   Survey { machines }
 }
 
+spec fn is_judged_from(one: Install, program: Program, known: Catalog) -> Bool {
+  one.naming.raw == program.name
+    and one.written_version == program.version
+    and one.naming.is_resolved_by(known)
+}
+
+// The machine has each of the inventory's programs, and no others.
+spec fn shows(computer: Machine, inventory: Inventory, known: Catalog) -> Bool {
+  computer.name == inventory.machine
+    and computer.date == inventory.date
+    and (every program in inventory.programs {
+      any holding in computer.holdings {
+        any one in holding.installs { is_judged_from(one.value, program, known) }
+      }
+    })
+    and every holding in computer.holdings {
+      every one in holding.installs {
+        any program in inventory.programs { is_judged_from(one.value, program, known) }
+      }
+    }
+}
+
 // Thousands of machines report the same program, so each is judged once and shared.
 type Seen {
+  known: read Catalog,
   namings: Map<Text, Frozen<Naming>> = Map(),
   installs: Map<Program, Frozen<Install>> = Map(),
   office_spellings: Map<Text, Text> = Map(),
 }
+  claim every raw, naming in @namings { naming.raw == raw and naming.is_resolved_by(@known) }
+  claim every program, one in @installs { is_judged_from(one.value, program, @known) }
 
-fn Seen.install_of(edit self, program: Program, known: Catalog) -> Frozen<Install> {
+fn Seen.machine_of(edit self, inventory: Inventory) -> Machine {
+  claim shows(result, inventory, @known)
+
+  installs = inventory.programs.map(program => @install_of(program))
+  Machine.new(inventory.machine, @office_of(inventory.offices), inventory.date, installs)
+}
+
+fn Seen.install_of(edit self, program: Program) -> Frozen<Install> {
+  claim is_judged_from(result.value, program, @known)
+
   if @installs.get(program) is some(found) { return found }
-  naming = @namings.get_or_insert_by(program.name, () => Frozen.of(Naming.of(program.name, known)))
+  naming = @namings.get_or_insert_by(program.name, () => Frozen.of(Naming.of(program.name, @known)))
   judged = Frozen.of(Install.new(naming, program.version))
   @installs[program] = judged
   judged
