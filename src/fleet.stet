@@ -22,13 +22,24 @@ pub type Fleet {
   pub readonly rows: ProofOnly<List<Row>> = proof_only([]),
 }
   // Each machine that reported has one inventory, which is its latest.
-  claim every row in @rows { @latest.has(key_of(row.machine)) }
-  claim every key, inventory in @latest { key == key_of(inventory.machine) }
+  claim every row in @rows {
+    key_of(row.machine) returns _ and @latest.has(key_of(row.machine))
+  }
+  claim every key, inventory in @latest {
+    key_of(inventory.machine) returns _ and key_of(inventory.machine) == key
+  }
   claim every _, inventory in @latest { inventory.is_latest_in(@rows) }
 
 pub fn key_of(machine: Str) -> Text { unicode.name_key(machine) }
 
 pub spec fn Row.is_from(self, machine: Str) -> Bool { key_of(@machine) == key_of(machine) }
+
+// No row from the same machine has a later date.
+pub spec fn Row.is_latest_of(self, machine: Str, rows: [Row]) -> Bool {
+  @is_from(machine) and every other in rows {
+    if other.is_from(machine) { other.date <= @date }
+  }
+}
 
 spec fn Row.is_in(self, inventory: Inventory) -> Bool {
   @is_from(inventory.machine) and @date == inventory.date

@@ -1,13 +1,17 @@
 // Judges every machine's latest inventory against the catalog.
 import unicode
 import ./catalog { Catalog }
-import ./fleet { Fleet, Inventory, Program }
-import ./install { Install, Naming }
+import ./fleet { Fleet, Inventory, Program, Row, key_of }
+import ./install { Install, Naming, is_too_old }
 import ./machine { Machine }
+import ./names { Name }
+import ./version { Version }
+
+part proofs/survey
 
 pub type Survey { pub readonly machines: List<Frozen<Machine>> }
   // No machine is listed twice.
-  claim @machines.all_distinct(computer => fleet.key_of(computer.name))
+  claim @machines.all_distinct(computer => key_of(computer.name))
 
 pub fn Survey.of(reported: Fleet, known: Catalog) -> Survey {
   claim result.machines.size == reported.latest.size
@@ -15,10 +19,44 @@ pub fn Survey.of(reported: Fleet, known: Catalog) -> Survey {
     shows(computer.value, reported.latest.entry_list()[at].value, known)
   }
 
+  // Each machine that reported is listed.
+  claim every row in reported.rows {
+    any computer in result.machines { row.is_from(computer.name) }
+  }
+
+  // It's flagged exactly if one of its latest rows has a version below the supported one.
+  claim every computer in result.machines {
+    computer.is_flagged() == reports_old_version(computer.name, reported.rows, known)
+  }
+
   var seen = Seen { known }, machines = List<Frozen<Machine>>()
   for _, inventory in reported.latest { machines.push(Frozen.of(seen.machine_of(inventory))) }
 
+  prove every at, entry in reported.latest.entry_list() { machines[at].name == entry.value.machine }
+  prove every row in reported.rows {
+    any entry in reported.latest.entry_list() { row.is_from(entry.value.machine) }
+  }
+
+  prove every at, computer in machines {
+    computer.is_flagged() == reports_old_version(computer.name, reported.rows, known)
+  } by {
+    flag_follows_rows(computer.value, reported, at, known)
+  }
+
   Survey { machines }
+}
+
+spec fn reports_old_version(name: Str, rows: [Row], known: Catalog) -> Bool {
+  opaque
+  any row in rows {
+    row.is_latest_of(name, rows) and row.program is some(program) and is_old(program, known)
+  }
+}
+
+spec fn is_old(program: Program, known: Catalog) -> Bool {
+  opaque
+  name = Name.of(program.name)
+  is_too_old(known.resolve(name), Version.read(program.version, name.updates))
 }
 
 spec fn is_judged_from(one: Install, program: Program, known: Catalog) -> Bool {

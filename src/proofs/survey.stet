@@ -1,0 +1,29 @@
+// Why a machine's flag follows from the rows that were loaded.
+part of survey
+
+proof fn standing_follows_program(one: Install, program: Program, known: Catalog) {
+  claim if is_judged_from(one, program, known) {
+    (one.standing is :behind) == is_old(program, known)
+  }
+}
+
+proof fn flag_follows_programs(computer: Machine, inventory: Inventory, known: Catalog) {
+  require shows(computer, inventory, known)
+  claim computer.is_flagged() == any program in inventory.programs { is_old(program, known) }
+
+  prove every one: Install {
+    every program in inventory.programs {
+      if is_judged_from(one, program, known) { (one.standing is :behind) == is_old(program, known) }
+    }
+  } by {
+    standing_follows_program(one, program, known)
+  }
+}
+
+proof fn flag_follows_rows(computer: Machine, reported: Fleet, at: Int, known: Catalog) {
+  require 0 <= at < reported.latest.size
+  require shows(computer, reported.latest.entry_list()[at].value, known)
+  claim computer.is_flagged() == reports_old_version(computer.name, reported.rows, known)
+
+  flag_follows_programs(computer, reported.latest.entry_list()[at].value, known)
+}
