@@ -33,6 +33,40 @@ pub type Group {
   pub readonly members: List<Member>,
   pub readonly tally: Tally,
 }
+  // Each machine counts once, however many of the members are its own.
+  claim @level is :company or @tally.machines == machine_names(@members).size
+  claim @tally.behind == count_behind(@members)
+  claim @tally.unreadable == count_unreadable(@members)
+
+spec fn machine_names(members: [Member]) -> [Text] {
+  claim result.all_distinct(name => name)
+  claim every member in members { result.has(member.machine.name) }
+  claim every name in result {
+    any member in members { member.machine.name == name }
+  }
+
+  last = members.last() else return []
+  earlier = machine_names(members[..members.size - 1])
+  if earlier.has(last.machine.name) { earlier } else { earlier + [last.machine.name] }
+}
+
+spec fn has_standing(members: [Member], name: Text, standing: Standing) -> Bool {
+  any member in members {
+    member.machine.name == name and member.holding().standing() == standing
+  }
+}
+
+spec fn count_behind(members: [Member]) -> Int {
+  opaque
+  machine_names(members).count(name => has_standing(members, name, :behind))
+}
+
+spec fn count_unreadable(members: [Member]) -> Int {
+  opaque
+  machine_names(members).count(
+    name => has_standing(members, name, :unreadable) and not has_standing(members, name, :behind)
+  )
+}
 
 pub fn Group.company(surveyed: Survey) -> Group {
   var members = List<Member>()
@@ -85,11 +119,31 @@ fn label_of(member: Member, level: Level) -> Text {
 }
 
 fn tally_of(members: [Member]) -> Tally {
+  claim result.machines == machine_names(members).size
+  claim result.behind == count_behind(members)
+  claim result.unreadable == count_unreadable(members)
+
   var worst = Map<Text, Standing>()
-  for member in members {
+  for at, member in members {
+    invariant worst.entry_list().map(entry => entry.key) == machine_names(members[..at])
+    invariant every name, standing in worst { has_standing(members, name, standing) }
+    invariant every done in members[..at] {
+      worst.get(done.machine.name) is some(standing)
+        and Int(standing) <= Int(done.holding().standing())
+    }
+
     standing = member.holding().standing()
     edit so_far = worst.get_or_insert(member.machine.name, standing)
     if Int(standing) < Int(so_far) { so_far = standing }
+  }
+
+  prove every name, standing in worst {
+    (standing is :behind) == has_standing(members, name, :behind)
+  }
+
+  prove every name, standing in worst {
+    (standing is :unreadable)
+      == (has_standing(members, name, :unreadable) and not has_standing(members, name, :behind))
   }
 
   Tally {
