@@ -80,14 +80,70 @@ pub fn Group.company(surveyed: Survey) -> Group {
 }
 
 pub fn Group.children(self) -> List<Frozen<Group>> {
+  claim result.all_distinct(child => (child.section, child.label))
+  claim every child in result {
+    Int(child.level) == Int(@level) + 1 and not child.members.is_empty()
+  }
+
+  // Each child has just the members that belong under its heading, and no member is left out.
+  claim every child in result {
+    identical(
+      child.members,
+      @members.filter(member => member.belongs_under(child.level, child.section, child.label)),
+    )
+  }
+
+  claim @level is :machine or every member in @members {
+    any child in result {
+      member.belongs_under(child.level, child.section, child.label)
+    }
+  }
+
   level = @level.below() else return []
   var children = List<Frozen<Group>>()
   by_heading = @members.group_by(member => (section_of(member), label_of(member, level)))
   for (section, label), members in take by_heading {
+    invariant every child in children {
+      identical(
+        child.members,
+        @members.filter(member => member.belongs_under(child.level, child.section, child.label)),
+      )
+    }
+
+    prove every member in @members {
+      member.belongs_under(level, section, label)
+        == ((section_of(member), label_of(member, level)) == (section, label))
+    }
+
+    prove identical(
+      members,
+      @members.filter(member => (section_of(member), label_of(member, level)) == (section, label)),
+    )
+    prove identical(members, @members.filter(member => member.belongs_under(level, section, label)))
     children.push(Frozen.of(Group { level, section, label, tally: tally_of(members), members }))
   }
 
   children
+}
+
+spec fn Member.belongs_under(self, level: Level, section: Section, label: Text) -> Bool {
+  counted = @holding().counted
+  is_named_so = match counted.naming.outcome {
+    :assigned(spelling) => section is :assigned
+      and (level is not :publisher or label == spelling.product.publisher)
+      and (level is not :product or label == spelling.product.name)
+    :ambiguous(_) => section is :ambiguous
+      and (level is not :publisher or label == "Unassigned: ambiguous")
+      and (level is not :product or label == counted.naming.raw)
+    :unknown(_) => section is :unknown
+      and (level is not :publisher or label == "Unassigned: unknown")
+      and (level is not :product or label == counted.naming.raw)
+  }
+
+  is_named_so
+    and (level is not :version or label == counted.version_label())
+    and (level is not :office or label == @machine.office)
+    and (level is not :machine or label == @machine.name)
 }
 
 // One of the installs that the group is counted by. They all agree on what's at the group's level
