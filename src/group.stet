@@ -4,6 +4,8 @@ import ./install { Install, Standing }
 import ./machine { Holding, Machine }
 import ./survey { Survey }
 
+part proofs/group
+
 pub table Level | title: Str {
   company       | "Company"
   publisher     | "Publisher"
@@ -69,14 +71,40 @@ spec fn count_unreadable(members: [Member]) -> Int {
 }
 
 pub fn Group.company(surveyed: Survey) -> Group {
+  claim result.level is :company and are_holdings_of(result.members, surveyed.machines)
+
+  // These are the totals at the top of the screen.
+  claim result.tally.machines == surveyed.machines.size
+  claim result.tally.behind == surveyed.machines.count(computer => computer.is_flagged())
+  claim result.tally.unreadable
+    == surveyed.machines.count(computer => is_only_unreadable(computer.value))
+
   var members = List<Member>()
   for computer in surveyed.machines {
     for at in 0..computer.holdings.size { members.push(Member { machine: computer, at }) }
   }
 
+  proof counts_follow_machines(members, surveyed)
+
   // A machine with nothing installed is in no other group.
   tally = Tally { ..tally_of(members), machines: surveyed.machines.size }
   Group { level: :company, section: :assigned, label: "All software", tally, members }
+}
+
+spec fn are_holdings_of(members: [Member], machines: [Frozen<Machine>]) -> Bool {
+  (every member in members {
+    any computer in machines { identical(member.machine, computer) }
+  })
+    and every computer in machines {
+      every at in 0..computer.holdings.size {
+        any member in members { identical(member.machine, computer) and member.at == at }
+      }
+    }
+}
+
+spec fn is_only_unreadable(computer: Machine) -> Bool {
+  not computer.is_flagged()
+    and any holding in computer.holdings { holding.standing() is :unreadable }
 }
 
 pub fn Group.children(self) -> List<Frozen<Group>> {
