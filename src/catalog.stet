@@ -1,6 +1,6 @@
 // The products that the analyst knows, their aliases, and the rule that gives a name its product.
 import unicode
-import ./names { Name, Number }
+import ./names { Name, Number, key_in, numbers_in, qualifiers_in }
 import ./version { Version }
 
 pub data Product { publisher: Text, name: Text, oldest_supported: Version }
@@ -11,13 +11,20 @@ pub type Origin = product_name | alias
 
 // One way to write a product's name. `releases` are the numbers in the product's listed name, and
 // then an alias's own. It's empty if the listed name has none, since that product is every release.
-pub data Spelling {
-  product: Frozen<Product>,
-  text: Text,
-  origin: Origin,
-  qualifiers: Set<Text>,
-  releases: List<Number>,
+pub type Spelling {
+  pub readonly product: Frozen<Product>,
+  pub readonly text: Text,
+  pub readonly origin: Origin,
+  pub readonly qualifiers: Set<Text>,
+  pub readonly releases: List<Number>,
 }
+  claim @qualifiers == qualifiers_in(@text)
+  claim @releases
+    == if @origin is :alias and numbers_in(@product.name).size > 0 {
+      numbers_in(@product.name) + numbers_in(@text)
+    } else {
+      numbers_in(@product.name)
+    }
 
 pub spec fn is_other_release(numbers: [Number], spelling: Spelling) -> Bool {
   numbers.size > 0 and spelling.releases.size > 0 and every number in numbers {
@@ -34,12 +41,14 @@ pub table Refusal  | message: Str {
   no_words         | "the name has no letters or digits"
 }
 
-// `spellings` are filed under their names' keys.
 pub type Catalog {
   publishers: Map<Text, Text>,
   products: Map<(Text, Text), Frozen<Product>>,
   spellings: Map<Text, List<Spelling>>,
 }
+  claim every key, similar in @spellings {
+    similar.size > 0 and every spelling in similar { key_in(spelling.text) == key }
+  }
 
 pub fn Catalog.new() -> Catalog {
   Catalog { publishers: Map(), products: Map(), spellings: Map() }
@@ -82,6 +91,8 @@ fn Spelling.repeats(self, earlier: Spelling) -> Bool {
 }
 
 pub fn Catalog.resolve(self, name: Name) -> Match {
+  claim if result is :assigned(chosen) { key_in(chosen.text) == name.key }
+
   similar = @spellings.get(name.key) else return :unknown(none)
   outcome = decide(contenders(similar, name.qualifiers()))
 

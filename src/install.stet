@@ -1,6 +1,6 @@
 // One reported program, judged against the catalog.
 import ./catalog { Catalog, Match, Product, is_other_release }
-import ./names { Name }
+import ./names { Name, key_in, numbers_in }
 import ./version { Version }
 
 // A raw name, and what became of it.
@@ -8,6 +8,21 @@ pub type Naming { pub readonly raw: Text, pub readonly parts: Name, pub readonly
   claim is_split_from(@parts, @raw)
   // A name is never counted as a numbered product when it has numbers and none of them agrees.
   claim if @outcome is :assigned(spelling) { not is_other_release(@parts.numbers(), spelling) }
+  // The same, from the texts alone. An alias only lends its numbers to a name that matches it.
+  claim if @outcome is :assigned(spelling) { key_in(spelling.text) == key_in(@raw) }
+  claim if @outcome is :assigned(spelling) {
+    numbers_in(@raw).is_empty()
+      or numbers_in(spelling.product.name).is_empty()
+      or share_a_number(@raw, spelling.product.name)
+      or (spelling.origin is :alias and share_a_number(@raw, spelling.text))
+  }
+
+spec fn share_a_number(a: Str, b: Str) -> Bool {
+  opaque
+  any number in numbers_in(a) {
+    any other in numbers_in(b) { number.agrees_with(other) }
+  }
+}
 
 spec fn is_split_from(parts: Name, raw: Str) -> Bool {
   opaque

@@ -39,6 +39,22 @@ pub fn Name.numbers(self) -> List<Number> { @noise.filter_map(piece => piece.num
 
 pub fn Name.qualifiers(self) -> Set<Text> { Set.of(@noise.flat_map(piece => piece.qualifiers)) }
 
+// What a raw name is split into, for claims. The splitting itself is only tested.
+pub spec fn key_in(raw: Str) -> Text {
+  opaque
+  Name.of(raw).key
+}
+
+pub spec fn numbers_in(raw: Str) -> List<Number> {
+  opaque
+  Name.of(raw).numbers()
+}
+
+pub spec fn qualifiers_in(raw: Str) -> Set<Text> {
+  opaque
+  Name.of(raw).qualifiers()
+}
+
 pub fn Name.of(raw: Str) -> Name {
   text = without_decoration(raw)
   words = split_words(text)
