@@ -3,6 +3,8 @@ import unicode
 import ./names { Name, Number, key_in, numbers_in, qualifiers_in }
 import ./version { Version }
 
+part proofs/catalog
+
 pub data Product { publisher: Text, name: Text, oldest_supported: Version }
 
 pub fn Product.full_name(self) -> Text { "{@name} ({@publisher})" }
@@ -92,6 +94,33 @@ fn Spelling.repeats(self, earlier: Spelling) -> Bool {
 
 pub fn Catalog.resolve(self, name: Name) -> Match {
   claim if result is :assigned(chosen) { key_in(chosen.text) == name.key }
+  spec matching = @spellings.get(name.key) else []
+  spec qualifiers = name.qualifiers()
+
+  // Nothing matches a name only if no spelling has its key.
+  claim (result is :unknown(none)) == not @spellings.has(name.key)
+
+  // A product only gets a name if one of its own spellings beats each of the other products'.
+  claim if result is :assigned(chosen) {
+    beats_other_products(chosen.product, matching, qualifiers)
+  }
+
+  // A name is held back exactly if two products have spellings that nothing beats.
+  claim (result is :ambiguous(_)) == is_contested(matching, qualifiers)
+
+  // If it's a product's spelling, down to its editions and numbers, no other product gets it.
+  claim if result is :assigned(chosen) {
+    every spelling in matching {
+      if spelling.qualifiers == qualifiers { spelling.product == chosen.product }
+    }
+  }
+
+  // It's turned away for its numbers only if they fit none of that product's spellings.
+  claim if result is :unknown(some(product)) {
+    beats_other_products(product, matching, qualifiers) and every spelling in matching {
+      if spelling.product == product { is_other_release(name.numbers(), spelling) }
+    }
+  }
 
   similar = @spellings.get(name.key) else return :unknown(none)
   outcome = decide(contenders(similar, name.qualifiers()))
@@ -101,6 +130,45 @@ pub fn Catalog.resolve(self, name: Name) -> Match {
     check_release(chosen, similar, name.numbers())
   } else {
     outcome
+  }
+}
+
+// The name has every edition and number of this spelling, and none that only `other` explains.
+spec fn Spelling.fits_better(self, other: Spelling, qualifiers: Set<Text>) -> Bool {
+  opaque
+
+  claim if other.qualifiers == qualifiers { not result }
+
+  @qualifiers != other.qualifiers
+    and (every one in @qualifiers { qualifiers.has(one) })
+    and every one in other.qualifiers {
+      if qualifiers.has(one) { @qualifiers.has(one) }
+    }
+}
+
+spec fn Spelling.is_contender(self, similar: [Spelling], qualifiers: Set<Text>) -> Bool {
+  every rival in similar { not rival.fits_better(self, qualifiers) }
+}
+
+spec fn beats_other_products(
+  product: Frozen<Product>,
+  similar: [Spelling],
+  qualifiers: Set<Text>,
+) -> Bool {
+  every rival in similar {
+    rival.product == product or any own in similar {
+      own.product == product and own.fits_better(rival, qualifiers)
+    }
+  }
+}
+
+spec fn is_contested(similar: [Spelling], qualifiers: Set<Text>) -> Bool {
+  any a in similar {
+    any b in similar {
+      a.product != b.product
+        and a.is_contender(similar, qualifiers)
+        and b.is_contender(similar, qualifiers)
+    }
   }
 }
 
@@ -131,13 +199,40 @@ fn Spelling.admits(self, numbers: [Number]) -> Bool {
 // spelling drops out if the name has all the qualifiers of a different one, and has none that only
 // this one would explain.
 fn contenders(similar: [Spelling], qualifiers: Set<Text>) -> List<Spelling> {
+  claim every kept in result {
+    kept.is_contender(similar, qualifiers) and any spelling in similar { identical(spelling, kept) }
+  }
+
+  claim every spelling in similar {
+    if spelling.is_contender(similar, qualifiers) {
+      any kept in result { identical(spelling, kept) }
+    }
+  }
+
+  // Whatever drops out is beaten by one that stays.
+  claim every spelling in similar {
+    spelling.is_contender(similar, qualifiers)
+      or any best in result { best.fits_better(spelling, qualifiers) }
+  } by {
+    contender_beats_the_rest(similar, qualifiers, spelling)
+  }
+
   fitting = similar.filter(spelling => qualifiers.has_all(spelling.qualifiers))
-  similar.filter(spelling => {
-    explained = spelling.qualifiers.intersection(qualifiers)
-    not fitting.any(
-      rival => rival.qualifiers != spelling.qualifiers and rival.qualifiers.has_all(explained)
-    )
-  })
+  prove every spelling in similar {
+    spelling.is_contender(fitting, qualifiers) == spelling.is_contender(similar, qualifiers)
+  }
+
+  similar.filter(spelling => not is_beaten(spelling, fitting, qualifiers))
+}
+
+fn is_beaten(spelling: Spelling, fitting: [Spelling], qualifiers: Set<Text>) -> Bool {
+  proved require every rival in fitting { qualifiers.has_all(rival.qualifiers) }
+  claim result == not spelling.is_contender(fitting, qualifiers)
+
+  explained = spelling.qualifiers.intersection(qualifiers)
+  fitting.any(
+    rival => rival.qualifiers != spelling.qualifiers and rival.qualifiers.has_all(explained)
+  )
 }
 
 fn decide(candidates: [Spelling]) -> Match {

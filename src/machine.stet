@@ -104,6 +104,12 @@ pub fn Machine.new(name: Str, office: Str, date: Date, installs: [Frozen<Install
     any one in installs { identical(holding.counted, one) }
   }
 
+  prove every at, holding in holdings { holding.subject() == by_subject.entry_list()[at].key }
+  prove every one in installs {
+    by_subject.get(one.naming.subject()) is some(copies)
+      and any kept in copies { identical(kept, one) }
+  }
+
   Machine { name, office, date, holdings }
 }
 

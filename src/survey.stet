@@ -60,6 +60,7 @@ spec fn is_old(program: Program, known: Catalog) -> Bool {
 }
 
 spec fn is_judged_from(one: Install, program: Program, known: Catalog) -> Bool {
+  opaque
   one.naming.raw == program.name
     and one.written_version == program.version
     and one.naming.is_resolved_by(known)
@@ -95,6 +96,7 @@ fn Seen.machine_of(edit self, inventory: Inventory) -> Machine {
   claim shows(result, inventory, @known)
 
   installs = inventory.programs.map(program => @install_of(program))
+  prove every at, one in installs { is_judged_from(one.value, inventory.programs[at], @known) }
   Machine.new(inventory.machine, @office_of(inventory.offices), inventory.date, installs)
 }
 
