@@ -51,6 +51,25 @@ pub type Catalog {
   claim every key, similar in @spellings {
     similar.size > 0 and every spelling in similar { key_in(spelling.text) == key }
   }
+  // A later product or alias never displaces an earlier one, which could hide an ambiguity.
+  claim every method { keeps_spellings(old @spellings, @spellings) }
+
+spec fn keeps_spellings(
+  before: Map<Text, List<Spelling>>,
+  after: Map<Text, List<Spelling>>,
+) -> Bool {
+  every key, earlier in before {
+    after.get(key) is some(later)
+      and earlier.size <= later.size
+      and identical(later[..earlier.size], earlier)
+  }
+}
+
+spec fn Catalog.knows(self, text: Str, product: Frozen<Product>) -> Bool {
+  @spellings.get(key_in(text)) is some(similar) and any spelling in similar {
+    spelling.product == product and spelling.qualifiers == qualifiers_in(text)
+  }
+}
 
 pub fn Catalog.new() -> Catalog {
   Catalog { publishers: Map(), products: Map(), spellings: Map() }
@@ -58,6 +77,13 @@ pub fn Catalog.new() -> Catalog {
 
 // A product is known by its own name, with or without its publisher's in front.
 pub fn Catalog.add_product(edit self, take listed: Product) {
+  claim if succeeds {
+    @products.get(product_key(old listed.publisher, old listed.name)) is some(added)
+      and added.name == old listed.name
+      and added.oldest_supported == old listed.oldest_supported
+      and @knows(added.name, added)
+  }
+
   key = product_key(listed.publisher, listed.name)
   if @products.has(key) { fail Refusal.repeated_product }
   listed.publisher = @publishers.get_or_insert(key.0, listed.publisher)
@@ -68,6 +94,10 @@ pub fn Catalog.add_product(edit self, take listed: Product) {
 }
 
 pub fn Catalog.add_alias(edit self, alias: Str, publisher: Str, name: Str) {
+  claim if succeeds {
+    @products.get(product_key(publisher, name)) is some(named) and @knows(alias, named)
+  }
+
   product = @products.get(product_key(publisher, name)) else fail Refusal.unlisted_product
   @add_spelling(product, alias, :alias)
 }
@@ -77,6 +107,8 @@ fn product_key(publisher: Str, name: Str) -> (Text, Text) {
 }
 
 fn Catalog.add_spelling(edit self, product: Frozen<Product>, text: Str, origin: Origin) {
+  claim if succeeds { @knows(text, product) }
+
   name = Name.of(text)
   if name.key.is_empty() { fail Refusal.no_words }
   var releases = Name.of(product.name).numbers()

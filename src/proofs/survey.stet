@@ -25,5 +25,21 @@ proof fn flag_follows_rows(computer: Machine, reported: Fleet, at: Int, known: C
   require shows(computer, reported.latest.entry_list()[at].value, known)
   claim computer.is_flagged() == reports_old_version(computer.name, reported.rows, known)
 
-  flag_follows_programs(computer, reported.latest.entry_list()[at].value, known)
+  inventory = reported.latest.entry_list()[at].value
+  flag_follows_programs(computer, inventory, known)
+
+  // The latest rows are those of the inventory's date.
+  prove every row in reported.rows {
+    row.is_latest_of(computer.name, reported.rows)
+      == (row.is_from(inventory.machine) and row.date == inventory.date)
+  }
+
+  // So each of its programs comes from one of them.
+  prove every program in inventory.programs {
+    any row in reported.rows {
+      row.is_latest_of(computer.name, reported.rows)
+        and row.program is some(own)
+        and identical(own, program)
+    }
+  }
 }
