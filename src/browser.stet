@@ -24,6 +24,18 @@ pub type Browser {
 }
 
 pub fn Browser.new(surveyed: Survey) -> Browser {
+  claim result.summary.tally == Group.company(surveyed).tally
+
+  // Each unassigned name on any machine is in the list of them.
+  claim every computer in surveyed.machines {
+    every holding in computer.holdings {
+      every one in holding.installs {
+        one.naming.outcome is :assigned(_)
+          or any folded in result.summary.unassigned.value { folded.naming.raw == one.naming.raw }
+      }
+    }
+  }
+
   company = Group.company(surveyed)
   unassigned =
     folding.names_in(company.members.filter(member => member.holding().standing() is :unassigned))

@@ -1,17 +1,37 @@
 // The raw names that were folded into a group, and the reason for each.
 import ./catalog { Spelling }
 import ./group { Member }
-import ./install { Naming }
+import ./install { Install, Naming }
 import ./names { Name, Noise }
 
 // `versions` are as the machines wrote them.
 pub data Folded { naming: Frozen<Naming>, machines: Int = 0, versions: Set<Text> = Set() }
 
 pub fn names_in(members: [Member]) -> List<Folded> {
+  claim result.all_distinct(folded => folded.naming.raw)
+
+  // Every name in the group is listed, with each version that it was reported at.
+  claim every member in members {
+    every one in member.holding().installs {
+      any folded in result {
+        folded.naming.raw == one.naming.raw and folded.versions.has(one.written_version)
+      }
+    }
+  }
+
+  // No other name is.
+  claim every folded in result { is_named_in(members, folded.naming) }
+
   var found = Map<Text, Folded>()
-  for member in members {
+  for index, member in members {
+    invariant is_filed_by_name(found, members)
+    invariant every done in members[..index] { has_all(found, done.holding().installs) }
+
     installs = member.holding().installs
     for at, one in installs {
+      invariant is_filed_by_name(found, members) and has_all(found, installs[..at])
+      invariant every done in members[..index] { has_all(found, done.holding().installs) }
+
       raw = one.naming.raw
       edit folded = found.get_or_insert_by(raw, () => Folded { naming: one.naming })
       folded.versions.add(one.written_version)
@@ -20,6 +40,24 @@ pub fn names_in(members: [Member]) -> List<Folded> {
   }
 
   found.values()
+}
+
+spec fn is_named_in(members: [Member], naming: Frozen<Naming>) -> Bool {
+  any member in members {
+    any one in member.holding().installs { identical(one.naming, naming) }
+  }
+}
+
+spec fn is_filed_by_name(found: Map<Text, Folded>, members: [Member]) -> Bool {
+  every raw, folded in found {
+    folded.naming.raw == raw and is_named_in(members, folded.naming)
+  }
+}
+
+spec fn has_all(found: Map<Text, Folded>, installs: [Frozen<Install>]) -> Bool {
+  every one in installs {
+    found.get(one.naming.raw) is some(folded) and folded.versions.has(one.written_version)
+  }
 }
 
 // Says what the name matched, and then what was set aside to get there.

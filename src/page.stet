@@ -24,6 +24,8 @@ fn Page.new(title: Str, take rows: Rows, caption: Text? = none) -> Page {
 }
 
 pub fn Page.below(parent: Group) -> Page {
+  claim result.rows.value is :groups(shown) and is_permutation(shown, parent.children())
+
   var children = parent.children()
   if parent.level is :product {
     children.sort_with((a, b) => is_older(a.value, b.value))
@@ -37,6 +39,8 @@ pub fn Page.below(parent: Group) -> Page {
 }
 
 pub fn Page.of_names(title: Str, take names: List<Folded>) -> Page {
+  claim result.rows.value is :names(shown) and is_permutation(shown, old names)
+
   // Ambiguous names go before unknown ones, which are usually many more.
   names.sort_by(
     folded => (
@@ -50,6 +54,9 @@ pub fn Page.of_names(title: Str, take names: List<Folded>) -> Page {
 
 // The machine's whole latest inventory, and not just the product that led to it.
 pub fn Page.of_machine(computer: Machine) -> Page {
+  claim result.rows.value is :installs(shown)
+    and is_permutation(shown, computer.holdings.flat_map(holding => holding.installs))
+
   var installs = computer.holdings.flat_map(holding => holding.installs)
   installs.sort_by(one => (Int(one.standing), text_search.fold(one.naming.subject_label())))
   flag = if computer.is_flagged() { "flagged" } else { "not flagged" }
