@@ -44,7 +44,8 @@
   both sides. Nothing is matched by likeness or by a part, so a misspelling needs an alias.
 - If a name matches two products, an edition or a number in it can decide, as "Acrobat
   Professionnel" does between Acrobat and Acrobat Pro. A language or an architecture never decides,
-  and a product's own name doesn't outrank another's alias.
+  and a product's own name doesn't outrank another's alias. Leading zeros never decide, so 2.4 and
+  2.04 are one number. A suffix does only if a product or an alias has it, as in "1.1a".
 - If a name would go to a product whose listed name has a number, and it has numbers too, one has to
   agree with one in the listed name, or in an alias of that product that it matches. Otherwise it's
   unknown, and its reason names the product and says that the numbers differ. This never settles an

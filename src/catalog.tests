@@ -115,6 +115,44 @@ test "an ambiguous name stays so, whichever numbers differ" {
   expect catalog_of(["Python", "Python 3.12"]).outcome("Python 3.11") == "Python or Python 3.12"
 }
 
+// A release of Draw, from few enough that several products often match one name.
+type Part = Int where 1 <= it <= 2
+type Parts = List<Part> where it.size <= 2
+data Release { is_pro: Bool, parts: Parts }
+type Releases = List<Release> where it.size <= 5
+
+fn Release.raw(self, zeros: Str = "", suffix: Str = "") -> Text {
+  number = @parts.map(part => "{zeros}{part}").join(".")
+  edition = if @is_pro { " Pro" } else { "" }
+
+  // A suffix on a lone number makes it a word, as in "3D".
+  "Draw{edition} {number}{if @parts.size > 1 { suffix } else { "" }}"
+}
+
+test "how a number is written never changes which product gets a name" (
+  listed: Releases,
+  reported: Release,
+) {
+  catalog = catalog_of(Set.of(listed.map(release => release.raw())).keys().map(name => name[..]))
+  plain = catalog.outcome(reported.raw())
+  if listed.has(reported) { expect plain == reported.raw() }
+  expect catalog.outcome(reported.raw(zeros: "0")) == plain
+  expect catalog.outcome(reported.raw(suffix: "lts")) == plain
+}
+
+test "a leading zero or a suffix doesn't send a release to a broader product" {
+  catalog = catalog_of(["Draw", "Draw 07", "Firefox 115", "Firefox 115.3"])
+  expect catalog.outcome("Draw 7") == "Draw 07"
+  expect catalog.outcome("Firefox 115.3esr") == "Firefox 115.3"
+}
+
+test "a suffix can tell two products apart, but a leading zero can't" {
+  catalog = catalog_of(["Draw 1.1", "Draw 1.1a", "Draw 2.4", "Draw 2.04"])
+  expect catalog.outcome("Draw 1.1") == "Draw 1.1"
+  expect catalog.outcome("Draw 1.01a") == "Draw 1.1a"
+  expect catalog.outcome("Draw 2.4") == "Draw 2.4 or Draw 2.04"
+}
+
 test "mistakes in the lists are refused" {
   var catalog = small_catalog()
   expect catalog.add_product(product("mozilla", "FIREFOX", "1")) fails :repeated_product

@@ -195,9 +195,11 @@ fn has_number_at(words: [Word], at: Int) -> Bool {
 }
 
 // Gives 3, 3.12 and 3.12.1 for 3.12.1, so that an alias such as "Python 3" covers its releases.
-fn leading_parts(number: Str) -> List<Text> {
-  parts = unicode.split_where(number.trim_prefix("v"), is_between_parts)
-  List.filled_by(parts.size, last => parts[..=last].join("."))
+// 115.3esr has 115.3 as well as 115.3esr.
+fn leading_parts(word: Str) -> List<Text> {
+  [numeric_parts(word), split_parts(word.trim_prefix("v"))].flat_map(
+    parts => List.filled_by(parts.size, last => parts[..=last].join("."))
+  )
 }
 
 // Gives 22 and 4 for v22.04lts.
@@ -206,12 +208,16 @@ fn numeric_parts(word: Str) -> List<Text> {
     word.trim_prefix("v"),
     char => char.is_digit() or is_between_parts(char),
   )
-  unicode.split_where(number, is_between_parts)
-    .filter(digits => not digits.is_empty())
-    .map(digits => without_leading_zeros(digits))
+  split_parts(number)
 }
 
-fn without_leading_zeros(digits: Str) -> Text { digits[digits.skip(0, "0")..] }
+fn split_parts(number: Str) -> List<Text> {
+  unicode.split_where(number, is_between_parts)
+    .filter(part => not part.is_empty())
+    .map(part => without_leading_zeros(part))
+}
+
+fn without_leading_zeros(part: Str) -> Text { part[min(part.skip(0, "0"), part.size - 1)..] }
 
 fn is_between_parts(char: Char) -> Bool { char is '.' | ',' | '_' | 'u' }
 
