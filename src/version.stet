@@ -1,6 +1,7 @@
 // Reads the many ways of writing a version into one form that can be compared.
 import text_search
 import unicode
+import ./noise
 
 pub table Stage | label: Str {
   alpha         | " alpha"
@@ -72,12 +73,15 @@ pub data Update { major: Int, number: Int }
 // Returns none unless the text starts with a number, after any word for "version". `updates` are
 // those in the name of the program that has this version.
 pub fn Version.read(written: Str, updates: [Update] = []) -> Version? {
-  text = text_search.fold(unicode.nfkc(written))
+  var text = text_search.fold(unicode.nfkc(written))
     .replace(", ", ",")  // Windows resources write 1.2.3 as "1, 2, 3".
-    .replace("x86_64", "x64")
+  for architecture in ["x86_64", "x86-64", "aarch64", "i386", "i686"] {
+    text = text.replace(architecture, "x64")
+  }
+
   (prefix, rest) = unicode.split_prefix_where(text, char => not char.is_digit())
   lead = prefix.trim_chars(ascii_set(" \t.:"))
-  if lead is not "" | "v" and not words_for_version.has(lead) { return none }
+  if not prefix.is_blank() and lead != "v" and not words_for_version.has(lead) { return none }
 
   reported = try split_parts(rest)
   windows_update = updates.first_where(update => is_windows_style(reported, update))
@@ -134,8 +138,8 @@ fn is_windows_style(parts: [Part], update: Update) -> Bool {
 // Drops the epoch of a Linux package, as in 1:2.39, and rewrites Java's 1.8.0_381, 8u381 and
 // 8 Update 381 as 8.0.381.
 fn without_dialect(take parts: List<Part>) -> List<Part> {
+  if parts is [Part { after: ":", .. }, _, ..] { _ = parts.remove(0) }
   match parts {
-    [Part { after: ":", .. }, _, ..] => _ = parts.remove(0)
     [
       Part { number: 1, after: "." },
       Part { number: 5..=8, after: "." },
@@ -188,8 +192,11 @@ fn build_numbers(suffix: Str, tail: [Part]) -> List<Int> {
 
 // Whether a number between these texts is one like the 64 of "x64" or "64-bit".
 fn is_architecture(before: Str, after: Str) -> Bool {
-  words_in(before).last() is some("x" | "amd" | "arm" | "win")
-    or words_in(after).first() is some("bit" | "bits")
+  if words_in(before).last() is some("x" | "amd" | "arm" | "win") { return true }
+  (_, rest) = unicode.split_prefix_where(after, char => not unicode.is_letter(char))
+  noise.words_for_bit.any(
+    bit => rest.strip_prefix(bit) is some(more) and more.bytes is not ['a'..='z', ..]
+  )
 }
 
 fn words_in(text: Str) -> List<Str> {

@@ -29,8 +29,35 @@ test "each style of a version has the same label" {
   }
 }
 
+test "a word for version, an epoch or an architecture changes no version" {
+  plain = each(
+    "3.0.18",
+    "19",
+    "3-0-18",
+    "8u381",
+    "8 Update 381",
+    "1.8.0_381",
+    "1.1.1w",
+    "2.0b2",
+    "2.0 SP1",
+  )
+  for prefix in ["", "v", "Version: ", "ver. ", "1:"] {
+    for suffix in [
+      "", " x64", " (x86)", " x86_64", " x86-64", " amd64", " arm64", " aarch64", " i386", " i686",
+      " win32", " (64-bit)", " 32 bits", " 64 ビット", " (64位)", " 64비트", " 64 бит",
+    ] {
+      written = "{prefix}{plain}{suffix}"
+      expect (written, version(written).label()) == (written, version(plain).label())
+    }
+  }
+}
+
+test "a version can't start with a dot, which would make .9 the newer 9" {
+  expect Version.read(each(".9", " . 9", ":9")) is none
+}
+
 test "what isn't a version can't be read" {
-  expect Version.read(each("64-bit", "120.0, 99.0")) is none
+  expect Version.read(each("64-bit", "64ビット", "120.0, 99.0")) is none
   expect Version.read(each("", " ", "v", "n/a", "x64", "error 404", "-1", "1.99999999999999999999"))
     is none
 }
