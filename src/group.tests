@@ -1,77 +1,5 @@
-// Compares the whole tree with a slow model, which is written from the spec's words.
-import ./fixtures { fleet_of, row, small_catalog }
-
-// Versions are in tenths here, and an `oldest` of none means that the name is unassigned.
-table Title | raw: Str                       | publisher: Str          | product: Str     | oldest: Int? {
-  firefox   | "Firefox"                      | "Mozilla"               | "Firefox"        | 1150
-  german    | "Mozilla Firefox ESR (x64 de)" | "Mozilla"               | "Firefox"        | 1150
-  chinese   | "火狐"                         | "Mozilla"               | "Firefox"        | 1150
-  mail      | "Thunderbird"                  | "Mozilla"               | "Thunderbird"    | 1020
-  acrobat   | "ACROBAT READER"               | "Adobe"                 | "Acrobat Reader" | 236
-  reader    | "Reader"                       | "Unassigned: ambiguous" | "Reader"         | none
-  mystery   | "Mystery"                      | "Unassigned: unknown"   | "Mystery"        | none
-}
-
-table Release | raw: Str  | label: Str   | tenths: Int? {
-  ancient     | "23,5"    | "23.5"       | 235
-  older       | "v102"    | "102.0"      | 1020
-  exact       | "115.0.0" | "115.0"      | 1150
-  short       | "115"     | "115.0"      | 1150
-  newest      | "120.1"   | "120.1"      | 1201
-  blank       | ""        | "unreadable" | none
-}
-
-type Computer = pc1 | pc2 | pc3
-type Office = oslo | rome
-type Day = Int where 1 <= it <= 3
-data Report { computer: Computer, office: Office, day: Day, title: Title, release: Release }
-
-fn Report.is_behind(self) -> Bool {
-  @title.oldest is some(oldest) and @release.tenths is some(tenths) and tenths < oldest
-}
-
-fn Report.is_unreadable(self) -> Bool { @title.oldest is not none and @release.tenths is none }
-
-// The labels of the groups that a report belongs in, from its publisher to its machine.
-fn model_path(report: Report, current: [Report]) -> List<Text> {
-  own = current.filter(other => other.computer == report.computer)
-  copies = own.filter(other => other.title.product == report.title.product)
-  behind = copies.filter(other => other.is_behind())
-  counted = (if behind.is_empty() { copies } else { behind }).sorted_by(
-    other => other.release.tenths else 0
-  )[0]
-  offices = Office.all.filter(office => own.any(other => other.office == office))
-  [
-    report.title.publisher,
-    report.title.product,
-    counted.release.label,
-    offices.map(office => office.name).join(" + "),
-    report.computer.name,
-  ]
-}
-
-fn model_tallies(reports: [Report]) -> Map<List<Text>, Tally> {
-  current = reports.filter(
-    report => not reports.any(other => other.computer == report.computer and other.day > report.day)
-  )
-  var tallies = Map<List<Text>, Tally>()
-  tallies[List<Text>()] = Tally { machines: 0, behind: 0, unreadable: 0 }
-  for depth in 0..=5 {
-    for path, inside in current.group_by(report => model_path(report, current)[..depth].list()) {
-      machines = inside.group_by(report => report.computer).values()
-      tallies[path] = Tally {
-        machines: machines.size,
-        behind: machines.count(own => own.any(report => report.is_behind())),
-        unreadable: machines.count(
-          own => own.any(report => report.is_unreadable())
-            and not own.any(report => report.is_behind())
-        ),
-      }
-    }
-  }
-
-  tallies
-}
+// Compares the whole tree with the slow model.
+import ./model { Report, model_tallies, real_survey }
 
 fn collect(group: Group, path: List<Text>, edit tallies: Map<List<Text>, Tally>) {
   expect not tallies.has(path)
@@ -86,13 +14,8 @@ fn collect(group: Group, path: List<Text>, edit tallies: Map<List<Text>, Tally>)
 }
 
 fn real_tallies(reports: [Report]) -> Map<List<Text>, Tally> {
-  rows = reports.map(
-    report => row(
-      report.computer.name, report.office.name, report.day, report.title.raw, report.release.raw,
-    )
-  )
   var tallies = Map<List<Text>, Tally>()
-  collect(Group.company(Survey.of(fleet_of(rows), small_catalog())), [], edit tallies)
+  collect(Group.company(real_survey(reports)), [], edit tallies)
   tallies
 }
 
