@@ -1,0 +1,144 @@
+// Opens every page by its keys, and compares the rows that are drawn with the slow model.
+import ./browser { Browser }
+import ./model { Release, Report, latest_of, model_path, model_tallies, real_survey }
+import ./view
+
+const down = "\x1b[B"
+
+// `sections` are the lines between the screen's rules, with one space between words.
+data Screen { state: Browser, sections: List<List<Text>> = [] }
+
+fn Screen.after(self, keys: Str) -> Screen {
+  var state = copy @state, session = ui.Session.new((140, 32))
+  session.send_keys(keys, uses_alt: false)
+  frame = session.render((edit provider) => with ui.View = edit provider { view.show(edit state) })
+  var sections: List<List<Text>> = [[]]
+  for line in frame.text().lines() {
+    if line.contains("──") {
+      sections.push([])
+    } else if not line.is_blank() {
+      sections[sections.size - 1].push(squeezed(line))
+    }
+  }
+
+  Screen { state, sections }
+}
+
+fn squeezed(line: Str) -> Text { line.words().list().join(" ") }
+
+fn Screen.rows(self) -> List<Text> { @sections[2][1..] }
+
+fn status_of(copies: [Report]) -> Str {
+  if copies[0].title.oldest is none { return "unassigned" }
+  if copies.any(report => report.is_behind()) { return "behind" }
+  if copies.any(report => report.is_unreadable()) { "unreadable" } else { "supported" }
+}
+
+// A group as the model has it. `path` holds its label, after those of the groups above it.
+data Expected { path: List<Text>, tally: Tally, inside: List<Report> }
+
+fn Expected.label(self) -> Text { @path[@path.size - 1] }
+
+fn Expected.level(self) -> group.Level { group.Level.all[@path.size] }
+
+fn Expected.is_assigned(self) -> Bool { not @path[0].starts_with("Unassigned") }
+
+fn Expected.position(self) -> (Text, Int, Text) {
+  if @level() is :version {
+    release = Release.all.first_where(one => one.label == @label()) else panic("no such release")
+    return ("", release.tenths else Int.max_value(), "")
+  }
+
+  (if @is_assigned() { "" } else { @path[0] }, -@tally.behind, @label())
+}
+
+fn Expected.row_start(self) -> Text {
+  if @level() is :machine {
+    return "{@label()} 2026-03-0{@inside[0].day} {status_of(@inside)}"
+  }
+
+  counts = if @is_assigned() { " {@tally.behind} {@tally.unreadable}" } else { "" }
+  status = if @level() is :version | :office { " {status_of(@inside)}" } else { "" }
+  "{@label()} {@tally.machines}{counts}{status}"
+}
+
+fn check_groups(screen: Screen, path: [Text], groups: [Expected]) {
+  children = groups
+    .filter(one => one.path.size == path.size + 1 and one.path[..path.size] == path)
+    .sorted_by(child => child.position())
+  rows = screen.rows()
+  expect rows.size == children.size
+
+  var urgent = List<Text>()
+  for at, child in children {
+    expect rows[at].starts_with(child.row_start())
+    if child.tally.behind > 0 or not child.is_assigned() { urgent.push(rows[at]) }
+    check_names(screen.after(down.repeat(at) + "n"), child.inside)
+    opened = screen.after(down.repeat(at) + "\r")
+    if child.level() is :machine {
+      holdings = groups.filter(one => one.level() is :machine and one.label() == child.label())
+      check_inventory(opened, holdings.flat_map(one => one.inside))
+    } else {
+      check_groups(opened, child.path, groups)
+    }
+  }
+
+  expect screen.after("b").rows() == urgent
+}
+
+fn check_names(screen: Screen, inside: [Report]) {
+  by_title = inside.group_by(report => report.title)
+  expect screen.rows().size == by_title.size
+  for title, own in by_title {
+    machines = Set.of(own.map(report => report.computer)).size
+    expect screen.rows().any(row => row.starts_with("{title.raw} {machines} "))
+  }
+}
+
+fn check_inventory(screen: Screen, own: [Report]) {
+  flag = if own.any(report => report.is_behind()) { "flagged" } else { "not flagged" }
+  expect screen.sections[1].last() == "Latest inventory 2026-03-0{own[0].day}: {flag}"
+  rows = screen.rows()
+  expect rows.sorted() == own.map(report => inventory_row(report)).sorted()
+
+  // The name and reason below the table are those of the selected row.
+  last = rows.size - 1
+  expect rows[last].starts_with(screen.after(down.repeat(last)).sections[3][0])
+}
+
+fn inventory_row(report: Report) -> Text {
+  cells = if report.title.oldest is some(tenths) {
+    "{report.title.product} {report.release.raw} {tenths / 10}.{tenths % 10}"
+  } else {
+    "{report.release.raw}"
+  }
+
+  squeezed("{report.title.raw} {cells} {status_of([report])}")
+}
+
+fn check_screens(reports: [Report]) {
+  current = latest_of(reports)
+  groups = model_tallies(reports).map((path, tally) => Expected {
+    path,
+    tally,
+    inside: current.filter(report => model_path(report, current)[..path.size] == path),
+  })
+
+  top = Screen { state: Browser.new(real_survey(reports)) }.after("")
+  total = groups[0].tally
+  unassigned = Set.of(current.map(report => report.title)).count(title => title.oldest is none)
+  expect top.sections[0][1]
+    == "Machines {total.machines} Flagged {total.behind} Unreadable {total.unreadable} Unassigned names {unassigned}"
+  check_groups(top, [], groups)
+}
+
+// This many rows fit on the screen without scrolling.
+type Reports = List<Report> where it.size <= 16
+
+test "every page shows the model's rows, in its order" (reports: Reports) {
+  set_time_limit(120s)
+  check_screens(reports)
+
+  // With one date no report is superseded, so the groups are fuller.
+  check_screens(reports.map(report => Report { ..report, day: 1 }))
+}
