@@ -39,3 +39,10 @@ pub fn fleet_of(rows: [Row]) -> Fleet {
   for next in rows { machines.record(next) }
   machines
 }
+
+// As Windows writes it. Each character has to fit in 16 bits.
+pub fn as_utf16(text: Str) -> List<u8> {
+  var wide: List<u8> = [0xff, 0xfe]
+  for char in text.chars { wide.put_le16(u16(Int(char))) }
+  wide
+}

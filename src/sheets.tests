@@ -1,4 +1,4 @@
-import ./fixtures { fleet_of, row, small_catalog }
+import ./fixtures { as_utf16, fleet_of, row, small_catalog }
 import ./names { Name }
 
 const header = "machine,office,date,name,version\n"
@@ -17,10 +17,7 @@ test "an inventory is read however the office's tools wrote it" {
   )
   expected = fleet_of([row("pc1", "Zürich", 2, "火狐", "3,1")]).latest
   expect fleet_in(text).latest == expected
-
-  var wide: List<u8> = [0xff, 0xfe]
-  for char in text.trim_prefix("\u{feff}").chars { wide.put_le16(u16(Int(char))) }
-  expect fleet_in(wide).latest == expected
+  expect fleet_in(as_utf16(text.trim_prefix("\u{feff}"))).latest == expected
 }
 
 test "a row with no name or version is an empty inventory" {
