@@ -86,7 +86,10 @@ pub fn Version.read(written: Str, updates: [Update] = []) -> Version? {
   reported = try split_parts(rest)
   windows_update = updates.first_where(update => is_windows_style(reported, update))
   parts = without_dialect(reported)
-  last = try last_main_number(parts)
+  var last = try last_main_number(parts)
+
+  // The dash of "19-64bit" doesn't separate two numbers of the version.
+  if parts[last].number is 32 | 64 and is_architecture("", parts[last].after) { last -= 1 }
   if windows_update is some(update) {
     numbers = without_last_zeros([update.major, 0, update.number])
     return Version { numbers, stage: :released, build: [] }
@@ -167,7 +170,7 @@ fn stage_of(parts: [Part]) -> Stage {
 table stage_named(word: Str) -> Stage? {
   "alpha" or "dev" or "nightly" or "snapshot" => :alpha
   "beta" or "pre" or "preview" or "ea"        => :beta
-  "rc"                                        => :candidate
+  "rc" or "candidate"                         => :candidate
   else                                        => none
 }
 

@@ -44,7 +44,7 @@ test "a word for version, an epoch or an architecture changes no version" {
   for prefix in ["", "v", "Version: ", "ver. ", "1:"] {
     for suffix in [
       "", " x64", " (x86)", " x86_64", " x86-64", " amd64", " arm64", " aarch64", " i386", " i686",
-      " win32", " (64-bit)", " 32 bits", " 64 ビット", " (64位)", " 64비트", " 64 бит",
+      " win32", " (64-bit)", " 32 bits", "-64bit", " 64 ビット", " (64位)", " 64비트", " 64 бит",
     ] {
       written = "{prefix}{plain}{suffix}"
       expect (written, version(written).label()) == (written, version(plain).label())
@@ -71,6 +71,17 @@ test "versions are in order" {
   for i, a in rising {
     for j, b in rising { expect version(a).is_below(version(b)) == (i < j) }
   }
+}
+
+test "each word for a prerelease puts it in its stage" {
+  expect version("2.0-{each("alpha", "dev", "Nightly", "SNAPSHOT", "alpha.1")}").stage is :alpha
+  expect version("2.0 {each("beta", "pre", "Preview 2", "ea")}").stage is :beta
+  expect version("2.0 {each("RC1", "Release Candidate 1")}").stage is :candidate
+}
+
+test "only Java's own releases lose their leading 1" {
+  minor = each(4, 9)
+  expect version("1.{minor}.0_2").label() == "1.{minor}.0.2"
 }
 
 test "the first number that differs decides, and a missing one is zero" (a: [u8; 3], b: [u8; 2]) {
