@@ -34,6 +34,7 @@ test "different programs keep different keys" {
     ("Visual C++", "Visual C#"),
     ("Visual Studio", "Visual Studio Code"),
     ("Microsoft Edge 1.3", "Microsoft Edge Update 1.3"),
+    ("Java 8", "Java 8 Update"),
     ("Office 2016 German", "Office 2016 Language Pack German"),
     ("Skype", "Skype for Business"),
     ("Paint", "Paint 3D"),

@@ -39,3 +39,8 @@ test "offices are compared without case, and a disagreement shows" {
   offices = Survey.of(fleet_of(rows), small_catalog()).machines.map(computer => computer.office)
   expect offices == ["Rome", "Rome", "Oslo + Rome", "(no office)"]
 }
+
+test "an office's case is ignored in any alphabet" {
+  rows = [row("a", "Москва", 1, "Firefox", "1"), row("b", "МОСКВА", 1, "Firefox", "1")]
+  expect Survey.of(fleet_of(rows), small_catalog()).machines[1].office == "Москва"
+}

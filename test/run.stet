@@ -56,7 +56,11 @@ fn main() {
   ) else panic("it didn't start")
   terminal = Exec.stream(child, :input) else panic("it has no terminal")
   var screen = tui.Pane.new(80, 24, 0)
-  wait_for(terminal, edit screen, "10,000")
+  wait_for(
+    terminal,
+    edit screen,
+    "Machines 10,000   Flagged 1,000   Unreadable 0   Unassigned names 0",
+  )
   terminal.add("\r\r\r\r".bytes)
   wait_for(terminal, edit screen, "Acme › Tool0 › 1.5 › Office 0")
   terminal.add("q".bytes)
