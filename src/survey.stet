@@ -32,11 +32,6 @@ pub fn Survey.of(reported: Fleet, known: Catalog) -> Survey {
   var seen = Seen { known }, machines = List<Frozen<Machine>>()
   for _, inventory in reported.latest { machines.push(Frozen.of(seen.machine_of(inventory))) }
 
-  prove every at, entry in reported.latest.entry_list() { machines[at].name == entry.value.machine }
-  prove every row in reported.rows {
-    any entry in reported.latest.entry_list() { row.is_from(entry.value.machine) }
-  }
-
   prove every at, computer in machines {
     computer.is_flagged() == reports_old_version(computer.name, reported.rows, known)
   } by {
@@ -96,7 +91,6 @@ fn Seen.machine_of(edit self, inventory: Inventory) -> Machine {
   claim shows(result, inventory, @known)
 
   installs = inventory.programs.map(program => @install_of(program))
-  prove every at, one in installs { is_judged_from(one.value, inventory.programs[at], @known) }
   Machine.new(inventory.machine, @office_of(inventory.offices), inventory.date, installs)
 }
 

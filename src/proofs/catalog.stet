@@ -28,8 +28,6 @@ proof fn contender_beats_the_rest(similar: [Spelling], qualifiers: Set<Text>, sp
   } by {
     fitting_is_an_order(a, last, b, qualifiers)
   }
-
-  fitting_is_an_order(last, last, last, qualifiers)
 }
 
 proof fn fitting_is_an_order(a: Spelling, b: Spelling, c: Spelling, qualifiers: Set<Text>) {

@@ -1,12 +1,6 @@
 // Why a machine's flag follows from the rows that were loaded.
 part of survey
 
-proof fn standing_follows_program(one: Install, program: Program, known: Catalog) {
-  claim if is_judged_from(one, program, known) {
-    (one.standing is :behind) == is_old(program, known)
-  }
-}
-
 proof fn flag_follows_programs(computer: Machine, inventory: Inventory, known: Catalog) {
   require shows(computer, inventory, known)
   claim computer.is_flagged() == any program in inventory.programs { is_old(program, known) }
@@ -15,8 +9,6 @@ proof fn flag_follows_programs(computer: Machine, inventory: Inventory, known: C
     every program in inventory.programs {
       if is_judged_from(one, program, known) { (one.standing is :behind) == is_old(program, known) }
     }
-  } by {
-    standing_follows_program(one, program, known)
   }
 }
 
