@@ -1,6 +1,6 @@
 // Opens every page by its keys, and compares the rows that are drawn with the slow model.
 import ./browser { Browser }
-import ./model { Release, Report, latest_of, model_path, model_tallies, real_survey }
+import ./model { Computer, Release, Report, latest_of, model_path, model_tallies, real_survey }
 import ./view
 
 const down = "\x1b[B"
@@ -141,4 +141,16 @@ test "every page shows the model's rows, in its order" (reports: Reports) {
 
   // With one date no report is superseded, so the groups are fuller.
   check_screens(reports.map(report => Report { ..report, day: 1 }))
+}
+
+// Generated reports seldom put several machines in one version and office.
+test "machines that share a version and an office each get their own row" {
+  releases = Computer.all.map(_ => each(Release.blank, :older, :newest))
+  check_screens(Computer.all.flat_map(computer => {
+    day = Int(computer) + 1
+    [
+      Report { computer, office: :oslo, day, title: :firefox, release: releases[Int(computer)] },
+      Report { computer, office: :oslo, day, title: :acrobat, release: :newest },
+    ]
+  }))
 }
