@@ -140,6 +140,11 @@ pub fn Catalog.resolve(self, name: Name) -> Match {
   // A name is held back exactly if two products have spellings that nothing beats.
   claim (result is :ambiguous(_)) == is_contested(matching, qualifiers)
 
+  // Its reason then gets just those spellings.
+  claim if result is :ambiguous(candidates) {
+    identical(candidates, contenders(matching, qualifiers))
+  }
+
   // If it's a product's spelling, down to its editions and numbers, no other product gets it.
   claim if result is :assigned(chosen) {
     every spelling in matching {
