@@ -48,6 +48,16 @@ pub fn Naming.subject(self) -> Subject {
   if @outcome is :assigned(spelling) { :product(spelling.product) } else { :unassigned(@raw) }
 }
 
+// Two names are counted together just if they have one product, or are the same unassigned name.
+pub proof fn subjects_follow_products(a: Naming, b: Naming) {
+  claim (a.subject() == b.subject())
+    == if a.outcome is :assigned(first) {
+      b.outcome is :assigned(second) and first.product == second.product
+    } else {
+      b.outcome is not :assigned(_) and a.raw == b.raw
+    }
+}
+
 pub fn Naming.product(self) -> Frozen<Product>? {
   if @outcome is :assigned(spelling) { spelling.product } else { none }
 }
