@@ -3,6 +3,8 @@
 ## Open questions
 - **Is the 7 of "Igor Pavlov 7-Zip" a number?** Only a name's first word is never noise, so here it
   is one. If the product is listed as "7-Zip 23", that name is unknown unless it has a 23 too.
+- **Is "120.0; 99.0" or "120.0 / 99.0" a list of versions?** Only "120.0, 99.0" is refused as one.
+  The others are 120.0 with a suffix, so the 99.0 flags nothing.
 
 ## Rules that must always hold
 1. Only a machine's latest inventory counts, in whatever order I load the files.
@@ -59,6 +61,7 @@
 - Machines, offices and publishers are compared without case, and shown in one of their spellings.
 - A row that can't be read, a product that's listed twice or an alias of an unlisted product stops
   the program before it shows anything. No row is skipped unless it's blank.
+- In a folder of inventories, files and folders whose names start with a dot are left out.
 - At a publisher, a machine counts once, and is behind only for that publisher's products. A machine
   that's behind isn't counted as unreadable too.
 - Groups with the most machines behind come first, and the unassigned last. Versions go from oldest

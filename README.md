@@ -44,23 +44,45 @@ that's wrong; its reason names both. NOTES.md has the rules for matching names a
 
 ## What's proved, and what's tested
 
-Proved:
-- A row older than a machine's inventory changes nothing, a newer one replaces its programs, and one
-  of the same date adds to them. Finding the machine by its name is only tested.
-- A machine has one entry for each product, and each of its installs is in the right one. Adding
-  those entries up into the counts on the screen is only tested.
-- A machine is flagged exactly when one of its installs is below its product's supported version.
-  Reading versions, and which of two is lower, are only tested.
-- An install whose version can't be read is never judged supported, and a supported copy on the same
-  machine doesn't hide it.
-- A name is assigned only if all its candidates are one product, and is ambiguous only if they
-  aren't. Stripping noise and finding the candidates are only tested.
-- A name that has numbers is assigned to a numbered product only if one of them agrees, and is turned
-  away for its numbers only if none does. Finding the numbers in the raw name, the listed name and the
-  aliases that it matches is only tested.
+The proofs start from the rows that have been read, and end before a page is filtered or drawn. They
+cover the calls that return, so they don't rule out a panic.
 
-The rest is only tested. Every group's counts are compared with a slow model on generated
-inventories. Generated Java updates are reported in each style, and generated names check when a
-reason says that numbers agree or differ. The files, reasons, screens and keys have examples, and a
-script runs the built program on a million rows. Measured by hand, five million rows from 50,000
-machines load in about 7 seconds and 1.2 GB.
+Proved:
+- **The latest inventory.** Each machine that reported is listed once, with its last date and just
+  the programs of that date. The order of the rows doesn't change which those are. Which spellings
+  are one machine, and the office that it's shown under, are only tested.
+- **The flag.** A machine is flagged exactly when one of its latest rows is below its product's
+  supported version. A version that can't be read is never judged supported, and a supported copy on
+  the same machine doesn't hide it.
+- **The order of versions.** The first number that differs decides, and a missing one is zero. Then
+  alpha, beta and release candidate come before the release, and then a suffix's numbers decide.
+  Reading a version from its text, Java's styles included, and writing its label are only tested.
+- **Once per product.** A machine has one entry for each product, which has its installs of that
+  product and no others. It's listed under the version of one of those, and none of them is older.
+- **The counts.** A group counts each machine in it once: as behind if one of its entries there is,
+  and otherwise as unreadable if one is. The company's totals count its machines in the same way.
+  Opening a group puts each entry under its own heading and no other. That two products or two
+  versions never share a heading is only tested.
+- **Given to neither.** Of the listed names and aliases that match a name, one beats another if
+  their editions or numbers differ, and the name has all of the first's and none that only the
+  second has. A name is ambiguous exactly if two products have one that's unbeaten. A product gets it
+  only by beating all those of other products, and never if another's fits it exactly. A later
+  product or alias displaces no earlier one. Splitting a name into its words, editions and numbers is
+  only tested.
+- **Numbered products.** If a name and its product's listed name both have numbers, one of the name's
+  agrees with one in the listed name, or in an alias that it matches. A name is turned away for its
+  numbers only if none does. Leaving out an alias that repeats another is only tested.
+- **Nothing disappears.** A group's raw names are just those of its installs, each with every version
+  that was reported. Every unassigned name is in the list of them. Sorting a page loses no row. The
+  words of a reason, and the count of machines beside a raw name, are only tested.
+
+The rest is only tested:
+- On generated inventories, every group, list of raw names and machine is opened by its keys. Its
+  rows, counts and statuses are compared with a slow model, as are the order of the groups and
+  what b hides. The reasons, / and u have examples.
+- Generated rows are spread over files, folders, separators and encodings, and all the latest have
+  to arrive. On a failing disk, the load has to stop or be complete.
+- Generated Java updates are reported in each style. Generated names check when a reason says that
+  numbers agree or differ, and that how a number is written doesn't change its product.
+- A script runs the built program on a million rows, and checks its totals. Measured by hand on two
+  sets of data, five million rows from 50,000 machines load in 2 to 7 seconds and about 1 GB.
