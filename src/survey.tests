@@ -44,3 +44,7 @@ test "an office's case is ignored in any alphabet" {
   rows = [row("a", "Москва", 1, "Firefox", "1"), row("b", "МОСКВА", 1, "Firefox", "1")]
   expect Survey.of(fleet_of(rows), small_catalog()).machines[1].office == "Москва"
 }
+
+test "a cell that lists a new version and an old one isn't supported" {
+  expect machine_with([("Firefox", "120.0; 99.0")]).holdings[0].standing() == :unreadable
+}
