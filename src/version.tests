@@ -109,3 +109,57 @@ test "any text can be tried" (text: Text) {
     expect version(found.label()) == found
   }
 }
+
+const styles: List<Text> = [
+  "120.0", "v99.0.1", "Version 3.1", "115.3esr", "2.0 (x64)", "2.0 (de)", "2.0 64-bit", "2.0 SP1",
+  "3.0.18-2", "8u381", "1.8.0_202",
+]
+
+test "two versions in one cell are never read as one" {
+  between = each(
+    ", ",
+    " ,",
+    ";",
+    "; ",
+    "/",
+    " / ",
+    "|",
+    " & ",
+    "\n",
+    "\r\n",
+    "、",
+    "；",
+    " ",
+    " + ",
+    " and ",
+  )
+  for first in styles {
+    for second in styles {
+      written = "{first}{between}{second}"
+      expect (written, Version.read(written)) is (_, none)
+    }
+  }
+}
+
+test "whole numbers can be a list too" {
+  expect Version.read(each("120; 99", "120/99", "128 ESR, 102 ESR")) is none
+}
+
+test "a suffix with numbers or commas of its own doesn't make a list" {
+  suffix = each(
+    "-0ubuntu0.22.04.1",
+    " build 14.2",
+    ", build 77",
+    " сборка 14.2",
+    " beta 1.2",
+    " 26186",
+    " (14.2)",
+    " (64-bit, 2023/10/05)",
+    " [1.2; 3]",
+    ", 64-bit",
+    " x86/x64",
+    " 32/64-bit",
+    ";",
+  )
+  expect version("3.1{suffix}").numbers == [3, 1]
+}
