@@ -3,8 +3,8 @@
 ## Open questions
 - **Is the 7 of "Igor Pavlov 7-Zip" a number?** Only a name's first word is never noise, so here it
   is one. If the product is listed as "7-Zip 23", that name is unknown unless it has a 23 too.
-- **Is "120.0; 99.0" or "120.0 / 99.0" a list of versions?** Only "120.0, 99.0" is refused as one.
-  The others are 120.0 with a suffix, so the 99.0 flags nothing.
+- **Should a cell such as "120.0; 99.0" be split into two installs?** A list is unreadable in either
+  order, so it's counted apart and flags nothing. Splitting would flag it, but misread "2024/25".
 
 ## Rules that must always hold
 1. Only a machine's latest inventory counts, in whatever order I load the files.
@@ -32,6 +32,9 @@
   underscores separate its numbers, or else dashes throughout. They're compared one by one, and a
   missing number is zero. A mix of dots and commas can't be read, since it may be a list. A number
   in the program's name never stands in for a version that's blank or can't be read.
+- A list of versions can't be read. That's when another number follows a comma, semicolon, slash,
+  bar, & or line break, or another dotted one follows a space or "and". One that's in brackets, or
+  after some other word ("build 14.2"), is a suffix.
 - An alpha, a beta or a release candidate is below its release.
 - Numbers in a suffix ("SP2", "(26186)") or a lone letter ("1.1.1w") only break a tie. Other words,
   an architecture ("x64") and a package's epoch ("1:") are ignored.

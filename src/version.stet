@@ -70,8 +70,8 @@ pub const words_for_version: List<Text> = [
 // What a program's name means by "8 Update 202".
 pub data Update { major: Int, number: Int }
 
-// Returns none unless the text starts with a number, after any word for "version". `updates` are
-// those in the name of the program that has this version.
+// Returns none unless the text is one version, which starts with a number after any word for
+// "version". `updates` are those in the name of the program that has this version.
 pub fn Version.read(written: Str, updates: [Update] = []) -> Version? {
   var text = text_search.fold(unicode.nfkc(written))
     .replace(", ", ",")  // Windows resources write 1.2.3 as "1, 2, 3".
@@ -86,10 +86,8 @@ pub fn Version.read(written: Str, updates: [Update] = []) -> Version? {
   reported = try split_parts(rest)
   windows_update = updates.first_where(update => is_windows_style(reported, update))
   parts = without_dialect(reported)
-  var last = try last_main_number(parts)
-
-  // The dash of "19-64bit" doesn't separate two numbers of the version.
-  if parts[last].number is 32 | 64 and is_architecture("", parts[last].after) { last -= 1 }
+  last = try last_main_number(parts)
+  if has_another_version(parts[last..]) { return none }
   if windows_update is some(update) {
     numbers = without_last_zeros([update.major, 0, update.number])
     return Version { numbers, stage: :released, build: [] }
@@ -124,11 +122,50 @@ fn split_parts(text: Str) -> List<Part>? {
 fn last_main_number(parts: [Part]) -> Size? {
   first = try parts.first()
   if is_architecture("", first.after) { return none }
-  if first.after == "-" { return parts.find_where(part => part.after != "-") }
+  var last = try parts.find_where(part => if first.after == "-" {
+    part.after != "-"
+  } else {
+    part.after is not "." | "," | "_"
+  })
 
-  last = try parts.find_where(part => part.after is not "." | "," | "_")
+  // The dash of "19-64bit" doesn't separate two numbers of the version.
+  if parts[last].number is 32 | 64 and is_architecture("", parts[last].after) { last -= 1 }
   separators = parts[..last].map(part => part.after)
   if separators.has(".") and separators.has(",") { none } else { last }
+}
+
+// `parts` starts at the last of the main numbers. What's in brackets is always a suffix.
+fn has_another_version(parts: [Part]) -> Bool {
+  var depth = 0
+  for at in 1..parts.size {
+    before = parts[at - 1].after
+    depth += before.count("(") + before.count("[") - before.count(")") - before.count("]")
+    (_, gap) = unicode.split_suffix_where(before, char => char is not ')' | ']')
+    if depth <= 0 and starts_version(gap, parts[at].after) { return true }
+  }
+
+  false
+}
+
+// Whether a number between these texts is like the 99 of "120; 99" or "120.0 and 99.0".
+fn starts_version(before: Str, after: Str) -> Bool {
+  (separator, lead) = unicode.split_suffix_where(
+    before,
+    char => char is not ',' | ';' | '/' | '|' | '&' | '\n' | '、',
+  )
+  if not separator.is_empty() {
+    return can_lead_version(lead) and not is_architecture(lead, after)
+  }
+
+  // After just a space, a lone number is a build.
+  (_, spaced) = before.cut(' ')
+  spaced is some(words) and can_lead_version(words) and after is "." | "u"
+}
+
+fn can_lead_version(text: Str) -> Bool {
+  unicode
+    .split_where(text, char => not unicode.is_letter(char))
+    .all(word => word is "" | "v" | "and" or words_for_version.has(word))
 }
 
 // Windows reports Java 8 Update 202 as 8.0.2020, and may add a build number.
