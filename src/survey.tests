@@ -48,3 +48,9 @@ test "an office's case is ignored in any alphabet" {
 test "a cell that lists a new version and an old one isn't supported" {
   expect machine_with([("Firefox", "120.0; 99.0")]).holdings[0].standing() == :unreadable
 }
+
+test "a Turkish machine that was updated isn't flagged for an old inventory in capitals" {
+  rows = [row("İZMİR-1", "İZMİR", 1, "Firefox", "99"), row("İzmir-1", "İzmir", 2, "Firefox", "120")]
+  expect Survey.of(fleet_of(rows), small_catalog()).machines.map(computer => computer.is_flagged())
+    == [false]
+}
