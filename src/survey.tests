@@ -1,4 +1,4 @@
-import ./fixtures { fleet_of, row, small_catalog }
+import ./fixtures { fleet_of, product, row, small_catalog }
 
 fn machine_with(programs: [(Str, Str)]) -> Frozen<Machine> {
   rows = programs.map(((name, written)) => row("pc1", "Oslo", 1, name, written))
@@ -53,4 +53,44 @@ test "a Turkish machine that was updated isn't flagged for an old inventory in c
   rows = [row("İZMİR-1", "İZMİR", 1, "Firefox", "99"), row("İzmir-1", "İzmir", 2, "Firefox", "120")]
   expect Survey.of(fleet_of(rows), small_catalog()).machines.map(computer => computer.is_flagged())
     == [false]
+}
+
+// Each language's own capitals. Turkish has two letters i, and Greek capitals drop their accents.
+const cases: List<(Text, Text)> = [
+  ("a", "A"),
+  ("i", "I"),
+  ("i", "İ"),
+  ("ı", "I"),
+  ("ş", "Ş"),
+  ("ü", "Ü"),
+  ("ß", "SS"),
+  ("я", "Я"),
+  ("ς", "Σ"),
+  ("ά", "Α"),
+  ("έ", "Ε"),
+  ("ή", "Η"),
+  ("ί", "Ι"),
+  ("ό", "Ο"),
+  ("ύ", "Υ"),
+  ("ώ", "Ω"),
+  ("ά", "Ά"),
+  ("ΐ", "Ϊ"),
+]
+
+test "capitals never make a second machine, office, publisher or product" (picks: List<u8>) {
+  pairs = picks.map(pick => cases[pick % cases.size])
+  small = "x" + pairs.map(pair => pair.0).join("")
+  capitals = "X" + pairs.map(pair => pair.1).join("")
+  expect_one_name(small, capitals)
+}
+
+fn expect_one_name(first: Str, second: Str) {
+  var known = Catalog.new()
+  known.add_product(product(first, "Draw {first}", "1"))
+  known.add_product(product(second, "Mail", "1"))
+  rows = [row(first, first, 1, "Mail", "1"), row(second, second, 1, "Mail", "1")]
+  machines = Survey.of(fleet_of(rows), known).machines
+  expect machines.size == 1 and machines[0].office == first
+  expect machines[0].holdings[0].counted.naming.product()?.publisher == first
+  expect known.add_product(product(first, "Draw {second}", "1")) fails :repeated_product
 }
