@@ -1,5 +1,5 @@
 // The products that the analyst knows, their aliases, and the rule that gives a name its product.
-import unicode
+import ./letters
 import ./names { Name, Number, key_in, numbers_in, qualifiers_in }
 import ./version { Version }
 
@@ -103,7 +103,7 @@ pub fn Catalog.add_alias(edit self, alias: Str, publisher: Str, name: Str) {
 }
 
 fn product_key(publisher: Str, name: Str) -> (Text, Text) {
-  (unicode.name_key(publisher), unicode.name_key(name))
+  (letters.name_key(publisher), letters.name_key(name))
 }
 
 fn Catalog.add_spelling(edit self, product: Frozen<Product>, text: Str, origin: Origin) {

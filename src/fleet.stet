@@ -1,6 +1,6 @@
 // Keeps each machine's latest inventory, as rows arrive in any order.
 import time { Date }
-import unicode
+import ./letters
 
 // A program exactly as a machine reported it.
 pub data Program { name: Text, version: Text }
@@ -30,7 +30,7 @@ pub type Fleet {
   }
   claim every _, inventory in @latest { inventory.is_latest_in(@rows) }
 
-pub fn key_of(machine: Str) -> Text { unicode.name_key(machine) }
+pub fn key_of(machine: Str) -> Text { letters.name_key(machine) }
 
 pub spec fn Row.is_from(self, machine: Str) -> Bool { key_of(@machine) == key_of(machine) }
 

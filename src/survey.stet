@@ -1,8 +1,8 @@
 // Judges every machine's latest inventory against the catalog.
-import unicode
 import ./catalog { Catalog }
 import ./fleet { Fleet, Inventory, Program, Row, key_of }
 import ./install { Install, Naming, is_too_old }
+import ./letters
 import ./machine { Machine }
 import ./names { Name }
 import ./version { Version }
@@ -108,7 +108,7 @@ fn Seen.office_of(edit self, reported: [Text]) -> Text {
   var offices = List<Text>()
   for office in reported {
     if office.is_empty() { continue }
-    offices.push_unique(@office_spellings.get_or_insert(unicode.name_key(office), office))
+    offices.push_unique(@office_spellings.get_or_insert(letters.name_key(office), office))
   }
 
   if offices.is_empty() { "(no office)" } else { offices.sorted().join(" + ") }
