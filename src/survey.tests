@@ -94,3 +94,8 @@ fn expect_one_name(first: Str, second: Str) {
   expect machines[0].holdings[0].counted.naming.product()?.publisher == first
   expect known.add_product(product(first, "Draw {second}", "1")) fails :repeated_product
 }
+
+test "an invisible character changes no verdict" {
+  expect not machine_with([("Firefox", "1\u{200b}20.0")]).is_flagged()
+  expect machine_with([("Firefox", "\u{200e}99.0")]).is_flagged()
+}
