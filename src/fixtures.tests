@@ -46,3 +46,10 @@ pub fn as_utf16(text: Str) -> List<u8> {
   for char in text.chars { wide.put_le16(u16(Int(char))) }
   wide
 }
+
+// Tries each invisible character at each place in a text, which has to be ASCII.
+pub fn with_invisible(text: Str) -> Text {
+  at = each(0..text.size + 1)
+  mark = each("\u{ad}", "\u{200b}", "\u{200e}", "\u{200f}", "\u{202a}", "\u{2066}", "\u{feff}")
+  "{text[..at]}{mark}{text[at..]}"
+}

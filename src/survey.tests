@@ -1,4 +1,4 @@
-import ./fixtures { fleet_of, product, row, small_catalog }
+import ./fixtures { fleet_of, product, row, small_catalog, with_invisible }
 
 fn machine_with(programs: [(Str, Str)]) -> Frozen<Machine> {
   rows = programs.map(((name, written)) => row("pc1", "Oslo", 1, name, written))
@@ -98,4 +98,13 @@ fn expect_one_name(first: Str, second: Str) {
 test "an invisible character changes no verdict" {
   expect not machine_with([("Firefox", "1\u{200b}20.0")]).is_flagged()
   expect machine_with([("Firefox", "\u{200e}99.0")]).is_flagged()
+}
+
+test "an invisible character never makes a second machine, office, publisher or product" {
+  expect_one_name("Oslo 1", with_invisible("Oslo 1"))
+}
+
+test "an invisible office is no office" {
+  rows = [row("a", "Oslo", 1, "Firefox", "1"), row("a", with_invisible(""), 1, "Firefox", "1")]
+  expect Survey.of(fleet_of(rows), small_catalog()).machines[0].office == "Oslo"
 }

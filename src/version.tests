@@ -1,3 +1,5 @@
+import ./fixtures { with_invisible }
+
 fn version(text: Str) -> Version { Version.read(text) else panic("{text} can't be read") }
 
 test "each style of a version has the same label" {
@@ -162,4 +164,9 @@ test "a suffix with numbers or commas of its own doesn't make a list" {
     ";",
   )
   expect version("3.1{suffix}").numbers == [3, 1]
+}
+
+test "an invisible character changes no version" {
+  plain = styles[each(0..styles.size)]
+  expect Version.read(with_invisible(plain)) == version(plain)
 }
