@@ -63,6 +63,7 @@
 - An unassigned name flags no machine, since it has no supported version.
 - Machines, offices and publishers are compared without case, and shown in one of their spellings.
   Accents count, except Greek ones, which capitals drop. Turkish i, ı, İ and I are one letter.
+- Invisible characters, such as direction marks, don't count in any name or version.
 - A row that can't be read, a product that's listed twice or an alias of an unlisted product stops
   the program before it shows anything. No row is skipped unless it's blank.
 - In a folder of inventories, files and folders whose names start with a dot are left out.

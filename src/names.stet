@@ -1,6 +1,7 @@
 // Splits a program's name into its core, which says what product it is, and the noise around that.
 import text_search
 import unicode
+import ./letters { without_invisible }
 import ./noise { Kind }
 import ./version { Update, words_for_version }
 
@@ -87,7 +88,7 @@ pub fn Name.of(raw: Str) -> Name {
 
 // Trademark signs have to go first, since NFKC would turn ™ into letters.
 fn without_decoration(raw: Str) -> Text {
-  var text = unicode.split_where(raw, unicode.is_default_ignorable).join("")
+  var text = without_invisible(raw)
   for sign in ["™", "(TM)", "(tm)", "(R)", "(r)"] { text = text.replace(sign, " ") }
   unicode.nfkc(text)
 }

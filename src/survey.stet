@@ -107,8 +107,10 @@ fn Seen.install_of(edit self, program: Program) -> Frozen<Install> {
 fn Seen.office_of(edit self, reported: [Text]) -> Text {
   var offices = List<Text>()
   for office in reported {
-    if office.is_empty() { continue }
-    offices.push_unique(@office_spellings.get_or_insert(letters.name_key(office), office))
+    key = letters.name_key(office)
+    if not key.is_empty() {
+      offices.push_unique(@office_spellings.get_or_insert(key, office))
+    }
   }
 
   if offices.is_empty() { "(no office)" } else { offices.sorted().join(" + ") }

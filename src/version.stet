@@ -1,6 +1,7 @@
 // Reads the many ways of writing a version into one form that can be compared.
 import text_search
 import unicode
+import ./letters { without_invisible }
 import ./noise
 
 pub table Stage | label: Str {
@@ -73,7 +74,7 @@ pub data Update { major: Int, number: Int }
 // Returns none unless the text is one version, which starts with a number after any word for
 // "version". `updates` are those in the name of the program that has this version.
 pub fn Version.read(written: Str, updates: [Update] = []) -> Version? {
-  var text = text_search.fold(unicode.nfkc(written))
+  var text = text_search.fold(unicode.nfkc(without_invisible(written)))
     .replace(", ", ",")  // Windows resources write 1.2.3 as "1, 2, 3".
   for architecture in ["x86_64", "x86-64", "aarch64", "i386", "i686"] {
     text = text.replace(architecture, "x64")
