@@ -108,3 +108,7 @@ test "an invisible office is no office" {
   rows = [row("a", "Oslo", 1, "Firefox", "1"), row("a", with_invisible(""), 1, "Firefox", "1")]
   expect Survey.of(fleet_of(rows), small_catalog()).machines[0].office == "Oslo"
 }
+
+test "a current version isn't flagged for an Arabic or Chinese point" {
+  expect not machine_with([("Acrobat Reader", each("٢٣٫٧", "23。7"))]).is_flagged()
+}
