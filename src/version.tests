@@ -170,3 +170,17 @@ test "an invisible character changes no version" {
   plain = styles[each(0..styles.size)]
   expect Version.read(with_invisible(plain)) == version(plain)
 }
+
+test "a version is the same in each script's digits and point" (numbers: [u16; 3]) {
+  plain = "{numbers[0]}.{numbers[1]}.{numbers[2]}"
+  for script in [
+    "٠١٢٣٤٥٦٧٨٩٫", "۰۱۲۳۴۵۶۷۸۹٫", "０１２３４５６７８９．", "0123456789。", "0123456789｡",
+  ] {
+    var written = copy plain
+    for at, char in "0123456789.".char_list() {
+      written = written.replace("{char}", "{script.char_list()[at]}")
+    }
+
+    expect Version.read(written) == version(plain)
+  }
+}
