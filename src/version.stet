@@ -76,6 +76,7 @@ pub data Update { major: Int, number: Int }
 pub fn Version.read(written: Str, updates: [Update] = []) -> Version? {
   var text = text_search.fold(unicode.nfkc(without_invisible(written)))
     .replace(", ", ",")  // Windows resources write 1.2.3 as "1, 2, 3".
+  for point in ["。", "\u{66b}"] { text = text.replace(point, ".") }  // Chinese and Arabic
   for architecture in ["x86_64", "x86-64", "aarch64", "i386", "i686"] {
     text = text.replace(architecture, "x64")
   }
