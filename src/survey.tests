@@ -112,3 +112,11 @@ test "an invisible office is no office" {
 test "a current version isn't flagged for an Arabic or Chinese point" {
   expect not machine_with([("Acrobat Reader", each("٢٣٫٧", "23。7"))]).is_flagged()
 }
+
+test "a beta of the supported version is behind in Russian and Japanese too" {
+  expect machine_with([("Firefox", each("115.0 бета 2", "115.0 ベータ版"))]).is_flagged()
+}
+
+test "a commit's hash doesn't put the supported version behind" {
+  expect not machine_with([("Firefox", "115.0+3ea45f1")]).is_flagged()
+}
