@@ -184,3 +184,25 @@ test "a version is the same in each script's digits and point" (numbers: [u16; 3
     expect Version.read(written) == version(plain)
   }
 }
+
+test "a prerelease is the same in each language" {
+  for (english, others) in [
+    ("alpha", "Alfa α Альфа アルファ アルファ版 알파"),
+    ("beta", "Bêta beta版 β β版 Бета ベータ ベータ版 베타 测试版 測試版"),
+  ] {
+    for word in others.words() {
+      expect (word, version("2.0 {word} 3")) == (word, version("2.0 {english} 3"))
+    }
+  }
+}
+
+test "no language's name makes a prerelease" {
+  for language in noise.languages { expect version("2.0 {language}").stage is :released }
+}
+
+test "no commit hash changes a stage" (digits: [u8; 5]) {
+  plain = each("2.0", "2.0-ea", "2.0-ea1", "2.0-rc1")
+  var hash = digits.map(digit => (digit % 16).hex(1)).join("")
+  hash.insert(each(0..6), "ea")  // This is the one stage that a hash can spell.
+  expect version("{plain}{each("+", "-g", " ")}{hash}").stage == version(plain).stage
+}
