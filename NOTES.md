@@ -35,7 +35,7 @@
 - A list of versions can't be read. That's when another number follows a comma, semicolon, slash,
   bar, & or line break, or another dotted one follows a space or "and". One that's in brackets, or
   after some other word ("build 14.2"), is a suffix.
-- An alpha, a beta or a release candidate is below its release.
+- An alpha, a beta or a release candidate is below its release. src/version.stet lists their words.
 - Numbers in a suffix ("SP2", "(26186)") or a lone letter ("1.1.1w") only break a tie. Other words,
   an architecture ("x64") and a package's epoch ("1:") are ignored.
 - Java's 8u381, 8 Update 381 and 1.8.0_381 all mean 8.0.381.

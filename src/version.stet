@@ -99,7 +99,7 @@ pub fn Version.read(written: Str, updates: [Update] = []) -> Version? {
   suffix = parts[last].after
   Version {
     numbers: without_last_zeros(main.map(part => part.number)),
-    stage: stage_of(parts[last..]),
+    stage: stage_of(parts[last..], rest),
     build: without_last_zeros(build_numbers(suffix, tail)),
   }
 }
@@ -199,16 +199,29 @@ fn without_dialect(take parts: List<Part>) -> List<Part> {
   parts
 }
 
-// `parts` starts at the last of the main numbers.
-fn stage_of(parts: [Part]) -> Stage {
+// `parts` starts at the last of the main numbers, and `text` is the whole version.
+fn stage_of(parts: [Part], text: Str) -> Stage {
   if parts is [Part { after: "a", .. }, _, ..] { return :alpha }
   if parts is [Part { after: "b", .. }, _, ..] { return :beta }
-  parts.flat_map(part => words_in(part.after)).filter_map(stage_named).first() else :released
+  latin = unicode
+    .split_where(text, char => char is not 'a'..='z' | '0'..='9')
+    .filter(token => not is_commit_hash(token))
+    .flat_map(token => words_in(token))
+  others = unicode.split_where(text, char => char is 'a'..='z' or not unicode.is_letter(char))
+  (latin + others).filter_map(stage_named).first() else :released
+}
+
+// Git shortens a hash to no fewer than seven digits by default, and may put a g before it.
+fn is_commit_hash(token: Str) -> Bool {
+  digits = token.trim_prefix("g")
+  digits.size >= 7 and digits.bytes.all(byte => byte is '0'..='9' | 'a'..='f')
 }
 
 table stage_named(word: Str) -> Stage? {
   "alpha" or "dev" or "nightly" or "snapshot" => :alpha
+  "alfa" or "α" or "альфа" or "アルファ" or "アルファ版" or "알파" => :alpha
   "beta" or "pre" or "preview" or "ea"        => :beta
+  "β" or "β版" or "бета" or "ベータ" or "ベータ版" or "베타" or "测试版" or "測試版" => :beta
   "rc" or "candidate"                         => :candidate
   else                                        => none
 }
