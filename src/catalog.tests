@@ -159,3 +159,9 @@ test "mistakes in the lists are refused" {
   expect catalog.add_alias("Fox", "Adobe", "Firefox") fails :unlisted_product
   expect catalog.add_alias("--", "Mozilla", "Firefox") fails :no_words
 }
+
+test "the 7 of 7-Zip isn't a release, wherever it is in a name" {
+  catalog = catalog_with(product("Igor Pavlov", "7-Zip 23", "23"), ["Archiveur 7-Zip"])
+  expect (catalog.outcome("Igor Pavlov 7-Zip"), catalog.outcome("Archiveur 7-Zip 19"))
+    == ("7-Zip 23", "unknown")
+}
