@@ -120,3 +120,30 @@ test "a reason says that a number agrees only if it does" (
     }
   }
 }
+
+test "a number in a product's or publisher's own name is never taken for a version" (
+  listed: Numbering,
+  aliased: Numbering,
+  reported: Numbering,
+) {
+  written =
+    each("BRAND Draw", "Studio FIRM BRAND-Draw", "Logiciel BRAND Draw", "Studio FIRM Sketch")
+
+  // The same catalog and name, with words and then with numbers that a release could have.
+  outcomes = [("Brand", "Firm"), ("1", "2")].map(((brand, firm)) => {
+    spelled = written.replace("BRAND", brand).replace("FIRM", firm)
+    known = catalog_with(product("Studio {firm}", numbered("{brand} Draw", listed), "1"), [
+      numbered("Logiciel {brand} Draw", aliased),
+      "Studio {firm} Sketch",
+    ])
+
+    naming = Naming.of(numbered(spelled, reported), known)
+    (naming.product() is none, reason(naming).count("version"))
+  })
+
+  expect outcomes[1] == outcomes[0]
+}
+
+fn numbered(name: Str, numbers: Numbering) -> Text {
+  "{name} {numbers.map(number => dotted(number)).join(" ")}"
+}
