@@ -1,8 +1,6 @@
 # Notes
 
 ## Open questions
-- **Is the 7 of "Igor Pavlov 7-Zip" a number?** Only a name's first word is never noise, so here it
-  is one. If the product is listed as "7-Zip 23", that name is unknown unless it has a 23 too.
 - **Should a cell such as "120.0; 99.0" be split into two installs?** A list is unreadable in either
   order, so it's counted apart and flags nothing. Splitting would flag it, but misread "2024/25".
 
@@ -58,8 +56,9 @@
 - Two numbers agree if their parts are the same as far as the shorter goes: 3.12 agrees with 3 and
   3.12.1, but not with 3.1 or 3.11.4. Leading zeros and a suffix ("115.3esr") don't count. A reason
   says "agrees" of a number only if it does, and never of two different updates.
-- A name's numbers are those that are version noise, so not the 64 of "64-bit", or the 7 of a name
-  that starts with "7-Zip". The number of "8 Update 202" is 8.
+- A name's numbers are those that are version noise, so not the 64 of "64-bit". Nor do they include
+  one that begins the product's listed name ("Archiveur 7-Zip"), or is in its publisher's ("Studio 54
+  Mixer"). The number of "8 Update 202" is 8.
 - An unassigned name flags no machine, since it has no supported version.
 - Machines, offices and publishers are compared without case, and shown in one of their spellings.
   Accents count, except Greek ones, which capitals drop. Turkish i, ı, İ and I are one letter.

@@ -1,6 +1,6 @@
 // The products that the analyst knows, their aliases, and the rule that gives a name its product.
 import ./letters
-import ./names { Name, Number, key_in, numbers_in, qualifiers_in }
+import ./names { Name, Number, key_in, qualifiers_in }
 import ./version { Version }
 
 part proofs/catalog
@@ -8,6 +8,18 @@ part proofs/catalog
 pub data Product { publisher: Text, name: Text, oldest_supported: Version }
 
 pub fn Product.full_name(self) -> Text { "{@name} ({@publisher})" }
+
+pub fn Product.without_brand(self, name: Name) -> Name {
+  name.without_brand_numbers(Name.of(@publisher), Name.of(@name))
+}
+
+// The numbers in a name that could say which release of this product it is.
+pub fn Product.numbers_of(self, name: Name) -> List<Number> { @without_brand(name).numbers() }
+
+pub spec fn Product.numbers_in(self, raw: Str) -> List<Number> {
+  opaque
+  @numbers_of(Name.of(raw))
+}
 
 pub type Origin = product_name | alias
 
@@ -22,10 +34,10 @@ pub type Spelling {
 }
   claim @qualifiers == qualifiers_in(@text)
   claim @releases
-    == if @origin is :alias and numbers_in(@product.name).size > 0 {
-      numbers_in(@product.name) + numbers_in(@text)
+    == if @origin is :alias and @product.numbers_in(@product.name).size > 0 {
+      @product.numbers_in(@product.name) + @product.numbers_in(@text)
     } else {
-      numbers_in(@product.name)
+      @product.numbers_in(@product.name)
     }
 
 pub spec fn is_other_release(numbers: [Number], spelling: Spelling) -> Bool {
@@ -111,8 +123,8 @@ fn Catalog.add_spelling(edit self, product: Frozen<Product>, text: Str, origin: 
 
   name = Name.of(text)
   if name.key.is_empty() { fail Refusal.no_words }
-  var releases = Name.of(product.name).numbers()
-  if origin is :alias and not releases.is_empty() { releases += name.numbers() }
+  var releases = product.numbers_of(Name.of(product.name))
+  if origin is :alias and not releases.is_empty() { releases += product.numbers_of(name) }
   edit known = @spellings.get_or_insert(name.key, [])
   spelling = Spelling { product, text, origin, qualifiers: name.qualifiers(), releases }
   if not known.any(earlier => spelling.repeats(earlier)) { known.push(spelling) }
@@ -155,7 +167,7 @@ pub fn Catalog.resolve(self, name: Name) -> Match {
   // It's turned away for its numbers only if they fit none of that product's spellings.
   claim if result is :unknown(some(product)) {
     beats_other_products(product, matching, qualifiers) and every spelling in matching {
-      if spelling.product == product { is_other_release(name.numbers(), spelling) }
+      if spelling.product == product { is_other_release(product.numbers_of(name), spelling) }
     }
   }
 
@@ -164,7 +176,7 @@ pub fn Catalog.resolve(self, name: Name) -> Match {
 
   // This comes last, so that ruling out one product never gives an ambiguous name to another.
   if outcome is :assigned(chosen) {
-    check_release(chosen, similar, name.numbers())
+    check_release(chosen, similar, chosen.product.numbers_of(name))
   } else {
     outcome
   }

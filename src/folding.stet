@@ -73,7 +73,8 @@ pub fn reason(naming: Naming) -> Text {
   }
 
   var clauses: List<Text> = [verdict], ignored = List<Text>()
-  for piece in naming.parts.noise {
+  parts = matched?.product.without_brand(naming.parts) else naming.parts
+  for piece in parts.noise {
     if naming.outcome is :unknown(some(_)) and piece.number is not none { continue }
     words = "{piece.kind.name} \"{piece.written}\""
     agrees = matched is some(spelling) and is_confirmed(piece, spelling)

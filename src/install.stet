@@ -1,26 +1,28 @@
 // One reported program, judged against the catalog.
 import ./catalog { Catalog, Match, Product, is_other_release }
-import ./names { Name, key_in, numbers_in }
+import ./names { Name, key_in }
 import ./version { Version }
 
 // A raw name, and what became of it.
 pub type Naming { pub readonly raw: Text, pub readonly parts: Name, pub readonly outcome: Match }
   claim is_split_from(@parts, @raw)
   // A name is never counted as a numbered product when it has numbers and none of them agrees.
-  claim if @outcome is :assigned(spelling) { not is_other_release(@parts.numbers(), spelling) }
+  claim if @outcome is :assigned(spelling) {
+    not is_other_release(spelling.product.numbers_of(@parts), spelling)
+  }
   // The same, from the texts alone. An alias only lends its numbers to a name that matches it.
   claim if @outcome is :assigned(spelling) { key_in(spelling.text) == key_in(@raw) }
   claim if @outcome is :assigned(spelling) {
-    numbers_in(@raw).is_empty()
-      or numbers_in(spelling.product.name).is_empty()
-      or share_a_number(@raw, spelling.product.name)
-      or (spelling.origin is :alias and share_a_number(@raw, spelling.text))
+    spelling.product.numbers_in(@raw).is_empty()
+      or spelling.product.numbers_in(spelling.product.name).is_empty()
+      or share_a_number(spelling.product.value, @raw, spelling.product.name)
+      or (spelling.origin is :alias and share_a_number(spelling.product.value, @raw, spelling.text))
   }
 
-spec fn share_a_number(a: Str, b: Str) -> Bool {
+spec fn share_a_number(product: Product, a: Str, b: Str) -> Bool {
   opaque
-  any number in numbers_in(a) {
-    any other in numbers_in(b) { number.agrees_with(other) }
+  any number in product.numbers_in(a) {
+    any other in product.numbers_in(b) { number.agrees_with(other) }
   }
 }
 

@@ -10,8 +10,14 @@ import ./version { Update, words_for_version }
 pub data Name { key: Text, core: Text, noise: List<Noise>, updates: List<Update> }
 
 // `qualifiers` say which edition or number this is, in one spelling for all languages. Noise that
-// has none can't tell two products apart.
-pub data Noise { kind: Kind, written: Text, qualifiers: List<Text>, number: Number? }
+// has none can't tell two products apart. `key_offset` is where it was taken out of the name's key.
+pub data Noise {
+  kind: Kind,
+  written: Text,
+  qualifiers: List<Text>,
+  number: Number?,
+  key_offset: Size,
+}
 
 // A number that's version noise. Each part is digits without leading zeros, kept as text since it
 // can be any length. In "8 Update 202" the number is 8, and `update` holds the 202.
@@ -38,17 +44,28 @@ fn start_alike(a: [Text], b: [Text]) -> Bool {
 
 pub fn Name.numbers(self) -> List<Number> { @noise.filter_map(piece => piece.number) }
 
+// Leaves out the numbers that are part of what this product or its publisher is called, such as the
+// 7 of "Archiveur 7-Zip" or the 54 of "Studio 54 Mixer".
+pub fn Name.without_brand_numbers(self, publisher: Name, product: Name) -> Name {
+  kept = @noise.filter(piece => {
+    if piece.number is none { return true }
+    following = @key[piece.key_offset..]
+    starts_product =
+      product.key.strip_prefix(piece.written) is some(rest) and following.starts_with(rest)
+    is_in_publisher =
+      publisher.noise.has(piece) and @key.starts_with(publisher.key) and not following.is_empty()
+    not starts_product and not is_in_publisher
+  })
+
+  Name { ..self, noise: kept }
+}
+
 pub fn Name.qualifiers(self) -> Set<Text> { Set.of(@noise.flat_map(piece => piece.qualifiers)) }
 
 // What a raw name is split into, for claims. The splitting itself is only tested.
 pub spec fn key_in(raw: Str) -> Text {
   opaque
   Name.of(raw).key
-}
-
-pub spec fn numbers_in(raw: Str) -> List<Number> {
-  opaque
-  Name.of(raw).numbers()
 }
 
 pub spec fn qualifiers_in(raw: Str) -> Set<Text> {
@@ -69,6 +86,7 @@ pub fn Name.of(raw: Str) -> Name {
         written,
         qualifiers: meaning.qualifiers,
         number: meaning.number,
+        key_offset: name.key.size,
       })
 
       continue
