@@ -147,3 +147,11 @@ test "a number in a product's or publisher's own name is never taken for a versi
 fn numbered(name: Str, numbers: Numbering) -> Text {
   "{name} {numbers.map(number => dotted(number)).join(" ")}"
 }
+
+test "the edition that makes a name ambiguous isn't called ignored" {
+  var known = catalog_with(product("Acme", "Draw", "1"))
+  known.add_product(product("Acme", "Draw Pro 2020", "1"))
+  expect Naming.of("Draw", known).product() is not none
+  expect reason(Naming.of("Draw Pro (x64)", known)).cut(';').1
+    == ` considered edition "Pro"; ignored architecture "x64"`
+}
