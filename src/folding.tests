@@ -155,3 +155,37 @@ test "the edition that makes a name ambiguous isn't called ignored" {
   expect reason(Naming.of("Draw Pro (x64)", known)).cut(';').1
     == ` considered edition "Pro"; ignored architecture "x64"`
 }
+
+type Owner = first | second | third
+type Shared = List<(Owner, Title)> where it.size <= 6
+
+fn products_named(naming: Naming) -> Set<Text> {
+  Set.of<Text>(match naming.outcome {
+    :assigned(spelling) => [spelling.product.name]
+    :ambiguous(spellings) => spellings.map(spelling => spelling.product.name)
+    :unknown(other) => ["not {other?.name else "any"}"]
+  })
+}
+
+test "a name has the same outcome without all that its reason calls ignored" (
+  reported: Title,
+  aliases: Shared,
+) {
+  listed = ["First", "Second 1", "Third 2.1"]
+  var known = small_catalog()
+  for name in listed { known.add_product(product("Acme", name, "1")) }
+  for (owner, alias) in aliases {
+    known.add_alias(Title { ..alias, core: reported.core }.raw(), "Acme", listed[Int(owner)])
+  }
+
+  naming = Naming.of(reported.raw(), known)
+  given = reason(naming)
+  ignored = given.cut_text("; ignored ").1 else panic("the architecture is always ignored")
+  rest = Title {
+    core: reported.core,
+    is_pro: reported.is_pro and not ignored.contains(`"Pro"`),
+    numbers: reported.numbers.filter(number => not ignored.contains("\"{dotted(number)}\"")),
+  }
+
+  expect products_named(Naming.of(rest.raw(), known)) == products_named(naming)
+}
