@@ -59,6 +59,8 @@
 - A name's numbers are those that are version noise, so not the 64 of "64-bit". Nor do they include
   one that begins the product's listed name ("Archiveur 7-Zip"), or is in its publisher's ("Studio 54
   Mixer"). The number of "8 Update 202" is 8.
+- A reason says "considered" of an edition or a number that had a say between products, and
+  "ignored" only of what made no difference.
 - An unassigned name flags no machine, since it has no supported version.
 - Machines, offices and publishers are compared without case, and shown in one of their spellings.
   Accents count, except Greek ones, which capitals drop. Turkish i, ı, İ and I are one letter.

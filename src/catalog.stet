@@ -182,6 +182,16 @@ pub fn Catalog.resolve(self, name: Name) -> Match {
   }
 }
 
+// The name's editions and numbers that had a say in choosing between products.
+pub fn Catalog.considered_in(self, name: Name) -> Set<Text> {
+  similar = @spellings.get(name.key) else return Set()
+  if similar.all(other => other.product == similar[0].product) { return Set() }
+
+  var considered = name.qualifiers()
+  considered.retain(one => similar.any(spelling => spelling.qualifiers.has(one)))
+  considered
+}
+
 // The name has every edition and number of this spelling, and none that only `other` explains.
 spec fn Spelling.fits_better(self, other: Spelling, qualifiers: Set<Text>) -> Bool {
   opaque

@@ -77,8 +77,13 @@ pub fn reason(naming: Naming) -> Text {
   for piece in parts.noise {
     if naming.outcome is :unknown(some(_)) and piece.number is not none { continue }
     words = "{piece.kind.name} \"{piece.written}\""
-    agrees = matched is some(spelling) and is_confirmed(piece, spelling)
-    if agrees { clauses.push("{words} agrees") } else { ignored.push(words) }
+    if matched is some(spelling) and is_confirmed(piece, spelling) {
+      clauses.push("{words} agrees")
+    } else if piece.qualifiers.any(one => naming.considered.has(one)) {
+      clauses.push("considered {words}")
+    } else {
+      ignored.push(words)
+    }
   }
 
   if matched is some(spelling) and Name.of(spelling.text).core != naming.parts.core {

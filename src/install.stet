@@ -4,7 +4,12 @@ import ./names { Name, key_in }
 import ./version { Version }
 
 // A raw name, and what became of it.
-pub type Naming { pub readonly raw: Text, pub readonly parts: Name, pub readonly outcome: Match }
+pub type Naming {
+  pub readonly raw: Text,
+  pub readonly parts: Name,
+  pub readonly outcome: Match,
+  pub readonly considered: Set<Text>,
+}
   claim is_split_from(@parts, @raw)
   // A name is never counted as a numbered product when it has numbers and none of them agrees.
   claim if @outcome is :assigned(spelling) {
@@ -35,7 +40,7 @@ pub fn Naming.of(raw: Str, known: Catalog) -> Naming {
   claim result.raw == raw and result.is_resolved_by(known)
 
   parts = Name.of(raw)
-  Naming { raw, parts, outcome: known.resolve(parts) }
+  Naming { raw, parts, outcome: known.resolve(parts), considered: known.considered_in(parts) }
 }
 
 pub spec fn Naming.is_resolved_by(self, known: Catalog) -> Bool {
