@@ -120,3 +120,8 @@ test "a beta of the supported version is behind in Russian and Japanese too" {
 test "a commit's hash doesn't put the supported version behind" {
   expect not machine_with([("Firefox", "115.0+3ea45f1")]).is_flagged()
 }
+
+test "an old Firefox is flagged on ARM, or with a full-width trademark sign" {
+  raw = each("Mozilla Firefox (AArch64 en-US)", "Firefox（ＴＭ）")
+  expect machine_with([(raw, "99")]).is_flagged()
+}
