@@ -53,3 +53,9 @@ pub fn with_invisible(text: Str) -> Text {
   mark = each("\u{ad}", "\u{200b}", "\u{200e}", "\u{200f}", "\u{202a}", "\u{2066}", "\u{feff}")
   "{text[..at]}{mark}{text[at..]}"
 }
+
+pub const architecture_suffixes: List<Text> = [
+  "", " x64", " (x86)", " x86_64", " x86-64", " amd64", " arm64", " aarch64", " i386", " i686",
+  " win32", " (64-bit)", " 32 bits", "-64bit", " 64 ビット", " (64位)", " 64비트", " 64 бит",
+  " (32/64-bit)", " (64 位元)", " (64-bitowa)", " (64-разрядная)",
+]

@@ -1,3 +1,5 @@
+import ./fixtures { architecture_suffixes }
+
 fn key(raw: Str) -> Text { Name.of(raw).key }
 
 fn noise_in(raw: Str) -> Text {
@@ -82,4 +84,26 @@ test "a name's numbers are those that are version noise" {
     .is_empty()
   expect Name.of("Java 8 Update 21 v22.04lts").numbers().map(number => number.parts.join("."))
     == ["8", "22.4"]
+}
+
+test "an architecture is noise in a name, as it is in a version" {
+  for suffix in architecture_suffixes {
+    name = Name.of("Writer{suffix}")
+    expect (suffix, name.key, name.numbers().size) == (suffix, "writer", 0)
+  }
+}
+
+test "a trademark sign is noise in any case and width" {
+  sign = each("™", "®", "©", "℠", "(TM)", "(Tm)", "(tm)", "(R)", "(r)")
+  for written in [sign, full_width(sign)] { expect key("Java{written} Runtime") == "javaruntime" }
+}
+
+fn full_width(text: Str) -> Text {
+  var wide = ""
+  for char in text.chars {
+    code = if char is '!'..='~' { Int(char) + 0xfee0 } else { Int(char) }
+    wide.push_char(Char.of(u32(code)) else panic("not a character"))
+  }
+
+  wide
 }

@@ -1,4 +1,4 @@
-import ./fixtures { with_invisible }
+import ./fixtures { architecture_suffixes, with_invisible }
 
 fn version(text: Str) -> Version { Version.read(text) else panic("{text} can't be read") }
 
@@ -44,10 +44,7 @@ test "a word for version, an epoch or an architecture changes no version" {
     "2.0 SP1",
   )
   for prefix in ["", "v", "Version: ", "ver. ", "1:"] {
-    for suffix in [
-      "", " x64", " (x86)", " x86_64", " x86-64", " amd64", " arm64", " aarch64", " i386", " i686",
-      " win32", " (64-bit)", " 32 bits", "-64bit", " 64 ビット", " (64位)", " 64비트", " 64 бит",
-    ] {
+    for suffix in architecture_suffixes {
       written = "{prefix}{plain}{suffix}"
       expect (written, version(written).label()) == (written, version(plain).label())
     }
