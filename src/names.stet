@@ -104,11 +104,11 @@ pub fn Name.of(raw: Str) -> Name {
   name
 }
 
-// Trademark signs have to go first, since NFKC would turn ™ into letters.
+// NFKC would turn ™ into letters, so that goes before it. It also narrows a full-width (TM).
 fn without_decoration(raw: Str) -> Text {
-  var text = without_invisible(raw)
-  for sign in ["™", "(TM)", "(tm)", "(R)", "(r)"] { text = text.replace(sign, " ") }
-  unicode.nfkc(text)
+  var text = unicode.nfkc(without_invisible(raw).replace("™", " ").replace("℠", " "))
+  for sign in ["(TM)", "(Tm)", "(tm)", "(R)", "(r)"] { text = text.replace(sign, " ") }
+  text
 }
 
 // `start` and `end` are byte offsets in the name.
@@ -257,9 +257,9 @@ fn index_phrases() -> Map<List<Text>, Meaning> {
 
   add_phrases(edit index, noise.architectures, Meaning { kind: :architecture })
   for bit in noise.words_for_bit {
-    add_phrases(edit index, ["32 {bit}", "32{bit}", "64 {bit}", "64{bit}"], Meaning {
-      kind: :architecture,
-    })
+    for width in ["32", "64", "32/64"] {
+      add_phrases(edit index, ["{width} {bit}", "{width}{bit}"], Meaning { kind: :architecture })
+    }
   }
 
   index

@@ -136,7 +136,12 @@ pub const words_for_edition: List<Text> = [
   "Edition", "Edición", "Edizione", "Edição", "Editie", "Edycja", "Ausgabe", "エディション",
 ]
 
-pub const architectures: List<Text> = ["x64", "x86", "x86_64", "amd64", "arm64", "win32", "win64"]
+// Versions replace these in order, so x86_64 has to come before x86.
+pub const architectures: List<Text> = [
+  "x86_64", "x86-64", "x86", "x64", "i386", "i686", "amd64", "arm64", "aarch64", "win32", "win64",
+]
 
 // One of these after 32 or 64 is an architecture too.
-pub const words_for_bit: List<Text> = ["bit", "bits", "bitowy", "бит", "ビット", "位", "비트"]
+pub const words_for_bit: List<Text> = [
+  "bit", "bits", "bitowy", "bitowa", "бит", "разрядная", "ビット", "位", "位元", "비트",
+]

@@ -77,9 +77,8 @@ pub fn Version.read(written: Str, updates: [Update] = []) -> Version? {
   var text = text_search.fold(unicode.nfkc(without_invisible(written)))
     .replace(", ", ",")  // Windows resources write 1.2.3 as "1, 2, 3".
   for point in ["。", "\u{66b}"] { text = text.replace(point, ".") }  // Chinese and Arabic
-  for architecture in ["x86_64", "x86-64", "aarch64", "i386", "i686"] {
-    text = text.replace(architecture, "x64")
-  }
+  for architecture in noise.architectures { text = text.replace(architecture, "x64") }
+  text = text.replace(" 32/64", " 64").replace("(32/64", "(64")
 
   (prefix, rest) = unicode.split_prefix_where(text, char => not char.is_digit())
   lead = prefix.trim_chars(ascii_set(" \t.:"))
