@@ -107,3 +107,12 @@ fn full_width(text: Str) -> Text {
 
   wide
 }
+
+test "a name with thousands of dots doesn't fill the memory" {
+  raw = "Firefox {"1.".repeat(2000)}1"
+  expect qualifier_bytes(raw) <= 40 * raw.size
+}
+
+fn qualifier_bytes(raw: Str) -> Int {
+  Name.of(raw).noise.sum(piece => piece.qualifiers.sum(qualifier => qualifier.size))
+}
