@@ -116,3 +116,10 @@ test "a name with thousands of dots doesn't fill the memory" {
 fn qualifier_bytes(raw: Str) -> Int {
   Name.of(raw).noise.sum(piece => piece.qualifiers.sum(qualifier => qualifier.size))
 }
+
+test "what's kept of a name grows no faster than the name" {
+  pieces = ["1", "0", ".", ",", "_", "u", "v", "a", " ", " Pro ", " Update "]
+  (first, second) = (pieces[each(0..pieces.size)], pieces[each(0..pieces.size)])
+  raw = "Draw 1.{"1{first}{second}".repeat(200)}1"
+  expect qualifier_bytes(raw) <= 40 * raw.size
+}
