@@ -42,7 +42,8 @@
   machine's inventory and a group's raw names show it as reported.
 - Names are compared without case, accents, spacing, trademark signs or punctuation other than +
   and #. Languages, editions, architectures and version numbers are noise, and src/noise.stet lists
-  the words. A name's first word is never noise.
+  the words. A name's first word is never noise. Nor is part of a word ("Office2021"), or a number
+  of more than 16 parts.
 - A name matches a product's name, its publisher and name, or an alias, with the noise taken off
   both sides. Nothing is matched by likeness or by a part, so a misspelling needs an alias.
 - If a name matches two products, an edition or a number in it can decide, as "Acrobat

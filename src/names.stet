@@ -210,8 +210,13 @@ fn version_at(words: [Word], at: Size) -> Span? {
 fn has_number_at(words: [Word], at: Int) -> Bool {
   word = words.get(at) else return false
   (major, rest) = unicode.split_prefix_where(word.folded.trim_prefix("v"), char => char.is_digit())
-  not major.is_empty() and rest.bytes is [] | ['.' | ',' | '_' | 'u', '0'..='9', ..]
+  not major.is_empty()
+    and rest.bytes is [] | ['.' | ',' | '_' | 'u', '0'..='9', ..]
+    and split_parts(word.folded).size <= max_parts
 }
+
+// leading_parts takes memory by the square of this. Real versions have five or six parts at most.
+const max_parts = 16
 
 // Gives 3, 3.12 and 3.12.1 for 3.12.1, so that an alias such as "Python 3" covers its releases.
 // 115.3esr has 115.3 as well as 115.3esr.
