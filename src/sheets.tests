@@ -69,3 +69,11 @@ test "a bad list is refused" {
     ..,
   }
 }
+
+test "a blank line before a header doesn't hide its semicolons" {
+  expect fleet_in("\nmachine;office;date;name;version\npc1;Oslo;2026-03-01;A;1").latest.size == 1
+}
+
+test "two columns that aren't used can have one name" {
+  expect fleet_in("note,note,{header}a,b,pc1,Oslo,2026-03-01,A,1").latest.size == 1
+}
