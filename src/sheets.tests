@@ -77,3 +77,17 @@ test "a blank line before a header doesn't hide its semicolons" {
 test "two columns that aren't used can have one name" {
   expect fleet_in("note,note,{header}a,b,pc1,Oslo,2026-03-01,A,1").latest.size == 1
 }
+
+test "blank rows and unused columns change nothing but line numbers" {
+  (separator, extra) = (each(",", ";", "\t"), each("", ",note", ",note,Note", ",,"))
+  (blank, at) = (each("", "  ", ",", " , ,,,", ",,,,,,,,,", "\u{a0}"), each(0..3))
+  var lines: List<Text> = ["{header.trim()}{extra}", "pc1,Oslo,2026-03-01,A,1{extra}"]
+  lines.insert(at, blank)
+  text = "{each("", "\u{feff}")}{lines.join("\r\n")}\r\n".replace(",", separator)
+  expect fleet_in(text).latest == fleet_of([row("pc1", "Oslo", 1, "A", "1")]).latest
+  expect fleet_in("{text}pc2") fails Problem { line: 4, .. }
+}
+
+test "a column that's used can't be there twice" {
+  expect fleet_in("Version,{header}2,pc1,Oslo,2026-03-01,A,1") fails Problem { line: 1, .. }
+}
