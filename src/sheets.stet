@@ -58,12 +58,14 @@ fn each_row(contents: [u8], columns: [Str], handle: fn([Str]) fails BadRow) {
 
 fn each_row_of_text(text: Str, columns: [Str], handle: fn([Str]) fails BadRow) {
   {
-    var reader = csv.named_reader(text, csv.guess_separator(text.cut('\n').0))
-    reader.rename_columns(name => name.trim().lower_ascii().replace(" ", "_"))
-    positions = columns.map(column => reader.names.find(column)
-      else fail Problem { line: none, message: "it has no column named {column}" })
-    while reader.next() {
-      if reader.row.all(cell => cell.is_blank()) { continue }
+    var reader = csv.reader(text, separator_of(text))
+    header = if next_filled_row(edit reader) { reader.row.map(column_name) } else { [] }
+    positions = columns.map(column => position_of(column, header, reader.line))
+    while next_filled_row(edit reader) {
+      if reader.row.size != header.size {
+        fail csv.ParseError { line: reader.line, kind: :wrong_cell_count }
+      }
+
       handle(positions.map(at => unicode.trim(reader.row[at]))) catch bad {
         fail Problem { line: reader.line, message: bad.message }
       }
@@ -71,6 +73,30 @@ fn each_row_of_text(text: Str, columns: [Str], handle: fn([Str]) fails BadRow) {
   } catch csv.ParseError(invalid) {
     fail Problem { line: invalid.line, message: "{invalid.kind.message()}" }
   }
+}
+
+// Only the header is looked at, since versions can have commas in them.
+fn separator_of(text: Str) -> csv.Separator {
+  header = text.split('\n').first_where(line => line.bytes.any(byte => byte.is_letter()))
+  csv.guess_separator(header else "")
+}
+
+fn next_filled_row(edit reader: csv.Reader) -> Bool {
+  while reader.next() {
+    if reader.row.any(cell => not unicode.trim(cell).is_empty()) { return true }
+  }
+
+  false
+}
+
+fn column_name(heading: Text) -> Text { heading.trim().lower_ascii().replace(" ", "_") }
+
+fn position_of(column: Str, header: [Text], line: Size) -> Size {
+  if header.count(name => name == column) > 1 {
+    fail Problem { line, message: "two columns are named {column}" }
+  }
+
+  header.find(column) else fail Problem { line: none, message: "it has no column named {column}" }
 }
 
 // Windows writes UTF-16 in little-endian order, with a byte-order mark.
