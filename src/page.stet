@@ -12,7 +12,7 @@ pub type Rows = groups(List<Frozen<Group>>) | names(List<Folded>) | installs(Lis
 pub type Page {
   pub readonly title: Text,
   pub readonly caption: Text?,
-  all_rows: Frozen<Rows>,
+  pub readonly all_rows: Frozen<Rows>,
   pub readonly rows: Frozen<Rows>,
   pub readonly query: Text = "",
   pub selected: Size = 0,
@@ -24,6 +24,7 @@ fn Page.new(title: Str, take rows: Rows, caption: Text? = none) -> Page {
 }
 
 pub fn Page.below(parent: Group) -> Page {
+  claim identical(result.all_rows, result.rows)
   claim result.rows.value is :groups(shown) and is_permutation(shown, parent.children())
 
   var children = parent.children()
@@ -39,6 +40,7 @@ pub fn Page.below(parent: Group) -> Page {
 }
 
 pub fn Page.of_names(title: Str, take names: List<Folded>) -> Page {
+  claim identical(result.all_rows, result.rows)
   claim result.rows.value is :names(shown) and is_permutation(shown, old names)
 
   // Ambiguous names go before unknown ones, which are usually many more.
@@ -54,6 +56,7 @@ pub fn Page.of_names(title: Str, take names: List<Folded>) -> Page {
 
 // The machine's whole latest inventory, and not just the product that led to it.
 pub fn Page.of_machine(computer: Machine) -> Page {
+  claim identical(result.all_rows, result.rows)
   claim result.rows.value is :installs(shown)
     and is_permutation(shown, computer.holdings.flat_map(holding => holding.installs))
 
@@ -71,8 +74,22 @@ pub fn Page.selected_group(self) -> Frozen<Group>? {
 
 // `is_behind_only` never hides what's unassigned, since that may be behind too.
 pub fn Page.filter(edit self, query: Str, is_behind_only: Bool) {
+  claim identical(@all_rows, old @all_rows)
+
+  // With no query, only an assigned group with nobody behind can be hidden.
+  claim not query.is_empty() or match @all_rows.value {
+    :groups(groups) => @rows.value is :groups(shown) and every child in groups {
+      if not is_behind_only or child.tally.behind > 0 or child.section is not :assigned {
+        any kept in shown { identical(kept, child) }
+      }
+    }
+    :names(names) => @rows.value is :names(shown) and identical(shown, names)
+    :installs(installs) => @rows.value is :installs(shown) and identical(shown, installs)
+  }
+
   before = @selected_group()
   wanted = text_search.fold(query)
+  prove if query.is_empty() { wanted.is_empty() }
   @query = query
   @rows = Frozen.of(match @all_rows.value {
     :groups(groups) => :groups(groups.filter(child => {
@@ -90,7 +107,9 @@ pub fn Page.filter(edit self, query: Str, is_behind_only: Bool) {
   @selected = @position_of(before) else 0
 }
 
-fn mentions(text: Str, wanted: Str) -> Bool { text_search.fold(text).contains(wanted) }
+fn mentions(text: Str, wanted: Str) -> Bool {
+  wanted.is_empty() or text_search.fold(text).contains(wanted)
+}
 
 fn Page.position_of(self, sought: Frozen<Group>?) -> Size? {
   :groups(groups) = @rows.value else return none
