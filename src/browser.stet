@@ -36,6 +36,11 @@ pub fn Browser.new(surveyed: Survey) -> Browser {
     }
   }
 
+  // No assigned name is.
+  claim every folded in result.summary.unassigned.value {
+    folded.naming.outcome is not :assigned(_)
+  }
+
   company = Group.company(surveyed)
   unassigned =
     folding.names_in(company.members.filter(member => member.holding().standing() is :unassigned))

@@ -94,6 +94,7 @@ pub fn Catalog.add_product(edit self, take listed: Product) {
       and added.name == old listed.name
       and added.oldest_supported == old listed.oldest_supported
       and @knows(added.name, added)
+      and @knows("{added.publisher} {added.name}", added)
   }
 
   key = product_key(listed.publisher, listed.name)

@@ -33,6 +33,10 @@ pub fn Number.agrees_with(self, other: Number) -> Bool {
 // A reason quotes all of "8 Update 202", so it mustn't say that that agrees with "8 Update 381".
 pub fn Number.agrees_in_full(self, other: Number) -> Bool {
   claim if result { @agrees_with(other) }
+  claim if @update.is_empty() and other.update.is_empty() { result == @agrees_with(other) }
+  claim if @parts == other.parts and @update.size == other.update.size {
+    result == (@update == other.update)
+  }
 
   start_alike(@parts + @update, other.parts + other.update)
 }
