@@ -165,3 +165,7 @@ test "the 7 of 7-Zip isn't a release, wherever it is in a name" {
   expect (catalog.outcome("Igor Pavlov 7-Zip"), catalog.outcome("Archiveur 7-Zip 19"))
     == ("7-Zip 23", "unknown")
 }
+
+test "a publisher's number is a release if it ends the name" {
+  expect catalog_with(product("Studio 54", "Studio 2", "1")).outcome("Studio 54") == "unknown"
+}

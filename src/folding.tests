@@ -152,8 +152,8 @@ test "the edition that makes a name ambiguous isn't called ignored" {
   var known = catalog_with(product("Acme", "Draw", "1"))
   known.add_product(product("Acme", "Draw Pro 2020", "1"))
   expect Naming.of("Draw", known).product() is not none
-  expect reason(Naming.of("Draw Pro (x64)", known)).cut(';').1
-    == ` considered edition "Pro"; ignored architecture "x64"`
+  expect reason(Naming.of("Draw Pro Trial (x64)", known)).cut(';').1
+    == ` considered edition "Pro"; ignored edition "Trial", architecture "x64"`
 }
 
 type Owner = first | second | third

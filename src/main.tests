@@ -10,7 +10,7 @@ fn disk_with_inputs() -> FakeDisk {
   for (path, contents) in [
     ("supported.csv", "publisher,product,oldest_supported\nMozilla,Firefox,115\nAdobe,Acrobat,1\n"),
     ("aliases.csv", "alias,publisher,product\nFeuerfuchs,Mozilla,Firefox\n"),
-    ("scans/early.csv", "{header}pc1,Oslo,2026-01-01,Acrobat,1\n"),
+    ("scans/early.csv", "{header}pc1,Oslo,2026-01-01,Acrobat,1\npc2,Oslo,2026-01-02,,\n"),
     ("scans/march/LATE.CSV", "{header}pc1,Oslo,2026-03-01,Feuerfuchs,99\n"),
     ("scans/.hidden.csv", "junk"),
     ("scans/notes.txt", "junk"),
@@ -40,6 +40,7 @@ test "a folder is loaded, q quits, and the terminal is put back" {
   Stdin.after(2s, "q")
   expect main() == 0 and Terminal.mode is :normal
   expect Stdout.out.contains("Firefox") and not Stdout.out.contains("Adobe")
+  expect Stdout.out.contains("2026-01-02") and Stdout.out.contains("2026-03-01")
 }
 
 test "Ctrl-C isn't a success" {

@@ -102,6 +102,7 @@ test "u lists the unassigned names from anywhere" {
   screen = screen_after(each("u", "\r\r\ru", "uu"))
   expect screen.contains("Reason\nReader (Deutsch) 1 could be Acrobat Reader (Adobe)")
   expect screen.contains("Mystery Tool 2 1 no product or alias")
+  expect screen == screen_after("u")
 }
 
 test "b hides the groups with nobody behind, but not the unassigned" {
@@ -123,6 +124,7 @@ test "/ narrows a page as it's typed, and Escape clears it" {
   expect screen_after("/qbnu").contains("Nothing to show.")
   expect not screen_after("u/myst").contains("Reader")
   expect not screen_after("\r\r\r\r\r/acro").contains("ESR")
+  expect screen_after("\r\r{down}{down}\r\r\r/firefox").contains("火狐 Firefox n/a")
   expect screen_after(each("/ado\x1b", "/ado\r\x1b")) == screen_after("")
 }
 
