@@ -169,3 +169,7 @@ test "the 7 of 7-Zip isn't a release, wherever it is in a name" {
 test "a publisher's number is a release if it ends the name" {
   expect catalog_with(product("Studio 54", "Studio 2", "1")).outcome("Studio 54") == "unknown"
 }
+
+test "release 32 is still a release before 64-bit" {
+  expect catalog_of(["Studio 31"]).outcome("Studio 32 (64-bit)") == "unknown"
+}
