@@ -123,3 +123,14 @@ test "what's kept of a name grows no faster than the name" {
   raw = "Draw 1.{"1{first}{second}".repeat(200)}1"
   expect qualifier_bytes(raw) <= 40 * raw.size
 }
+
+test "an architecture takes nothing from the noise beside it" {
+  for before in ["32", "64", "86", "1.32", "x86", "x64", "win32", "32-bit"] {
+    plain = Name.of("Writer {before}")
+    for suffix in architecture_suffixes {
+      raw = "Writer {before}{suffix}"
+      name = Name.of(raw)
+      expect (raw, name.key, name.numbers()) == (raw, plain.key, plain.numbers())
+    }
+  }
+}
