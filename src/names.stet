@@ -112,7 +112,7 @@ pub fn Name.of(raw: Str) -> Name {
 fn without_decoration(raw: Str) -> Text {
   var text = unicode.nfkc(without_invisible(raw).replace("™", " ").replace("℠", " "))
   for sign in ["(TM)", "(Tm)", "(tm)", "(R)", "(r)"] { text = text.replace(sign, " ") }
-  text
+  noise.with_one_width(text)
 }
 
 // `start` and `end` are byte offsets in the name.
@@ -266,7 +266,8 @@ fn index_phrases() -> Map<List<Text>, Meaning> {
 
   add_phrases(edit index, noise.architectures, Meaning { kind: :architecture })
   for bit in noise.words_for_bit {
-    for width in ["32", "64", "32/64"] {
+    // "x86 64" alone would leave the last word of "x86 64-bit" behind.
+    for width in ["32", "64", "x86 64"] {
       add_phrases(edit index, ["{width} {bit}", "{width}{bit}"], Meaning { kind: :architecture })
     }
   }

@@ -145,3 +145,6 @@ pub const architectures: List<Text> = [
 pub const words_for_bit: List<Text> = [
   "bit", "bits", "bitowy", "bitowa", "бит", "разрядная", "ビット", "位", "位元", "비트",
 ]
+
+// "32/64-bit" can't be listed, since it would match the release in "Studio 32 (64-bit)" too.
+pub fn with_one_width(text: Str) -> Text { text.replace(" 32/64", " 64").replace("(32/64", "(64") }

@@ -78,7 +78,7 @@ pub fn Version.read(written: Str, updates: [Update] = []) -> Version? {
     .replace(", ", ",")  // Windows resources write 1.2.3 as "1, 2, 3".
   for point in ["。", "\u{66b}"] { text = text.replace(point, ".") }  // Chinese and Arabic
   for architecture in noise.architectures { text = text.replace(architecture, "x64") }
-  text = text.replace(" 32/64", " 64").replace("(32/64", "(64")
+  text = noise.with_one_width(text)
 
   (prefix, rest) = unicode.split_prefix_where(text, char => not char.is_digit())
   lead = prefix.trim_chars(ascii_set(" \t.:"))
