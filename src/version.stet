@@ -74,12 +74,7 @@ pub data Update { major: Int, number: Int }
 // Returns none unless the text is one version, which starts with a number after any word for
 // "version". `updates` are those in the name of the program that has this version.
 pub fn Version.read(written: Str, updates: [Update] = []) -> Version? {
-  var text = text_search.fold(unicode.nfkc(without_invisible(written)))
-    .replace(", ", ",")  // Windows resources write 1.2.3 as "1, 2, 3".
-  for point in ["。", "\u{66b}"] { text = text.replace(point, ".") }  // Chinese and Arabic
-  for architecture in noise.architectures { text = text.replace(architecture, "x64") }
-  text = noise.with_one_width(text)
-
+  text = in_one_spelling(written)
   (prefix, rest) = unicode.split_prefix_where(text, char => not char.is_digit())
   lead = prefix.trim_chars(ascii_set(" \t.:"))
   if not prefix.is_blank() and lead != "v" and not words_for_version.has(lead) { return none }
@@ -103,6 +98,14 @@ pub fn Version.read(written: Str, updates: [Update] = []) -> Version? {
   }
 }
 
+fn in_one_spelling(written: Str) -> Text {
+  var text = text_search.fold(unicode.nfkc(without_invisible(written)))
+    .replace(", ", ",")  // Windows resources write 1.2.3 as "1, 2, 3".
+  for point in ["。", "\u{66b}"] { text = text.replace(point, ".") }  // Chinese and Arabic
+  for architecture in noise.architectures { text = text.replace(architecture, "x64") }
+  noise.with_one_width(text)
+}
+
 // A number, and the text between it and the next one.
 data Part { number: Int, after: Str }
 
@@ -123,11 +126,8 @@ fn split_parts(text: Str) -> List<Part>? {
 fn last_main_number(parts: [Part]) -> Size? {
   first = try parts.first()
   if is_architecture("", first.after) { return none }
-  var last = try parts.find_where(part => if first.after == "-" {
-    part.after != "-"
-  } else {
-    part.after is not "." | "," | "_"
-  })
+  allowed: List<Str> = if first.after == "-" { ["-"] } else { [".", ",", "_"] }
+  var last = try parts.find_where(part => not allowed.has(part.after))
 
   // The dash of "19-64bit" doesn't separate two numbers of the version.
   if parts[last].number is 32 | 64 and is_architecture("", parts[last].after) { last -= 1 }
