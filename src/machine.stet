@@ -89,7 +89,9 @@ pub fn Machine.new(name: Str, office: Str, date: Date, installs: [Frozen<Install
   claim result.name == name and result.office == office and result.date == date
 
   by_subject = installs.group_by(one => one.naming.subject())
-  holdings = by_subject.map((_, copies) => Holding.of(copies))
+  var holdings = List<Holding>()
+  for _, copies in by_subject { holdings.push(Holding.of(copies)) }
+
   prove every _, copies in by_subject {
     every kept in copies {
       any one in installs { identical(kept, one) }
