@@ -44,7 +44,7 @@ that's wrong; its reason names both. NOTES.md has the rules for matching names a
 
 ## What's proved, and what's tested
 
-The proofs start from the rows that have been read, and end before a page is filtered or drawn. They
+The proofs start from the rows that have been read, and end before a page is searched or drawn. They
 cover the calls that return, so they don't rule out a panic.
 
 Proved:
@@ -71,10 +71,12 @@ Proved:
   only tested.
 - **Numbered products.** If a name and its product's listed name both have numbers, one of the name's
   agrees with one in the listed name, or in an alias that it matches. A name is turned away for its
-  numbers only if none does. Leaving out an alias that repeats another is only tested.
+  numbers only if none does. Leaving out an alias that repeats another, or a number such as the 7 of
+  7-Zip, is only tested.
 - **Nothing disappears.** A group's raw names are just those of its installs, each with every version
-  that was reported. Every unassigned name is in the list of them. Sorting a page loses no row. The
-  words of a reason, and the count of machines beside a raw name, are only tested.
+  that was reported. The list of unassigned names has all of them, and none that's assigned. Sorting
+  a page loses no row, and b hides only assigned groups with nobody behind. Which page a key opens,
+  the words of a reason, and the count of machines beside a raw name are only tested.
 
 The rest is only tested:
 - On generated inventories, every group, list of raw names and machine is opened by its keys. Its
@@ -83,6 +85,7 @@ The rest is only tested:
 - Generated rows are spread over files, folders, separators and encodings, and all the latest have
   to arrive. On a failing disk, the load has to stop or be complete.
 - Generated Java updates are reported in each style. Generated names check when a reason says that
-  numbers agree or differ, and that how a number is written doesn't change its product.
+  numbers agree or differ, that what it calls ignored makes no difference, and that how a number is
+  written doesn't change its product.
 - A script runs the built program on a million rows, and checks its totals. Measured by hand on two
   sets of data, five million rows from 50,000 machines load in 2 to 7 seconds and about 1 GB.
