@@ -8,6 +8,8 @@ proof fn counts_follow_machines(members: [Member], surveyed: Survey) {
     == surveyed.machines.count(computer => is_only_unreadable(computer.value))
 
   machines = surveyed.machines
+
+  // A tally tells machines apart by name, which works because no two share one.
   prove machines.all_distinct(computer => computer.name)
   prove every at, computer in machines {
     has_standing(members, computer.name, :behind) == computer.is_flagged()
