@@ -52,3 +52,9 @@ test "an update can be too large for any version" {
   raw = "Java 8 Update {each("9223372036854775807", "99999999999999999999")}"
   expect java_install(raw, "8.0.10").version_label() == "8.0.10"
 }
+
+test "a patched Java isn't flagged for its build, or for the supported version's" {
+  expect java_install("Java", "1.8.0.402.b06-2.el9").standing == :supported
+  expect java_install("Java", "8u381", oldest: "1.8.0_381-b09").standing == :supported
+  expect java_install("Java", "1.8.0_402-b06").version_label() == "8.0.402"
+}

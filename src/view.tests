@@ -184,6 +184,48 @@ test "a version stands as reported unless it's ten times the name's update" {
     """)
 }
 
+test "a Java update is one group, whatever its build" {
+  reported = [
+    "8u402", "8u402-b06", "8u402b06", "1.8.0_402-b06", "1.8.0.402.b06", "1:1.8.0.402.b06-2.el9",
+    "1.8.0.362.b09-4.el9",
+  ]
+  rows = one_machine_each(reported.map(written => ("Java", written)))
+  screen = screen_of(java_catalog(), rows, "\r\r")
+  expect screen.contains("Machines 7 Flagged 1")
+  expect screen.contains("""
+    Version Machines Behind Unreadable
+    8.0.362 1 1 0 behind, needs 8.0.381
+    8.0.402 6 0 0 supported
+    ─
+    """)
+  for at, written in reported {
+    keys = if at < 6 { "\r\r{down}\r\r{down.repeat(at)}\r" } else { "\r\r\r\r\r" }
+    expect screen_of(java_catalog(), rows, keys).contains("Java Java {written} 8.0.381")
+  }
+}
+
+test "the supported Java can be listed with its build" {
+  known = catalog_with(product("Oracle", "Java", "1.8.0_381-b09"))
+  rows = one_machine_each([
+    ("Java", "8u381"),
+    ("Java", "1.8.0.381.b05"),
+    ("Java 8 Update 381", "8.0.3810.9"),
+    ("Java", "1.8.0.381.b03-0.1.ea.el9"),
+    ("Java", "1.8.0_402-b06; 1.8.0_202-b08"),
+  ])
+  expect screen_of(known, rows, "\r\r").contains("""
+    8.0.381 beta 1 1 0 behind, needs 8.0.381
+    8.0.381 3 0 0 supported
+    unreadable 1 0 1 unreadable
+    """)
+}
+
+test "without a build, a version like Red Hat's Java is compared as written" {
+  known = catalog_with(product("Muse", "Audacity", "2.0"))
+  expect screen_of(known, one_machine_each([("Audacity", "1.8.0.402")]), "\r\r")
+    .contains("1.8.0.402 1 1 0 behind, needs 2.0")
+}
+
 test "another release is found among the unknown names, with its reason" {
   known = catalog_with(product("Microsoft", "Office 2021", "16.0"))
   rows = one_machine_each([("Microsoft Office Professional Plus 2016 - de-de", "16.0.4266")])
