@@ -30,6 +30,80 @@ test "however a Java update is reported, its own number gives its version and ve
   }
 }
 
+// Each way to write an update with its build.
+fn with_build(major: Major, update: u16, build: u8) -> List<Text> {
+  number = "b{build.zero_pad(2)}"
+  var styles: List<Text> = ["1.{major}.0.{update}.{number}", "1.{major}.0.{update}-{number}"]
+  for plain in ["{major}u{update}", "{major} Update {update}", "1.{major}.0_{update}"] {
+    for gap in ["", "-", ".", "+", " "] { styles.push("{plain}{gap}{number}") }
+  }
+
+  styles
+}
+
+const package_releases: List<Text> = [
+  "", "-2.el9", "-1.el7_9.x86_64", "-0ubuntu1~20.04", "-1~deb9u1", " (64-bit)",
+]
+
+test "no build or package release changes a Java update's version" (
+  major: Major,
+  update: u16,
+  build: u8,
+) {
+  for style in with_build(major, update, build) {
+    for release in package_releases {
+      for written in ["{style}{release}", "1:{style}{release}", "V{style.upper_ascii()}{release}"] {
+        expect (written, Version.read(written)) == (written, Version.read("{major}.0.{update}"))
+      }
+    }
+  }
+}
+
+test "only the updates decide a verdict, whichever side has a build" (
+  major: Major,
+  update: u16,
+  builds: (u8, u8),
+) {
+  reports = with_build(major, update, builds.0) + ["{major}u{update}"]
+  for needed in [update, update.saturating_add(1)] {
+    for oldest in with_build(major, needed, builds.1) {
+      known = catalog_with(product("Oracle", "Java", oldest))
+      naming = Frozen.of(Naming.of("Java {major} Update {update}", known))
+      for written in reports + ["{major}.0.{update}0.{builds.0}"] {
+        expect (oldest, written, Install.new(naming, written).standing)
+          == (oldest, written, if update < needed { :behind } else { :supported })
+      }
+    }
+  }
+}
+
+test "early access is one version, between its release and the update before" (
+  major: Major,
+  before: u8,
+  build: u8,
+) {
+  update = u16(before) + 1
+  styles = with_build(major, update, build).map(style => "{style}-0.1.ea.el9")
+  for written in styles + ["1.{major}.0_{update}-ea-b{build}", "{major}u{update}-ea-b{build}"] {
+    found = java_install("Java", written, "{major}u{update}")
+    expect (written, found.version) == (written, Version.read("{major}u{update}-ea"))
+    expect found.standing == :behind
+    expect java_install("Java", written, "{major}u{before}").standing == :supported
+  }
+}
+
+test "a build never hides the next Java in a list" {
+  (between, epoch) = (each("; ", ", ", "/", " ", " and "), each("", "1:"))
+  for first in with_build(8, 402, 6) {
+    for release in package_releases {
+      for second in ["8u202", "1.8.0_202-b08", "1.8.0.362.b09-4.el9"] {
+        written = "{epoch}{first}{release}{between}{epoch}{second}"
+        expect (written, Version.read(written)) is (_, none)
+      }
+    }
+  }
+}
+
 test "a name changes no other version" {
   (major, minor, third) = (each(7, 8, 18), each(0, 1), each(0, 4, 40, 401, 400, 410, 4000))
   written = "{major}.{minor}.{third}.9"

@@ -83,6 +83,23 @@ test "only Java's own releases lose their leading 1" {
   expect version("1.{minor}.0_2").label() == "1.{minor}.0.2"
 }
 
+test "a b and digits keep their meaning after anything but a Java update" {
+  for (written, label) in [
+    ("1.4.0.402.b06", "1.4.0.402 (6)"),
+    ("1.9.0.402.b06", "1.9.0.402 (6)"),
+    ("1.8.1.402.b06", "1.8.1.402 (6)"),
+    ("2.8.0.402.b06", "2.8.0.402 (6)"),
+    ("1.8.0.402.1.b06", "1.8.0.402.1 (6)"),
+    ("1.8.0.402-2.el9", "1.8.0.402 (2.9)"),
+    ("1.8.0.402.b", "1.8.0.402"),
+    ("1.8.0.4b2", "1.8.0.4 beta (2)"),
+    ("8.0.402-b06", "8.0.402 (6)"),
+    ("8u402-web2", "8.0.402 (2)"),
+  ] {
+    expect version(written).label() == label
+  }
+}
+
 test "the first number that differs decides, and a missing one is zero" (a: [u8; 3], b: [u8; 2]) {
   (long, short) = (version("{a[0]}.{a[1]}.{a[2]}"), version("{b[0]},{b[1]}"))
   expect long.is_below(short) == ((a[0], a[1]) < (b[0], b[1]))
