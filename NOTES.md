@@ -8,8 +8,6 @@
   old version with an unusual suffix from flagging its machine.
 - **Which reading is right where a style has two?** "120, 99" is 120.99 and not a list. "252-14.el9"
   is 252.14 and not 252. "2.0-b2" is a build and not a beta, and "2.0 pre-installed" is a beta.
-- **Should more of Java's styles be read?** Red Hat's 1.8.0.402.b06 is compared as written, so it's
-  below 8u381. 1.8.0_202-b08 keeps its build, so it's grouped apart from 8.0.202.
 - **Are MONTREAL and Montréal one office, or one machine?** They're two, since accents count.
 
 ## Rules that must always hold
@@ -21,8 +19,8 @@
 5. Nothing in a latest inventory disappears. I can find each name, with a reason that's true,
    under its product or among the unassigned.
 6. A version that can't be read is never shown as supported.
-7. A Java update gets the same version and the same verdict, whether it's reported in Windows' style
-   or as 1.8.0_202.
+7. A Java update gets one version and one verdict, in Windows' style, as 8u402 or as 1.8.0_402, with
+   or without its build, and in Red Hat's style.
 8. A name is never counted as a numbered product when it has numbers and none of them agrees.
 
 ## Other rules
@@ -44,7 +42,10 @@
 - An alpha, a beta or a release candidate is below its release. src/version.stet lists their words.
 - Numbers in a suffix ("SP2", "(26186)") or a lone letter ("1.1.1w") only break a tie. Other words,
   an architecture ("x64") and a package's epoch ("1:") are ignored.
-- Java's 8u381, 8 Update 381 and 1.8.0_381 all mean 8.0.381.
+- Java's 8u381, 8 Update 381 and 1.8.0_381 all mean 8.0.381. If the next number is a build ("b09"),
+  no number from there on counts. A word such as "ea" still puts it below its release.
+- Red Hat's 1.8.0.381.b09 is 8.0.381 too, for 1.5 to 1.8. It needs a dot or a dash and then its
+  build, so 1.8.0.381 is compared as written, and 1.8.0.4b2 is a beta of 1.8.0.4.
 - If a name says "N Update U", and its version's first three numbers as written are N, 0 and ten
   times U, the version is N.0.U, whatever follows. It's judged, grouped and ordered as that. A
   machine's inventory and a group's raw names show it as reported.

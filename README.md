@@ -31,9 +31,10 @@ Columns can be in any order, and others are ignored. Dates look like 2026-12-31.
 one date are one inventory, and a row with no name or version records an empty one. A bad row stops
 the program with its file and line, and exit code 1.
 
-Write Java's supported version like 8u381, and not in Windows' numbering (8.0.3810). A machine that
-reports "Java 8 Update 202" at 8.0.2020.8 has 8.0.202, as does one that reports 1.8.0_202. Any other
-product with two numberings is compared as written, so list it in the one that the machines report.
+Write Java's supported version like 8u381 or 1.8.0_381-b09, and not in Windows' numbering (8.0.3810).
+A machine that reports "Java 8 Update 202" at 8.0.2020.8 has 8.0.202, as does one that reports
+1.8.0_202 or Red Hat's 1.8.0.202.b08-2.el9. Any other product with two numberings is compared as
+written, so list it in the one that the machines report.
 
 A product that's listed with a number is just that release: "Office 2021" doesn't take "Office 2016",
 which is shown as unknown. To judge that too, list it as a product of its own. To let a release go by

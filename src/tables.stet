@@ -145,7 +145,7 @@ fn install_table(installs: [Frozen<Install>], selected: Size) -> Size {
   columns = [
     ui.TableColumn { title: "Raw name", width: :weighted(2) },
     ui.TableColumn { title: "Product" },
-    ui.TableColumn { title: "Version", width: :at_most(18) },
+    ui.TableColumn { title: "Version", width: :at_most(26) },
     ui.TableColumn { title: "Needs", width: :at_most(18) },
     ui.TableColumn { title: "Status", width: :fit },
   ]

@@ -81,7 +81,9 @@ pub fn Version.read(written: Str, updates: [Update] = []) -> Version? {
 
   reported = try split_parts(rest)
   windows_update = updates.first_where(update => is_windows_style(reported, update))
-  parts = without_dialect(reported)
+  plain = without_epoch(reported)
+  java = as_java_update(plain)
+  parts = java else plain
   last = try last_main_number(parts)
   if has_another_version(parts[last..]) { return none }
   if windows_update is some(update) {
@@ -90,9 +92,16 @@ pub fn Version.read(written: Str, updates: [Update] = []) -> Version? {
   }
 
   (main, tail) = (parts[..=last], parts[last + 1..])
+  numbers = without_last_zeros(main.map(part => part.number))
   suffix = parts[last].after
+
+  // A Java update's build isn't a beta, and neither it nor a package's release breaks a tie.
+  if java is not none and main.size == 3 and not tail.is_empty() and starts_java_build(suffix) {
+    return Version { numbers, stage: stage_by_word(rest), build: [] }
+  }
+
   Version {
-    numbers: without_last_zeros(main.map(part => part.number)),
+    numbers,
     stage: stage_of(parts[last..], rest),
     build: without_last_zeros(build_numbers(suffix, tail)),
   }
@@ -142,7 +151,8 @@ fn has_another_version(parts: [Part]) -> Bool {
     before = parts[at - 1].after
     depth += before.count("(") + before.count("[") - before.count(")") - before.count("]")
     (_, gap) = unicode.split_suffix_where(before, char => char is not ')' | ']')
-    if depth <= 0 and starts_version(gap, parts[at].after) { return true }
+    first = if has_epoch(parts[at..]) { parts[at + 1] } else { parts[at] }
+    if depth <= 0 and starts_version(gap, first.after) { return true }
   }
 
   false
@@ -176,32 +186,45 @@ fn is_windows_style(parts: [Part], update: Update) -> Bool {
     and update.number.checked_mul(10) == tenfold.number
 }
 
-// Drops the epoch of a Linux package, as in 1:2.39, and rewrites Java's 1.8.0_381, 8u381 and
-// 8 Update 381 as 8.0.381.
-fn without_dialect(take parts: List<Part>) -> List<Part> {
-  if parts is [Part { after: ":", .. }, _, ..] { _ = parts.remove(0) }
-  match parts {
-    [
-      Part { number: 1, after: "." },
-      Part { number: 5..=8, after: "." },
-      Part { number: 0, after: "_" },
-      _,
-      ..,
-    ] => _ = parts.remove(0)
-    [Part { after: "u" | " update ", .. }, _, ..] => {
-      parts[0].after = "."
-      parts.insert(1, Part { number: 0, after: "." })
-    }
-    else => {}
-  }
+// A Linux package's version can start with an epoch, as in 1:2.39.
+fn has_epoch(parts: [Part]) -> Bool { parts is [Part { after: ":", .. }, _, ..] }
 
-  parts
+fn without_epoch(parts: [Part]) -> [Part] {
+  if has_epoch(parts) { parts[1..] } else { parts }
+}
+
+// Rewrites 1.8.0_381, 8u381, 8 Update 381 and Red Hat's 1.8.0.381.b09 to start with 8.0.381.
+// Returns none for any other style.
+fn as_java_update(parts: [Part]) -> List<Part>? {
+  match parts {
+    [Part { number: major, after: "u" | " update " }, _, ..] =>
+      [Part { number: major, after: "." }, Part { number: 0, after: "." }] + parts[1..]
+    [Part { number: 1, after: "." }, Part { number: 5..=8, after: "." }, ..]
+      if starts_update(parts[2..]) => copy parts[1..]
+    else => none
+  }
+}
+
+// Whether these start like 0_381, or like 0.381.b09. Without its build, Red Hat's style could be
+// any product's version.
+fn starts_update(parts: [Part]) -> Bool {
+  parts is [Part { number: 0, after: "_" }, _, ..]
+    or parts is [Part { number: 0, after: "." }, Part { after: ".b" | "-b", .. }, _, ..]
+}
+
+// Whether a number after this text is like the 06 of "8u402b06" or "8u402-ea-b06".
+fn starts_java_build(before: Str) -> Bool {
+  unicode.split_suffix_where(before, unicode.is_letter).1 == "b"
 }
 
 // `parts` starts at the last of the main numbers, and `text` is the whole version.
 fn stage_of(parts: [Part], text: Str) -> Stage {
   if parts is [Part { after: "a", .. }, _, ..] { return :alpha }
   if parts is [Part { after: "b", .. }, _, ..] { return :beta }
+  stage_by_word(text)
+}
+
+fn stage_by_word(text: Str) -> Stage {
   latin = unicode
     .split_where(text, char => char is not 'a'..='z' | '0'..='9')
     .filter(token => not is_commit_hash(token))

@@ -94,6 +94,7 @@ test "a b and digits keep their meaning after anything but a Java update" {
     ("1.8.0.402.b", "1.8.0.402"),
     ("1.8.0.4b2", "1.8.0.4 beta (2)"),
     ("8.0.402-b06", "8.0.402 (6)"),
+    ("1.8.0_402.1b2", "8.0.402.1 beta (2)"),
     ("8u402-web2", "8.0.402 (2)"),
   ] {
     expect version(written).label() == label
