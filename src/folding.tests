@@ -189,3 +189,17 @@ test "a name has the same outcome without all that its reason calls ignored" (
 
   expect products_named(Naming.of(rest.raw(), known)) == products_named(naming)
 }
+
+test "an unlisted language after an architecture is ignored, and an old Firefox is flagged" {
+  for (raw, language) in [
+    ("Mozilla Firefox (x64 sk)", "sk"),
+    ("Mozilla Firefox 100.0 (x86 es-CL)", "es-CL"),
+    ("Mozilla Firefox (x64 en-ZA)", "en-ZA"),
+  ] {
+    given = reason_for(raw)
+    expect given.starts_with(`product name "Mozilla Firefox"; ignored `)
+    expect given.ends_with("language \"{language}\"")
+    rows = [row("pc1", "Oslo", 1, raw, "100.0")]
+    expect Survey.of(fleet_of(rows), small_catalog()).machines[0].is_flagged()
+  }
+}

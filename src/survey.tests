@@ -125,3 +125,20 @@ test "an old Firefox is flagged on ARM, or with a full-width trademark sign" {
   raw = each("Mozilla Firefox (AArch64 en-US)", "Firefox（ＴＭ）")
   expect machine_with([(raw, "99")]).is_flagged()
 }
+
+test "Slovak and Lithuanian programs are judged, but AutoCAD LT isn't AutoCAD" {
+  var known = Catalog.new()
+  known.add_product(product("Microsoft", "Office 2021", "16.0.14332"))
+  known.add_product(product("Autodesk", "AutoCAD", "24"))
+  for (raw, written, expected) in [
+    ("Microsoft Office Professional Plus 2021 - sk-sk", "16.0.1", "Office 2021"),
+    ("AutoCAD - lt-LT", "20", "AutoCAD"),
+    ("AutoCAD LT", "20", "unknown"),
+    ("AutoCAD LT (x64)", "20", "unknown"),
+    ("AutoCAD LT (x64 lt)", "20", "unknown"),
+  ] {
+    computer = Survey.of(fleet_of([row("pc1", "Oslo", 1, raw, written)]), known).machines[0]
+    found = computer.holdings[0].counted.naming.product()?.name else "unknown"
+    expect (raw, found, computer.is_flagged()) == (raw, expected, expected != "unknown")
+  }
+}
