@@ -134,3 +134,85 @@ test "an architecture takes nothing from the noise beside it" {
     }
   }
 }
+
+test "any two Latin letters between an architecture and a closing bracket are a language" {
+  letters = "abcdefghijklmnopqrstuvwxyz".char_list()
+  for first in letters {
+    for second in letters {
+      for language in ["{first}{second}", "{first}{second}-CL", "ES-{first}{second}"] {
+        raw = "Writer (x64 {language})"
+        expect (key(raw), noise_in(raw)) == ("writer", "architecture=x64 language={language}")
+      }
+    }
+  }
+}
+
+test "that holds for each architecture and bracket, anywhere in a name" {
+  (open, close) = each(("(", ")"), ("[", " ]"), ("（", "）"), ("【", "】"))
+  for architecture in noise.architectures + ["64-bit", "32 bits,", "64位"] {
+    for language in ["sk", "SK", "es-CL", "es\u{2011}cl"] {
+      raw = "Writer 2 {open}{architecture} {language}{close} Helper"
+      expect (raw, key(raw)) == (raw, "writerhelper")
+    }
+  }
+}
+
+test "other unlisted letters stay in the name" {
+  for (suffix, kept) in [
+    ("(sk)", "sk"),
+    ("- es-CL", "escl"),
+    ("x64 sk", "sk"),
+    ("(sk x64)", "sk"),
+    ("(x64) (LT)", "lt"),
+    ("(x64 (LT))", "lt"),
+    ("(x64 Pro sk)", "sk"),
+    ("(x64 sk Pro)", "sk"),
+    ("(x64 R)", "r"),
+    ("(x64 SDK)", "sdk"),
+    ("(x64 3D)", "3d"),
+    ("(x64 C#)", "c#"),
+    ("(x64 ß)", "ss"),
+    ("(x64 ру)", "ру"),
+    ("(x64 LT sk)", "ltsk"),
+    ("(x64 LT - sk)", "ltsk"),
+    ("(x64 sr-Latn)", "srlatn"),
+    ("(x64 ab-cd-ef)", "abcdef"),
+  ] {
+    expect (suffix, key("Writer {suffix}")) == (suffix, "writer{kept}")
+  }
+}
+
+const paired_locales: List<Text> = ["sk-SK", "sl-SI", "hr-HR", "bg-BG", "et-EE", "lt-LT", "lv-LV"]
+
+test "seven more locales are languages wherever de-DE is one" (before: List<u8>, after: List<u8>) {
+  pieces = [" Helper", " 2021", " Pro", " x64", " (", ")", " -", " IT", " LT", " Deutsch", "版"]
+  start = "Writer" + before.first_items(4).map(pick => pieces[pick % pieces.size]).join("")
+  end = after.first_items(4).map(pick => pieces[pick % pieces.size]).join("")
+  german = Name.of("{start} de-DE{end}")
+  for locale in paired_locales {
+    respelled = ["_", " ", "–"].map(joint => locale.replace("-", joint))
+    for written in respelled + [locale, locale.lower_ascii(), locale.upper_ascii()] {
+      name = Name.of("{start} {written}{end}")
+      expect (written, name.key, name.core) == (written, german.key, german.core)
+      expect name.noise.any(piece => piece.kind is :language and piece.written == written)
+    }
+  }
+}
+
+test "a language never takes the last word of a product's name with it" {
+  for locale in paired_locales {
+    (language, _) = locale.cut('-')
+    for half in locale.split('-') {
+      listed = "Acme {half.upper_ascii()}"
+      expect key(listed) == "acme{half.lower_ascii()}"
+      for suffix in [" {locale}", " - {locale}", "({locale})", " (x64 {language})", " (de)"] {
+        expect (suffix, Name.of("{listed}{suffix}").core) == (suffix, listed)
+      }
+
+      // Half of a locale isn't a language here, and mustn't pair up with the word before it.
+      for suffix in [" {language}", " - {language}", " ({language})", "({language})"] {
+        expect key("{listed}{suffix}") == "{key(listed)}{language}"
+      }
+    }
+  }
+}
