@@ -22,6 +22,7 @@
 7. A Java update gets one version and one verdict, in Windows' style, as 8u402 or as 1.8.0_402, with
    or without its build, and in Red Hat's style.
 8. A name is never counted as a numbered product when it has numbers and none of them agrees.
+9. Taking a language off a name never makes it a different product.
 
 ## Other rules
 - A machine with several versions of a product counts under the oldest. If that one is supported and
@@ -53,6 +54,12 @@
   and #. Languages, editions, architectures and version numbers are noise, and src/noise.stet lists
   the words. A name's first word is never noise. Nor is part of a word ("Office2021"), or a number
   of more than 16 parts.
+- Two Latin letters between an architecture and a closing bracket are a language, alone or with a
+  hyphen and two more. They aren't if another bracket comes between, as in "AutoCAD (x64) (LT)".
+- sk-SK, sl-SI, hr-HR, bg-BG, et-EE, lt-LT and lv-LV are languages, but their halves aren't. The
+  halves are joined by a hyphen or an underscore, or by a space if they have just those capitals.
+  So "AutoCAD LT (lt)" and "AutoCAD LT lt" keep their LT. The first half of another listed locale
+  is a language at the end of a name, so "Acme IT" is read as Acme in Italian.
 - A name matches a product's name, its publisher and name, or an alias, with the noise taken off
   both sides. Nothing is matched by likeness or by a part, so a misspelling needs an alias.
 - If a name matches two products, an edition or a number in it can decide, as "Acrobat

@@ -40,6 +40,9 @@ A product that's listed with a number is just that release: "Office 2021" doesn'
 which is shown as unknown. To judge that too, list it as a product of its own. To let a release go by
 a second number, add an alias that has it, such as "Microsoft Office 16".
 
+The languages in src/noise.stet are ignored, as is any two-letter one between an architecture and a
+closing bracket, such as "(x64 sk)" or "(x86 es-CL)". Any other language needs an alias.
+
 To assign an unknown name, add an alias and start again. To settle an ambiguous one, remove the alias
 that's wrong; its reason names both. NOTES.md has the rules for matching names and reading versions.
 

@@ -81,7 +81,7 @@ pub fn Name.of(raw: Str) -> Name {
   text = without_decoration(raw)
   words = split_words(text)
   var name = Name { key: "", core: "", noise: [], updates: updates_in(words) }
-  for span in split_spans(words) {
+  for span in split_spans(text, words) {
     (first, last) = (words[span.start], words[span.end - 1])
     if span.meaning is some(meaning) {
       written = text[first.start..last.end]
@@ -167,11 +167,11 @@ data Meaning { kind: Kind, qualifiers: List<Text> = [], number: Number? = none }
 // One word of the core, which has no `meaning`, or one phrase of noise. It's a range of words.
 data Span { start: Size, end: Size, meaning: Meaning? }
 
-fn split_spans(words: [Word]) -> List<Span> {
+fn split_spans(text: Str, words: [Word]) -> List<Span> {
   var spans = List<Span>(), at: Size = 0
   while at < words.size {
     // The first word is never noise, as in "7-Zip" and "Enterprise Architect".
-    found = if at == 0 { none } else { listed_phrase_at(words, at) else version_at(words, at) }
+    found = if spans.last() is some(previous) { noise_after(previous, text, words) } else { none }
     span = found else Span { start: at, end: at + 1, meaning: none }
     at = span.end
     spans.push(span)
@@ -184,6 +184,59 @@ fn split_spans(words: [Word]) -> List<Span> {
   }
 
   spans
+}
+
+fn noise_after(previous: Span, text: Str, words: [Word]) -> Span? {
+  at = previous.end
+  follows_architecture = previous.meaning?.kind == :architecture
+  unlisted = if follows_architecture { bracketed_language_at(text, words, at) } else { none }
+  unlisted
+    else paired_locale_at(text, words, at)
+    else listed_phrase_at(words, at)
+    else version_at(words, at)
+}
+
+// Accepts the end of "(x64 sk)" or "(x86 es-CL)", but not of "(x64) (LT)".
+fn bracketed_language_at(text: Str, words: [Word], start: Size) -> Span? {
+  if gap_before(text, words, start).char_list().any(is_bracket) { return none }
+  end = start + if is_hyphen(gap_before(text, words, start + 1)) { 2 } else { 1 }
+  codes = try words.slice(start, end)
+  is_closed = gap_before(text, words, end).trim().char_list() is [next, ..]
+    and unicode.category(next) is :close_punctuation
+  if not is_closed or not codes.all(code => is_two_latin_letters(text[code.start..code.end])) {
+    return none
+  }
+
+  Span { start, end, meaning: Meaning { kind: :language } }
+}
+
+// The halves have to be written as a pair, or "AutoCAD LT (lt)" would lose its LT.
+fn paired_locale_at(text: Str, words: [Word], start: Size) -> Span? {
+  [first, second, ..] = words[start..] else return none
+  listed = try paired_locales.get(phrase_key(words[start..start + 2]))
+  gap = gap_before(text, words, start + 1)
+  if is_hyphen(gap) or gap == "_" or text[first.start..second.end] == listed.replace("-", " ") {
+    return Span { start, end: start + 2, meaning: Meaning { kind: :language } }
+  }
+
+  none
+}
+
+// What's between a word and the one before it. `at` can be one past the last word.
+fn gap_before(text: Str, words: [Word], at: Size) -> Str {
+  text[words[at - 1].end..(words.get(at)?.start else text.size)]
+}
+
+fn is_hyphen(gap: Str) -> Bool {
+  gap.char_list() is [only] and unicode.category(only) is :dash_punctuation
+}
+
+fn is_bracket(char: Char) -> Bool {
+  unicode.category(char) is :open_punctuation | :close_punctuation
+}
+
+fn is_two_latin_letters(word: Str) -> Bool {
+  word.char_count() == 2 and word.char_list().all(char => unicode.script(char) is :latin)
 }
 
 fn listed_phrase_at(words: [Word], start: Size) -> Span? {
@@ -254,6 +307,9 @@ fn phrase_key(words: [Word]) -> List<Text> { words.map(word => word.folded) }
 const phrases = index_phrases()
 const longest_phrase = phrases.keys().map(key => key.size).max() else 0
 const language_codes = Set.of(noise.locales.map(locale => split_words(locale)[0].folded))
+
+const paired_locales =
+  Map.of(noise.paired_locales, locale => (phrase_key(split_words(locale)), locale))
 
 fn index_phrases() -> Map<List<Text>, Meaning> {
   var index = Map<List<Text>, Meaning>()

@@ -182,14 +182,14 @@ test "other unlisted letters stay in the name" {
   }
 }
 
-const paired_locales: List<Text> = ["sk-SK", "sl-SI", "hr-HR", "bg-BG", "et-EE", "lt-LT", "lv-LV"]
+const seven_locales: List<Text> = ["sk-SK", "sl-SI", "hr-HR", "bg-BG", "et-EE", "lt-LT", "lv-LV"]
 
 test "seven more locales are languages wherever de-DE is one" (before: List<u8>, after: List<u8>) {
   pieces = [" Helper", " 2021", " Pro", " x64", " (", ")", " -", " IT", " LT", " Deutsch", "版"]
   start = "Writer" + before.first_items(4).map(pick => pieces[pick % pieces.size]).join("")
   end = after.first_items(4).map(pick => pieces[pick % pieces.size]).join("")
   german = Name.of("{start} de-DE{end}")
-  for locale in paired_locales {
+  for locale in seven_locales {
     respelled = ["_", " ", "–"].map(joint => locale.replace("-", joint))
     for written in respelled + [locale, locale.lower_ascii(), locale.upper_ascii()] {
       name = Name.of("{start} {written}{end}")
@@ -200,7 +200,7 @@ test "seven more locales are languages wherever de-DE is one" (before: List<u8>,
 }
 
 test "a language never takes the last word of a product's name with it" {
-  for locale in paired_locales {
+  for locale in seven_locales {
     (language, _) = locale.cut('-')
     for half in locale.split('-') {
       listed = "Acme {half.upper_ascii()}"

@@ -104,6 +104,11 @@ pub const locales: List<Text> = [
   "ro-RO", "ru-RU", "sv-SE", "th-TH", "tr-TR", "uk-UA", "vi-VN", "zh-CN", "zh-HK", "zh-TW",
 ]
 
+// Half of one of these isn't noise by itself, since AutoCAD LT isn't AutoCAD.
+pub const paired_locales: List<Text> = [
+  "bg-BG", "et-EE", "hr-HR", "lt-LT", "lv-LV", "sk-SK", "sl-SI",
+]
+
 // Each list has the names of one edition.
 pub const editions: List<List<Text>> = [
   [
