@@ -1,3 +1,4 @@
+import time { Date }
 import ./fixtures { fleet_of, product, row, small_catalog, with_invisible }
 
 fn machine_with(programs: [(Str, Str)]) -> Frozen<Machine> {
@@ -141,4 +142,15 @@ test "Slovak and Lithuanian programs are judged, but AutoCAD LT isn't AutoCAD" {
     found = computer.holdings[0].counted.naming.product()?.name else "unknown"
     expect (raw, found, computer.is_flagged()) == (raw, expected, expected != "unknown")
   }
+}
+
+test "an accent keeps two machines apart, so that the later doesn't hide the earlier" {
+  rows = [("rené-pc", 11, "100"), ("rene-pc", 12, "120")].map(((name, month, written)) => Row {
+    ..row(name, "Oslo", 1, "Firefox", written),
+    date: Date.of(2026, month, 1) else panic("no such date"),
+  })
+
+  machines = Survey.of(fleet_of(rows), small_catalog()).machines
+  expect machines.map(computer => (computer.name, computer.is_flagged()))
+    == [("rené-pc", true), ("rene-pc", false)]
 }

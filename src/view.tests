@@ -242,6 +242,23 @@ test "an alias's number doesn't limit a product that's listed without one" {
   expect screen.contains(`Reason: alias "PuTTY release 0.76 (64-bit)"; ignored version "0.70"`)
 }
 
+test "an office is one row, with or without its accents" {
+  rows = [
+    ("pc1", "Montréal"),
+    ("pc2", "MONTREAL"),
+    ("pc3", "Montréal"),
+    ("pc3", "Montreal"),
+    ("pc4", "Łódź"),
+    ("pc5", "Lodz"),
+  ].map(((machine, office)) => row(machine, office, 1, "Firefox", "100"))
+  expect screen_of(small_catalog(), rows, "\r\r\r").contains("""
+    Office Machines Behind Unreadable
+    Montréal 3 3 0 behind, needs 115.0
+    Łódź 2 2 0 behind, needs 115.0
+    ─
+    """)
+}
+
 test "no keys break the browser, on any screen and with any data" (
   choices: List<u8>,
   width: u8,
