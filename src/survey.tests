@@ -154,3 +154,74 @@ test "an accent keeps two machines apart, so that the later doesn't hide the ear
   expect machines.map(computer => (computer.name, computer.is_flagged()))
     == [("rené-pc", true), ("rene-pc", false)]
 }
+
+// Each letter, and then its accented forms. Some have a stroke, which Unicode doesn't split off,
+// and the last of each is typed as a letter and a mark.
+const accented: List<Text> = [
+  "a á à â ä ã å ą ă ặ Å a\u{30a}",
+  "c ç č ć Č c\u{327}",
+  "d đ ď Đ d\u{30c}",
+  "e é è ě ę ė ệ É e\u{323}\u{302}",
+  "g ğ ģ Ğ g\u{306}",
+  "h ħ Ħ h\u{323}",
+  "i í î ï ī į Í i\u{301}",
+  "l ł ľ ļ Ł l\u{30c}",
+  "n ñ ń ņ Ñ n\u{303}",
+  "o ó ö ő ø ǿ ơ ồ Ø o\u{308}",
+  "s š ş ș Ś s\u{326}",
+  "t ť ț ŧ Ț t\u{326}",
+  "u ü ů ű ư Ü u\u{308}",
+  "z ž ź ż Ż z\u{307}",
+]
+
+fn offices_of(rows: [Row]) -> List<Text> {
+  Survey.of(fleet_of(rows), small_catalog()).machines.map(computer => computer.office)
+}
+
+// The same name, without accents and with them.
+fn plain_and_accented(picks: [(u8, u8)]) -> (Text, Text) {
+  var plain = "", marked = ""
+  for (letter, accent) in picks {
+    forms = accented[letter % accented.size].words().list()
+    plain.add(forms[0])
+    marked.add(forms[1 + accent % (forms.size - 1)])
+  }
+
+  (plain, marked)
+}
+
+type Picks = List<(u8, u8)> where it.size > 0
+
+test "Latin accents never make a second office" (picks: Picks) {
+  (plain, marked) = plain_and_accented(picks)
+  for (first, second) in [(plain, marked), (marked, plain.upper_ascii())] {
+    rows = [("a", first), ("b", second), ("c", second), ("c", first)].map(
+      ((name, office)) => row(name, office, 1, "Firefox", "120")
+    )
+    expect offices_of(rows) == [first, first, first]
+  }
+}
+
+test "Latin accents always make a second machine or publisher" (picks: Picks) {
+  (plain, marked) = plain_and_accented(picks)
+  var known = small_catalog()
+  for publisher in [plain, marked] { known.add_product(product(publisher, "Mail", "1")) }
+  rows = [row(marked, "Oslo", 1, "Firefox", "100"), row(plain, "Oslo", 2, "Firefox", "120")]
+  expect Survey.of(fleet_of(rows), known).machines.map(computer => computer.is_flagged())
+    == [true, false]
+}
+
+test "offices that differ in more than Latin accents stay apart" {
+  for (first, second) in [
+    ("Йошкар-Ола", "Иошкар-Ола"),
+    ("Café Орёл", "Café Орел"),
+    ("ガス", "カス"),
+    ("पुणे", "पण"),
+    ("Næstved", "Naestved"),
+    ("Köln", "Koeln"),
+    ("São Paulo", "Sao-Paulo"),
+  ] {
+    expect offices_of([row("a", first, 1, "Firefox", "1"), row("b", second, 1, "Firefox", "1")])
+      == [first, second]
+  }
+}
