@@ -8,7 +8,6 @@
   old version with an unusual suffix from flagging its machine.
 - **Which reading is right where a style has two?** "120, 99" is 120.99 and not a list. "252-14.el9"
   is 252.14 and not 252. "2.0-b2" is a build and not a beta, and "2.0 pre-installed" is a beta.
-- **Are MONTREAL and Montréal one office, or one machine?** They're two, since accents count.
 
 ## Rules that must always hold
 1. Only a machine's latest inventory counts, in whatever order I load the files.
@@ -23,6 +22,8 @@
    or without its build, and in Red Hat's style.
 8. A name is never counted as a numbered product when it has numbers and none of them agrees.
 9. Taking a language off a name never makes it a different product.
+10. Two machines whose names differ in a Latin accent stay two machines, each judged on its own
+    latest inventory.
 
 ## Other rules
 - A machine with several versions of a product counts under the oldest. If that one is supported and
@@ -80,7 +81,9 @@
   "ignored" only of what made no difference.
 - An unassigned name flags no machine, since it has no supported version.
 - Machines, offices and publishers are compared without case, and shown in one of their spellings.
-  Accents count, except Greek ones, which capitals drop. Turkish i, ı, İ and I are one letter.
+  Turkish i, ı, İ and I are one letter, and Greek accents don't count, since capitals drop them.
+- Accents on Latin letters count in machines and publishers, but not in offices. There ł is l, ø is
+  o, and đ and ð are d, but æ isn't ae. Marks in other scripts, as in й, always count.
 - Invisible characters, such as direction marks, don't count in any name or version.
 - A row that can't be read, a product that's listed twice or an alias of an unlisted product stops
   the program before it shows anything. No row is skipped unless it's blank.

@@ -1,9 +1,10 @@
 // Differences in how a text is typed that don't change what it says.
+import text_search
 import unicode
 
-// Two spellings with one key are the same machine, office, publisher or listed product. Case
-// doesn't count, but accents do. Unicode's own key misses that Turkish pairs i with İ and ı with I,
-// and that Greek capitals are written without their accents.
+// Two spellings with one key are the same machine, publisher or listed product. Case doesn't count,
+// but accents do. Unicode's own key misses that Turkish pairs i with İ and ı with I, and that Greek
+// capitals are written without their accents.
 pub fn name_key(name: Str) -> Text {
   if name.is_ascii() { return unicode.name_key(name) }
 
@@ -14,6 +15,27 @@ pub fn name_key(name: Str) -> Text {
   }
 
   key
+}
+
+// Like name_key, but accents on Latin letters don't count. In other scripts a mark can make another
+// letter, as it does in й and ガ.
+pub fn office_key(office: Str) -> Text {
+  var key = "", is_latin = false
+  for char in name_key(office).chars {
+    if unicode.category(char) is :nonspacing_mark {
+      if not is_latin { key.push_char(char) }
+    } else {
+      is_latin = unicode.script(char) is :latin
+      key.push_char(if is_latin { without_stroke(char) } else { char })
+    }
+  }
+
+  key
+}
+
+// Unicode doesn't split ł or ø into a letter and a mark. A letter that folds to two, like æ, stays.
+fn without_stroke(letter: Char) -> Char {
+  if text_search.fold("{letter}").char_list() is [plain] { plain } else { letter }
 }
 
 pub fn without_invisible(text: Str) -> Text {

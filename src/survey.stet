@@ -107,7 +107,7 @@ fn Seen.install_of(edit self, program: Program) -> Frozen<Install> {
 fn Seen.office_of(edit self, reported: [Text]) -> Text {
   var offices = List<Text>()
   for office in reported {
-    key = letters.name_key(office)
+    key = letters.office_key(office)
     if not key.is_empty() {
       offices.push_unique(@office_spellings.get_or_insert(key, office))
     }
