@@ -117,6 +117,16 @@ test "the selection stays on its group when others are hidden" {
   expect screen_after("{down}{down}b\r").contains("Reader (Deutsch)")
 }
 
+test "the selection stays on its name or program, after b or when a filter is cleared" {
+  names = ["Alpha", "Bravo", "Charlie", "Delta"]
+  rows = names.map(name => row("pc1", "Oslo", 1, name, "1"))
+  page = each("u", "n", "\r\r\r\r\r")
+  expect screen_of(small_catalog(), rows, "{page}{down}{down}b").contains("─\nCharlie\nReason:")
+  cleared = screen_of(small_catalog(), rows, "{page}{down}{down}b/del\r\x1b")
+  expect cleared.contains("─\nDelta\nReason:")
+  expect names.all(name => cleared.contains("\n{name} 1 "))
+}
+
 test "/ narrows a page as it's typed, and Escape clears it" {
   expect not screen_after("/ÁDO").contains("Mozilla")
   expect screen_after("/ado\r\r").contains("Acrobat Reader 1 0 0")
