@@ -17,6 +17,9 @@ pub type Page {
   pub readonly query: Text = "",
   pub selected: Size = 0,
 }
+  claim (@rows.value, @all_rows.value) is (:groups(_), :groups(_))
+    | (:names(_), :names(_))
+    | (:installs(_), :installs(_))
 
 fn Page.new(title: Str, take rows: Rows, caption: Text? = none) -> Page {
   all_rows = Frozen.of(rows)
@@ -87,6 +90,16 @@ pub fn Page.filter(edit self, query: Str, is_behind_only: Bool) {
     :installs(installs) => @rows.value is :installs(shown) and identical(shown, installs)
   }
 
+  // The selected row stays selected if it's still shown, and otherwise the first is.
+  claim match @rows.value {
+    :groups(shown) =>
+      (old @rows).value is :groups(before) and keeps_place(before, old @selected, shown, @selected)
+    :names(shown) =>
+      (old @rows).value is :names(before) and keeps_place(before, old @selected, shown, @selected)
+    :installs(shown) => (old @rows).value is :installs(before)
+      and keeps_place(before, old @selected, shown, @selected)
+  }
+
   before = @selected_group()
   wanted = text_search.fold(query)
   prove if query.is_empty() { wanted.is_empty() }
@@ -105,6 +118,14 @@ pub fn Page.filter(edit self, query: Str, is_behind_only: Bool) {
   })
 
   @selected = @position_of(before) else 0
+}
+
+spec fn keeps_place<T: Exact>(before: [T], was: Int, after: [T], now: Int) -> Bool {
+  if before.get(was) is some(row) and any kept in after { identical(kept, row) } {
+    after.get(now) is some(chosen) and identical(chosen, row)
+  } else {
+    now == 0
+  }
 }
 
 fn mentions(text: Str, wanted: Str) -> Bool {

@@ -1,0 +1,65 @@
+import ./fixtures { fleet_of, row, small_catalog }
+import ./survey { Survey }
+
+type Kind = groups | names | installs
+type Step = select(u8) | find(u8) | toggle
+
+// A machine can report a program at two versions, or twice at one, so rows can look alike.
+fn page_of(kind: Kind) -> Page {
+  rows = [
+    ("Firefox", "99"),
+    ("Acrobat Reader", "24"),
+    ("Reader", "1"),
+    ("Mystery", "1"),
+    ("Mystery", "2"),
+    ("Mystery", "1"),
+    ("MYSTERY", "1"),
+  ].map(((name, written)) => row("pc1", "Oslo", 1, name, written))
+  surveyed = Survey.of(fleet_of(rows), small_catalog())
+  company = Group.company(surveyed)
+  match kind {
+    :groups => Page.below(company)
+    :names => Page.of_names("Names", folding.names_in(company.members))
+    :installs => Page.of_machine(surveyed.machines[0].value)
+  }
+}
+
+fn labels_of(rows: Rows) -> List<Text> {
+  match rows {
+    :groups(groups) => groups.map(child => child.label)
+    :names(names) => names.map(folded => folded.naming.raw)
+    :installs(installs) => installs.map(one => one.naming.raw)
+  }
+}
+
+test "a filter keeps the selected row if it can, and otherwise selects the first" (
+  kind: Kind,
+  steps: List<Step>,
+) {
+  queries = ["", "e", "o", "reader", "myst", "unass", "nothing"]
+  var page = page_of(kind), query = "", is_behind_only = false
+  labels = labels_of(page.all_rows.value)
+
+  // The model numbers the rows, to tell apart those that look alike.
+  numbers = List.filled_by(labels.size, at => at)
+  var shown = copy numbers, chosen: Int? = 0
+  for step in steps {
+    match step {
+      :select(pick) => if not shown.is_empty() {
+        page.selected = pick % shown.size
+        chosen = shown[page.selected]
+      }
+      :find(pick) => query = queries[pick % queries.size]
+      :toggle => is_behind_only = not is_behind_only
+    }
+
+    page.filter(query, is_behind_only)
+    shown = numbers.filter(
+      at => labels[at].lower_ascii().contains(query)
+        and not (is_behind_only and labels[at] == "Adobe")
+    )
+    if not shown.any(at => chosen == at) { chosen = shown.first() }
+    expect labels_of(page.rows.value) == shown.map(at => labels[at])
+    expect shown.get(page.selected) == chosen
+  }
+}
