@@ -92,3 +92,5 @@
   that's behind isn't counted as unreadable too.
 - Groups with the most machines behind come first, and the unassigned last. Versions go from oldest
   to newest. A product that no machine has isn't listed.
+- When b or a filter changes a page, the selected row stays selected if it's still shown. Otherwise
+  the first row is selected.

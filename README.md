@@ -81,6 +81,9 @@ Proved:
   that was reported. The list of unassigned names has all of them, and none that's assigned. Sorting
   a page loses no row, and b hides only assigned groups with nobody behind. Which page a key opens,
   the words of a reason, and the count of machines beside a raw name are only tested.
+- **Your place.** When a filter or b is applied to a page, the selected row stays selected if it's
+  still shown, and otherwise the first is. Telling two identical rows apart, and scrolling to the
+  selection, are only tested.
 
 The rest is only tested:
 - On generated inventories, every group, list of raw names and machine is opened by its keys. Its

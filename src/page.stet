@@ -7,23 +7,48 @@ import ./machine { Machine }
 
 pub type Rows = groups(List<Frozen<Group>>) | names(List<Folded>) | installs(List<Frozen<Install>>)
 
+fn Rows.count(self) -> Size {
+  match self {
+    :groups(groups) => groups.size
+    :names(names) => names.size
+    :installs(installs) => installs.size
+  }
+}
+
+fn Rows.at(self, places: [Size]) -> Rows {
+  match self {
+    :groups(groups) => :groups(places.map(place => groups[place]))
+    :names(names) => :names(places.map(place => names[place]))
+    :installs(installs) => :installs(places.map(place => installs[place]))
+  }
+}
+
 // The state is copied at each key, so everything large in it is frozen. `rows` are those of
-// `all_rows` that pass the filters.
+// `all_rows` that pass the filters. Two can look alike, so `places` has their positions in it.
 pub type Page {
   pub readonly title: Text,
   pub readonly caption: Text?,
   pub readonly all_rows: Frozen<Rows>,
   pub readonly rows: Frozen<Rows>,
+  places: Frozen<List<Size>>,
   pub readonly query: Text = "",
   pub selected: Size = 0,
 }
-  claim (@rows.value, @all_rows.value) is (:groups(_), :groups(_))
-    | (:names(_), :names(_))
-    | (:installs(_), :installs(_))
+  claim match @all_rows.value {
+    :groups(all) => @rows.value is :groups(shown) and are_picked(shown, all, @places.value)
+    :names(all) => @rows.value is :names(shown) and are_picked(shown, all, @places.value)
+    :installs(all) => @rows.value is :installs(shown) and are_picked(shown, all, @places.value)
+  }
+
+spec fn are_picked<T: Exact>(shown: [T], all: [T], places: [Size]) -> Bool {
+  shown.size == places.size
+    and every at, place in places { place < all.size and identical(shown[at], all[place]) }
+}
 
 fn Page.new(title: Str, take rows: Rows, caption: Text? = none) -> Page {
+  places: List<Size> = List.filled_by(rows.count(), place => place)
   all_rows = Frozen.of(rows)
-  Page { title, caption, all_rows, rows: all_rows }
+  Page { title, caption, all_rows, rows: all_rows, places: Frozen.of(places) }
 }
 
 pub fn Page.below(parent: Group) -> Page {
@@ -100,24 +125,47 @@ pub fn Page.filter(edit self, query: Str, is_behind_only: Bool) {
       and keeps_place(before, old @selected, shown, @selected)
   }
 
-  before = @selected_group()
   wanted = text_search.fold(query)
   prove if query.is_empty() { wanted.is_empty() }
-  @query = query
-  @rows = Frozen.of(match @all_rows.value {
-    :groups(groups) => :groups(groups.filter(child => {
+  places = match @all_rows.value {
+    :groups(groups) => places_where(groups, child => {
       is_hidden = is_behind_only and child.section is :assigned and child.tally.behind == 0
       not is_hidden and mentions(child.label, wanted)
-    }))
-    :names(names) => :names(names.filter(folded => mentions(folded.naming.raw, wanted)))
-    :installs(installs) => :installs(
-      installs.filter(
-        one => mentions(one.naming.raw, wanted) or mentions(one.naming.subject_label(), wanted)
-      )
+    })
+    :names(names) => places_where(names, folded => mentions(folded.naming.raw, wanted))
+    :installs(installs) => places_where(
+      installs,
+      one => mentions(one.naming.raw, wanted) or mentions(one.naming.subject_label(), wanted),
     )
-  })
+  }
 
-  @selected = @position_of(before) else 0
+  chosen = @places.value.get(@selected)
+  @selected = places.find_where(place => place == chosen) else 0
+  @query = query
+  @rows = Frozen.of(@all_rows.value.at(places))
+  @places = Frozen.of(places)
+}
+
+fn places_where<T>(rows: [T], is_shown: fn(T) -> Bool) -> List<Size> {
+  claim every place in result { place < rows.size and is_shown(rows[place]) }
+  claim every place, row in rows {
+    if is_shown(row) { result.has(place) }
+  }
+
+  claim if (every row in rows { is_shown(row) }) {
+    result.size == rows.size and every at, place in result { place == at }
+  }
+
+  var places = List<Size>()
+  for place, row in rows {
+    invariant if (every done in rows[..place] { is_shown(done) }) {
+      places.size == place and every at, kept in places { kept == at }
+    }
+
+    if is_shown(row) { places.push(place) }
+  }
+
+  places
 }
 
 spec fn keeps_place<T: Exact>(before: [T], was: Int, after: [T], now: Int) -> Bool {
@@ -130,12 +178,6 @@ spec fn keeps_place<T: Exact>(before: [T], was: Int, after: [T], now: Int) -> Bo
 
 fn mentions(text: Str, wanted: Str) -> Bool {
   wanted.is_empty() or text_search.fold(text).contains(wanted)
-}
-
-fn Page.position_of(self, sought: Frozen<Group>?) -> Size? {
-  :groups(groups) = @rows.value else return none
-  target = try sought
-  groups.find_where(child => child.section == target.section and child.label == target.label)
 }
 
 // An unreadable version comes last.

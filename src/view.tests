@@ -127,6 +127,13 @@ test "the selection stays on its name or program, after b or when a filter is cl
   expect names.all(name => cleared.contains("\n{name} 1 "))
 }
 
+test "a selection far down a page is still in view when the filter is cleared" {
+  rows = List.filled_by(60, at => row("pc1", "Oslo", 1, "Tool{at + 10}", "1"))
+  screen = screen_of(small_catalog(), rows, each("u", "\r\r\r\r\r") + "/tool65\r\x1b")
+  expect screen.contains("\nTool64 1 ") and screen.contains("\nTool65 1 ")
+  expect screen.contains("─\nTool65\nReason:")
+}
+
 test "/ narrows a page as it's typed, and Escape clears it" {
   expect not screen_after("/ÁDO").contains("Mozilla")
   expect screen_after("/ado\r\r").contains("Acrobat Reader 1 0 0")
