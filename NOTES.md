@@ -1,14 +1,5 @@
 # Notes
 
-## Open questions
-- **Should a cell such as "120.0; 99.0" be split into two installs?** A list is unreadable in either
-  order, so it's counted apart and flags nothing. Splitting would flag it, but misread "2024/25".
-- **Should a version with unknown words in it be unreadable?** They're ignored, so "404 Not Found" is
-  404, a spreadsheet's "1-Oct" is 1, and "120.0 und 99.0" is 120. Being stricter would also stop an
-  old version with an unusual suffix from flagging its machine.
-- **Which reading is right where a style has two?** "120, 99" is 120.99 and not a list. "252-14.el9"
-  is 252.14 and not 252. "2.0-b2" is a build and not a beta, and "2.0 pre-installed" is a beta.
-
 ## Rules that must always hold
 1. Only a machine's latest inventory counts, in whatever order I load the files.
 2. A machine counts once per product, however many versions or spellings of it are installed.

@@ -46,6 +46,14 @@ closing bracket, such as "(x64 sk)" or "(x86 es-CL)". Any other language needs a
 To assign an unknown name, add an alias and start again. To settle an ambiguous one, remove the alias
 that's wrong; its reason names both. NOTES.md has the rules for matching names and reading versions.
 
+## Limits
+
+A version's text can't always say what was meant:
+- A list such as "120.0; 99.0" isn't split. It's unreadable, and flags nothing.
+- Unknown words are ignored, so "404 Not Found" is 404 and "120.0 und 99.0" is 120.
+- "120, 99" is 120.99, and "252-14.el9" is 252.14. "2.0-b2" is a build of 2.0, and
+  "2.0 pre-installed" is a beta.
+
 ## What's proved, and what's tested
 
 The proofs start from the rows that have been read, and end before a page is searched or drawn. They
@@ -91,8 +99,9 @@ The rest is only tested:
   what b hides. The reasons, / and u have examples.
 - Generated rows are spread over files, folders, separators and encodings, and all the latest have
   to arrive. On a failing disk, the load has to stop or be complete.
-- Generated Java updates are reported in each style. Generated names check when a reason says that
-  numbers agree or differ, that what it calls ignored makes no difference, and that how a number is
-  written doesn't change its product.
+- Generated Java updates are reported in each style, with and without a build. Generated names check
+  when a reason says that numbers agree or differ, that what it calls ignored makes no difference,
+  and that how a number is written doesn't change its product. Every two-letter language is tried
+  after an architecture, and generated accents have to join offices and keep machines apart.
 - A script runs the built program on a million rows, and checks its totals. Measured by hand on two
   sets of data, five million rows from 50,000 machines load in 2 to 7 seconds and about 1 GB.

@@ -51,6 +51,19 @@ test "a word for version, an epoch or an architecture changes no version" {
   }
 }
 
+test "a text with two possible readings gets the one that README.md gives" {
+  for (written, label) in [
+    ("404 Not Found", "404.0"),
+    ("120.0 und 99.0", "120.0 (99)"),
+    ("120, 99", "120.99"),
+    ("252-14.el9", "252.14 (9)"),
+    ("2.0-b2", "2.0 (2)"),
+    ("2.0 pre-installed", "2.0 beta"),
+  ] {
+    expect version(written).label() == label
+  }
+}
+
 test "a version can't start with a dot, which would make .9 the newer 9" {
   expect Version.read(each(".9", " . 9", ":9")) is none
 }
