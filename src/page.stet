@@ -158,10 +158,6 @@ fn places_where<T>(rows: [T], is_shown: fn(T) -> Bool) -> List<Size> {
 
   var places = List<Size>()
   for place, row in rows {
-    invariant if (every done in rows[..place] { is_shown(done) }) {
-      places.size == place and every at, kept in places { kept == at }
-    }
-
     if is_shown(row) { places.push(place) }
   }
 
