@@ -74,7 +74,7 @@
 - Machines, offices and publishers are compared without case, and shown in one of their spellings.
   Turkish i, ı, İ and I are one letter, and Greek accents don't count, since capitals drop them.
 - Accents on Latin letters count in machines and publishers, but not in offices. There ł is l, ø is
-  o, and đ and ð are d, but æ isn't ae. Marks in other scripts, as in й, always count.
+  o, and đ and ð are d, but æ isn't ae. Other marks, as in й and ガ, count in all three.
 - Invisible characters, such as direction marks, don't count in any name or version.
 - A row that can't be read, a product that's listed twice or an alias of an unlisted product stops
   the program before it shows anything. No row is skipped unless it's blank.

@@ -103,5 +103,5 @@ The rest is only tested:
   when a reason says that numbers agree or differ, that what it calls ignored makes no difference,
   and that how a number is written doesn't change its product. Every two-letter language is tried
   after an architecture, and generated accents have to join offices and keep machines apart.
-- A script runs the built program on a million rows, and checks its totals. Measured by hand on two
-  sets of data, five million rows from 50,000 machines load in 2 to 7 seconds and about 1 GB.
+- A script runs the built program on a million rows, and checks its totals. Measured by hand on
+  three sets of data, five million rows from 50,000 machines load in 2 to 9 seconds and up to 1.3 GB.
