@@ -2,23 +2,37 @@
 
 ## Rules that must always hold
 1. Only a machine's latest inventory counts, in whatever order I load the files.
-2. A machine counts once per product, however many versions or spellings of it are installed.
-3. A machine is flagged if any installed version is below the supported one, and only then. A newer
-   copy never hides an older one.
+2. A machine counts once per product, however many versions, lines or spellings of it are installed.
+3. A machine is flagged exactly when some copy is below what that copy needs. No supported copy,
+   older or newer, hides it.
 4. A name that could belong to two products is given to neither.
 5. Nothing in a latest inventory disappears. I can find each name, with a reason that's true,
    under its product or among the unassigned.
 6. A version that can't be read is never shown as supported.
 7. A Java update gets one version and one verdict, in Windows' style, as 8u402 or as 1.8.0_402, with
-   or without its build, and in Red Hat's style.
+   or without its build, and in Red Hat's style. README.md's limits give the two exceptions.
 8. A name is never counted as a numbered product when it has numbers and none of them agrees.
-9. Taking a language off a name never makes it a different product.
+9. Only words that are written as a language, by the rules below, are taken off a name as one. So
+   "AutoCAD LT (x64 lt)" is never AutoCAD. Such a word goes even if it was meant as part of the
+   name, so "Acme IT" is Acme, and "AutoCAD (x64 LT)" is AutoCAD.
 10. Two machines whose names differ in a Latin accent stay two machines, each judged on its own
     latest inventory.
+11. A version in a listed line is judged by that line alone. Adding, changing or removing another
+    line never changes its verdict, and nor does the order of the rows.
+12. A product that's listed without lines needs its one oldest supported version, of every copy.
 
 ## Other rules
-- A machine with several versions of a product counts under the oldest. If that one is supported and
-  another can't be read, it counts under "unreadable".
+- A machine with several versions of a product counts under its oldest that's behind. With none
+  behind, it counts under "unreadable" if it has such a copy, and otherwise under its oldest.
+- A version is in a line if its numbers, as they're read, begin with the line's. A missing number is
+  zero, so 11 is in line 11.0, and a beta of 21 is in 21. A number in the name never chooses the line.
+- A line is written in the digits 0 to 9, and is shown without leading zeros, as versions are. So
+  22.04 is shown as 22.4.
+- A product with lines is matched and shown as its lowest line's row spells it.
+- An unreadable version of a product with lines has a blank Needs. Of any other product, it needs
+  the oldest supported version.
+- Only the pages of versions and offices say "supported, newer than every line". A machine's row and
+  its inventory say "supported".
 - A version that's blank or can't be read flags nothing, and is counted in a column of its own.
 - A machine's inventories of one date are merged. If they name different offices, the machine is
   listed once, under an office such as "Berlin + Paris".
@@ -51,7 +65,8 @@
 - sk-SK, sl-SI, hr-HR, bg-BG, et-EE, lt-LT and lv-LV are languages, but their halves aren't. The
   halves are joined by a hyphen or an underscore, or by a space if they have just those capitals.
   So "AutoCAD LT (lt)" and "AutoCAD LT lt" keep their LT. The first half of another listed locale
-  is a language at the end of a name, so "Acme IT" is read as Acme in Italian.
+  is a language at the end of a name, so "Acme IT" is read as Acme in Italian. Those locales' halves
+  pair up across any punctuation, so "Acme IT (it) Manager" is Acme Manager.
 - A name matches a product's name, its publisher and name, or an alias, with the noise taken off
   both sides. Nothing is matched by likeness or by a part, so a misspelling needs an alias.
 - If a name matches two products, an edition or a number in it can decide, as "Acrobat
@@ -75,9 +90,10 @@
   Turkish i, ı, İ and I are one letter, and Greek accents don't count, since capitals drop them.
 - Accents on Latin letters count in machines and publishers, but not in offices. There ł is l, ø is
   o, and đ and ð are d, but æ isn't ae. Other marks, as in й and ガ, count in all three.
-- Invisible characters, such as direction marks, don't count in any name or version.
-- A row that can't be read, a product that's listed twice or an alias of an unlisted product stops
-  the program before it shows anything. No row is skipped unless it's blank.
+- Invisible characters, such as direction marks, don't count in any name, version or line.
+- A row that can't be read, a product that's listed twice other than for separate lines, or an alias
+  of an unlisted product stops the program before it shows anything. The first such row is the one
+  that's named. No row is skipped unless it's blank.
 - In a folder of inventories, files and folders whose names start with a dot are left out.
 - At a publisher, a machine counts once, and is behind only for that publisher's products. A machine
   that's behind isn't counted as unreadable too.
