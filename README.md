@@ -53,6 +53,12 @@ A version's text can't always say what was meant:
 - Unknown words are ignored, so "404 Not Found" is 404 and "120.0 und 99.0" is 120.
 - "120, 99" is 120.99, and "252-14.el9" is 252.14. "2.0-b2" is a build of 2.0, and
   "2.0 pre-installed" is a beta.
+- Java in Windows' style is the release even with "-ea" after it, as in 8.0.3810-ea.
+- Java's build has to come right after the update. 1.8.0.181-7.b13.el7 is compared as written, so
+  it's behind any 8uN.
+
+Nor can a name's. "Acme IT" is read as Acme in Italian, and "AutoCAD (x64 LT)" as AutoCAD in
+Lithuanian.
 
 ## What's proved, and what's tested
 

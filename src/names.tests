@@ -216,3 +216,9 @@ test "a language never takes the last word of a product's name with it" {
     }
   }
 }
+
+test "a word that's written as a language is one, whatever was meant" {
+  expect key("Acme IT") == "acme"
+  expect key("Acme IT (it) Manager") == "acmemanager"
+  expect key("AutoCAD (x64 LT)") == "autocad"
+}
