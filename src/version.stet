@@ -45,7 +45,7 @@ spec fn are_lower(a: [Int], b: [Int]) -> Bool {
   }
 }
 
-spec fn number_at(numbers: [Int], at: Int) -> Int { numbers.get(at) else 0 }
+pub spec fn number_at(numbers: [Int], at: Int) -> Int { numbers.get(at) else 0 }
 
 // Of two different versions exactly one is lower, and no three go round in a circle.
 pub proof fn versions_are_in_one_order(a: Version, b: Version, c: Version) {

@@ -1,0 +1,111 @@
+// Which of a product's versions are supported: all from one version on, or some of each line.
+import ./letters { without_invisible }
+import ./version { Version, number_at }
+
+// A release line, such as 11 or 3.12. A zero at the end counts, since 11.0 is only part of 11.
+pub data Line { numbers: List<Int> }
+
+// Returns none unless the text is whole numbers with dots between.
+pub fn Line.read(written: Str) -> Line? {
+  var numbers = List<Int>()
+  for digits in without_invisible(written).split('.') { numbers.push(try digits.parse_digits(10)) }
+  Line { numbers }
+}
+
+pub fn Line.label(self) -> Text { @numbers.map(number => "{number}").join(".") }
+
+pub fn Line.has(self, found: Version) -> Bool {
+  claim result == every at in 0..@numbers.size { number_at(found.numbers, at) == @numbers[at] }
+
+  @start_of(found) == @numbers
+}
+
+// As many of the version's numbers as the line has. A missing number is zero.
+fn Line.start_of(self, found: Version) -> List<Int> {
+  List.filled_by(@numbers.size, at => found.numbers.get(at) else 0)
+}
+
+fn Line.overlaps(self, other: Line) -> Bool {
+  @numbers.first_items(other.numbers.size) == other.numbers.first_items(@numbers.size)
+}
+
+pub data SupportedLine { line: Line, oldest: Version }
+
+// A product's lines, from the lowest to the highest.
+pub type Lines { pub readonly all: List<SupportedLine> }
+  claim @all.size > 0
+  claim every one in @all { one.line.has(one.oldest) }
+  claim every high in 0..@all.size {
+    every low in 0..high { is_lower(@all[low], @all[high]) }
+  }
+
+spec fn is_lower(a: SupportedLine, b: SupportedLine) -> Bool {
+  not a.line.overlaps(b.line) and a.oldest.is_below(b.oldest)
+}
+
+pub type Support = since(Version) | by_line(Lines)
+
+pub type BadSupport =
+  | outside_line(SupportedLine)
+  | overlapping(later: Line, earlier: Line)
+  | blank_and_line
+  | blank_twice
+
+// What one row of the supported list says.
+pub fn Support.of(line: Line?, oldest: Version) -> Support {
+  claim fails == (line is some(own) and not own.has(oldest))
+
+  listed = SupportedLine { line: line else return :since(oldest), oldest }
+  if not listed.line.has(oldest) { fail BadSupport.outside_line(listed) }
+  :by_line(Lines { all: [listed] })
+}
+
+// What a product's earlier rows and a later one say together.
+pub fn Support.merged(self, later: Support) -> Support {
+  :by_line(earlier_lines) = self else {
+    fail if later is :since(_) { BadSupport.blank_twice } else { BadSupport.blank_and_line }
+  }
+
+  :by_line(later_lines) = later else fail BadSupport.blank_and_line
+  var lines = copy earlier_lines
+  for one in later_lines.all { lines.add(one) }
+  :by_line(lines)
+}
+
+fn Lines.add(edit self, added: SupportedLine) {
+  proved require added.line.has(added.oldest)
+  claim fails == (old @all).any(one => one.line.overlaps(added.line))
+
+  if @all.first_where(one => one.line.overlaps(added.line)) is some(earlier) {
+    fail BadSupport.overlapping(added.line, earlier.line)
+  }
+
+  @all.insert(@all.find_where(one => added.oldest.is_below(one.oldest)) else @all.size, added)
+}
+
+// A version is behind if it's below what it needs. `found` is none if it can't be read.
+pub fn Support.needed_by(self, found: Version?) -> Version? {
+  match self {
+    :since(oldest) => oldest
+    :by_line(lines) => lines.needed_by(try found)
+  }
+}
+
+// The oldest supported version of its own line, or else of the next one up, or else of the highest.
+pub fn Lines.needed_by(self, found: Version) -> Version {
+  at = @all.find_where(one => not one.is_passed_by(found)) else @all.size - 1
+  @all[at].oldest
+}
+
+pub fn Lines.line_of(self, found: Version) -> Line? {
+  @all.first_where(one => one.line.has(found))?.line
+}
+
+pub fn Lines.are_passed_by(self, found: Version) -> Bool {
+  @all.all(one => one.is_passed_by(found))
+}
+
+// Whether the version is newer than every version of this line.
+fn SupportedLine.is_passed_by(self, found: Version) -> Bool {
+  not @line.has(found) and @oldest.is_below(found)
+}

@@ -1,0 +1,104 @@
+fn read(written: Str) -> Version { Version.read(written) else panic("not a version") }
+
+// Each row is a line, which may be blank, and its oldest supported version.
+fn support_of(rows: [(Str, Str)]) -> Support {
+  var all = Support.of(Line.read(rows[0].0), read(rows[0].1))
+  for (line, oldest) in rows[1..] { all = all.merged(Support.of(Line.read(line), read(oldest))) }
+  all
+}
+
+test "a line is whole numbers with dots between" {
+  expect Line.read(each("22.04", "022.4", "\u{200e}22.4"))?.label() == "22.4"
+  expect Line.read("11.0")?.label() == "11.0"
+}
+
+test "nothing else is a line" {
+  expect Line.read(
+    each("", "8.x", "8.", ".8", "8..1", "+8", "-8", "v8", "8u381", "3,12", "8 11", "8. 1")
+  ) is none
+}
+
+test "a version is in a line if its numbers begin with the line's" {
+  for (line, written, expected) in [
+    ("8", "1.8.0_402", true),
+    ("1.8", "1.8.0_402", false),
+    ("21", "21 beta", true),
+    ("3.1", "3.10", false),
+    ("3.1", "3", false),
+    ("11.0.0", "11", true),
+    ("11.0", "11.1", false),
+    ("22.04", "22.4.5", true),
+    ("0", "0.0", true),
+  ] {
+    expect (line, written, Line.read(line)?.has(read(written))) == (line, written, expected)
+  }
+}
+
+test "rows that can't be one product's are refused" {
+  expect support_of([(each("11", "1.8"), "8u381")]) fails :outside_line(_)
+  expect support_of([("3.12", "3.12"), ("4", "4"), ("3", "3.1")]) fails :overlapping(_, _)
+  expect support_of([("3", "3.1"), (each("03", "3.12"), "3.12")]) fails :overlapping(_, _)
+  expect support_of([("", "3"), ("4", "4")]) fails :blank_and_line
+  expect support_of([("4", "4"), ("", "3")]) fails :blank_and_line
+  expect support_of([("", "4"), ("", "3")]) fails :blank_twice
+}
+
+// Small numbers make ties, zeros and overlaps common.
+type Digit = Int where 0 <= it <= 2
+type Length = Int where 1 <= it <= 3
+data Drawn { digits: [Digit; 3], is_beta: Bool }
+
+// The line is the first `length` numbers of its oldest supported version.
+data DrawnRow { oldest: Drawn, length: Length }
+
+fn Drawn.written(self) -> Text {
+  @digits.map(digit => "{digit}").join(".") + if @is_beta { " beta" } else { "" }
+}
+
+fn DrawnRow.line(self) -> Text { @oldest.written()[..2 * @length - 1] }
+
+fn DrawnRow.has(self, found: Drawn) -> Bool { found.written().starts_with(@line()) }
+
+fn support_from(rows: [DrawnRow]) -> Support {
+  texts = rows.map(one => (one.line(), one.oldest.written()))
+  support_of(texts.map(pair => (pair.0[..], pair.1[..])))
+}
+
+test "any lines, in any order, need what the ticket's words say" (
+  first: DrawnRow,
+  others: List<DrawnRow>,
+  versions: List<Drawn>,
+) {
+  var rows: List<DrawnRow> = [first]
+  for next in others {
+    if rows.any(one => one.has(next.oldest) or next.has(one.oldest)) {
+      expect support_from(rows + [next]) fails :overlapping(_, _)
+    } else {
+      rows.push(next)
+    }
+  }
+
+  :by_line(lines) = support_from(rows) else panic("it has no lines")
+  expect support_from(rows.reversed()) == :by_line(lines)
+
+  // With one digit to a number, the order of the texts is that of the numbers.
+  rows.sort_by(one => one.line())
+  expect lines.all.map(one => one.line.label()) == rows.map(one => one.line())
+  for drawn in versions {
+    found = read(drawn.written())
+    own = rows.first_where(one => one.has(drawn))
+    next_up = rows.first_where(one => drawn.written() < one.line())
+    expected = own else next_up else rows[rows.size - 1]
+    expect lines.needed_by(found) == read(expected.oldest.written())
+    expect lines.line_of(found)?.label() == own?.line()
+    expect lines.are_passed_by(found) == (own is none and next_up is none)
+    if own is none {
+      expect found.is_below(lines.needed_by(found)) == (next_up is not none)
+    }
+  }
+}
+
+test "an unreadable version needs nothing of a product with lines" {
+  expect support_of([("8", "8u381")]).needed_by(none) is none
+  expect support_of([("", "8u381")]).needed_by(none) == read("8u381")
+}
