@@ -1,11 +1,11 @@
 // The products that the analyst knows, their aliases, and the rule that gives a name its product.
 import ./letters
 import ./names { Name, Number, key_in, qualifiers_in }
-import ./version { Version }
+import ./support { Support }
 
 part proofs/catalog
 
-pub data Product { publisher: Text, name: Text, oldest_supported: Version }
+pub data Product { publisher: Text, name: Text, support: Support }
 
 pub fn Product.full_name(self) -> Text { "{@name} ({@publisher})" }
 
@@ -92,7 +92,7 @@ pub fn Catalog.add_product(edit self, take listed: Product) {
   claim if succeeds {
     @products.get(product_key(old listed.publisher, old listed.name)) is some(added)
       and added.name == old listed.name
-      and added.oldest_supported == old listed.oldest_supported
+      and added.support == old listed.support
       and @knows(added.name, added)
       and @knows("{added.publisher} {added.name}", added)
   }

@@ -2,10 +2,27 @@
 import time { Date }
 import ./catalog { Catalog, Product }
 import ./fleet { Fleet, Program, Row }
+import ./support { Line, Support }
 import ./version { Version }
 
+pub fn version_of(written: Str) -> Version { Version.read(written) else panic("not a version") }
+
 pub fn product(publisher: Str, name: Str, oldest: Str) -> Product {
-  Product { publisher, name, oldest_supported: Version.read(oldest) else panic("not a version") }
+  Product { publisher, name, support: :since(version_of(oldest)) }
+}
+
+// Each row is a line, which may be blank, and its oldest supported version.
+pub fn support_of(rows: [(Str, Str)]) -> Support {
+  each_alone = rows.map(((line, oldest)) => Support.of(Line.read(line), version_of(oldest)))
+  var all = copy each_alone[0]
+  for later in each_alone[1..] { all = all.merged(later) }
+  all
+}
+
+pub const java_lines: List<(Str, Str)> = [("21", "21.0.2"), ("8", "8u381"), ("11", "11.0.20")]
+
+pub fn java_by_line(lines: [(Str, Str)] = java_lines) -> Catalog {
+  catalog_with(Product { publisher: "Oracle", name: "Java", support: support_of(lines) }, ["JRE"])
 }
 
 // "Reader" could be either of two products.

@@ -1,6 +1,7 @@
 // One reported program, judged against the catalog.
 import ./catalog { Catalog, Match, Product, is_other_release }
 import ./names { Name, key_in }
+import ./support { Lines }
 import ./version { Version }
 
 // A raw name, and what became of it.
@@ -69,6 +70,14 @@ pub fn Naming.product(self) -> Frozen<Product>? {
   if @outcome is :assigned(spelling) { spelling.product } else { none }
 }
 
+pub fn Naming.lines(self) -> read Lines? {
+  if @outcome is :assigned(spelling) and spelling.product.support is :by_line(lines) {
+    lines
+  } else {
+    none
+  }
+}
+
 pub fn Naming.subject_label(self) -> Str {
   if @outcome is :assigned(spelling) { spelling.product.name } else { @raw }
 }
@@ -96,7 +105,7 @@ spec fn is_read_from(installed: Version?, written: Str, name: Name) -> Bool {
 pub spec fn is_too_old(outcome: Match, installed: Version?) -> Bool {
   outcome is :assigned(spelling)
     and installed is some(found)
-    and found.is_below(spelling.product.oldest_supported)
+    and found.is_below(spelling.product.support.needed_by(found))
 }
 
 pub fn Install.new(naming: Frozen<Naming>, written_version: Str) -> Install {
@@ -113,8 +122,14 @@ pub fn Install.new(naming: Frozen<Naming>, written_version: Str) -> Install {
 
 pub fn Install.version_label(self) -> Text { @version?.label() else "unreadable" }
 
+// It's none for an unassigned name, or if the product has lines and the version can't be read.
+pub fn Install.needed(self) -> Version? {
+  product = try @naming.product()
+  if product.support is :since(oldest) { oldest } else { product.support.needed_by(try @version) }
+}
+
 fn judge(outcome: Match, installed: Version?) -> Standing {
   :assigned(spelling) = outcome else return :unassigned
   found = installed else return :unreadable
-  if found.is_below(spelling.product.oldest_supported) { :behind } else { :supported }
+  if found.is_below(spelling.product.support.needed_by(found)) { :behind } else { :supported }
 }

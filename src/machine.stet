@@ -7,12 +7,19 @@ pub type Holding {
   pub readonly installs: List<Frozen<Install>>,
   pub readonly counted: Frozen<Install>,  // The machine counts under this one's version.
 }
-  // A newer copy never hides an older one, or one that can't be read.
+  // A supported copy never hides one that's behind, or one that can't be read.
   claim every other in @installs { Int(@counted.standing) <= Int(other.standing) }
   claim any other in @installs { identical(other, @counted) }
   claim every other in @installs { other.naming.subject() == @counted.naming.subject() }
-  // No copy is older than the one that the machine counts under.
-  claim every other in @installs { not is_older(other.value, @counted.value) }
+  // A copy can be older than the one that the machine counts under only if it's supported by a line
+  // of its own, while that one is behind.
+  claim every other in @installs {
+    if is_older(other.value, @counted.value) { is_spared_by_line(other.value, @counted.value) }
+  }
+
+spec fn is_spared_by_line(older: Install, newer: Install) -> Bool {
+  older.naming.lines() is not none and older.standing is :supported and newer.standing is :behind
+}
 
 spec fn is_older(a: Install, b: Install) -> Bool {
   a.version is some(first) and b.version is some(second) and first.is_below(second)
@@ -50,8 +57,9 @@ proof fn worse_is_transitive(a: Install, b: Install, c: Install) {
 }
 
 fn is_worse(a: Install, b: Install) -> Bool {
-  // Of two copies of one product, the older is the worse.
-  claim if a.naming.subject() == b.naming.subject() and is_older(a, b) { result }
+  claim if a.naming.subject() == b.naming.subject() and is_older(a, b) {
+    result or is_spared_by_line(a, b)
+  }
 
   if a.standing != b.standing { return Int(a.standing) < Int(b.standing) }
   second = b.version else return false

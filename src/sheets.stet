@@ -16,7 +16,7 @@ pub fn read_supported(contents: [u8], edit known: Catalog) {
     product = Product {
       publisher: required(cells[0], "publisher"),
       name: cells[1],
-      oldest_supported,
+      support: :since(oldest_supported),
     }
 
     known.add_product(product) catch refusal { fail BadRow { message: refusal.message } }

@@ -52,7 +52,8 @@ test "the two lists make a catalog" {
   read_supported("Publisher,Product,Oldest supported\nMozilla,Firefox,v115\n", edit known)
   read_aliases("alias,publisher,product\nFeuerfuchs,Mozilla,Firefox\n", edit known)
   expect known.resolve(Name.of("Feuerfuchs")) is :assigned(found)
-    and found.product.oldest_supported.label() == "115.0"
+    and found.product.support is :since(oldest)
+    and oldest.label() == "115.0"
 }
 
 test "a bad list is refused" {

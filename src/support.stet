@@ -83,11 +83,11 @@ fn Lines.add(edit self, added: SupportedLine) {
   @all.insert(@all.find_where(one => added.oldest.is_below(one.oldest)) else @all.size, added)
 }
 
-// A version is behind if it's below what it needs. `found` is none if it can't be read.
-pub fn Support.needed_by(self, found: Version?) -> Version? {
+// A version is behind if it's below what it needs.
+pub fn Support.needed_by(self, found: Version) -> Version {
   match self {
     :since(oldest) => oldest
-    :by_line(lines) => lines.needed_by(try found)
+    :by_line(lines) => lines.needed_by(found)
   }
 }
 

@@ -1,11 +1,4 @@
-fn read(written: Str) -> Version { Version.read(written) else panic("not a version") }
-
-// Each row is a line, which may be blank, and its oldest supported version.
-fn support_of(rows: [(Str, Str)]) -> Support {
-  var all = Support.of(Line.read(rows[0].0), read(rows[0].1))
-  for (line, oldest) in rows[1..] { all = all.merged(Support.of(Line.read(line), read(oldest))) }
-  all
-}
+import ./fixtures { support_of, version_of }
 
 test "a line is whole numbers with dots between" {
   expect Line.read(each("22.04", "022.4", "\u{200e}22.4"))?.label() == "22.4"
@@ -30,7 +23,7 @@ test "a version is in a line if its numbers begin with the line's" {
     ("22.04", "22.4.5", true),
     ("0", "0.0", true),
   ] {
-    expect (line, written, Line.read(line)?.has(read(written))) == (line, written, expected)
+    expect (line, written, Line.read(line)?.has(version_of(written))) == (line, written, expected)
   }
 }
 
@@ -85,20 +78,15 @@ test "any lines, in any order, need what the ticket's words say" (
   rows.sort_by(one => one.line())
   expect lines.all.map(one => one.line.label()) == rows.map(one => one.line())
   for drawn in versions {
-    found = read(drawn.written())
+    found = version_of(drawn.written())
     own = rows.first_where(one => one.has(drawn))
     next_up = rows.first_where(one => drawn.written() < one.line())
     expected = own else next_up else rows[rows.size - 1]
-    expect lines.needed_by(found) == read(expected.oldest.written())
+    expect lines.needed_by(found) == version_of(expected.oldest.written())
     expect lines.line_of(found)?.label() == own?.line()
     expect lines.are_passed_by(found) == (own is none and next_up is none)
     if own is none {
       expect found.is_below(lines.needed_by(found)) == (next_up is not none)
     }
   }
-}
-
-test "an unreadable version needs nothing of a product with lines" {
-  expect support_of([("8", "8u381")]).needed_by(none) is none
-  expect support_of([("", "8u381")]).needed_by(none) == read("8u381")
 }

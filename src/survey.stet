@@ -24,7 +24,7 @@ pub fn Survey.of(reported: Fleet, known: Catalog) -> Survey {
     any computer in result.machines { row.is_from(computer.name) }
   }
 
-  // It's flagged exactly if one of its latest rows has a version below the supported one.
+  // It's flagged exactly if one of its latest rows has a version below what it needs.
   claim every computer in result.machines {
     computer.is_flagged() == reports_old_version(computer.name, reported.rows, known)
   }

@@ -1,5 +1,5 @@
 import time { Date }
-import ./fixtures { fleet_of, product, row, small_catalog, with_invisible }
+import ./fixtures { fleet_of, java_by_line, product, row, small_catalog, with_invisible }
 
 fn machine_with(programs: [(Str, Str)]) -> Frozen<Machine> {
   rows = programs.map(((name, written)) => row("pc1", "Oslo", 1, name, written))
@@ -223,5 +223,22 @@ test "offices that differ in more than Latin accents stay apart" {
   ] {
     expect offices_of([row("a", first, 1, "Firefox", "1"), row("b", second, 1, "Firefox", "1")])
       == [first, second]
+  }
+}
+
+test "with lines, a machine counts under its oldest copy that's behind" {
+  for (copies, counted, is_flagged) in [
+    ("8u402,11.0.2,21.0.1", "11.0.2", true),
+    ("8u402,21.0.2", "8.0.402", false),
+    ("8u402,", "unreadable", false),
+    ("8u402,11.0.2,", "11.0.2", true),
+    ("8u402,17,22", "17.0", true),
+  ] {
+    rows = copies.split(',').map(written => row("pc1", "Oslo", 1, "Java", written))
+    for ordered in [rows, rows.reversed()] {
+      computer = Survey.of(fleet_of(ordered), java_by_line()).machines[0]
+      expect computer.holdings is [only] and only.counted.version_label() == counted
+      expect computer.is_flagged() == is_flagged
+    }
   }
 }

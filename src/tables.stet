@@ -68,16 +68,15 @@ fn remark(child: Group) -> Text {
   match child.level {
     :company | :publisher => if child.section is :assigned { share_bar(child.tally) } else { "" }
     :product if child.section is :assigned =>
-      "{share_bar(child.tally)} needs {needed(example.naming.value)}"
+      "{share_bar(child.tally)} needs {needed(example.value)}"
     :product => folding.reason(example.naming.value)
-    :version | :office if example.standing is :behind =>
-      "behind, needs {needed(example.naming.value)}"
+    :version | :office if example.standing is :behind => "behind, needs {needed(example.value)}"
     :version | :office => example.standing.name
     :machine => panic("machines have a table of their own")
   }
 }
 
-fn needed(naming: Naming) -> Text { naming.product()?.oldest_supported.label() else "" }
+fn needed(one: Install) -> Text { one.needed()?.label() else "" }
 
 // Shows the share that's behind. It rounds up, so that one machine in thousands still shows.
 fn share_bar(tally: Tally) -> Text {
@@ -161,7 +160,7 @@ fn install_table(installs: [Frozen<Install>], selected: Size) -> Size {
         0 => ui.label(one.naming.raw)
         1 => ui.label(one.naming.product()?.name else "")
         2 => ui.label(one.written_version)
-        3 => ui.label(needed(one.naming.value))
+        3 => ui.label(needed(one.value))
         else => ui.label(one.standing.name, style: style_for(one.standing))
       }
     },
