@@ -55,6 +55,39 @@ pub table Refusal  | message: Str {
   no_words         | "the name has no letters or digits"
 }
 
+// The rows of the supported list, gathered into products. A catalog's spellings share their
+// product, so it needs all of its lines before it goes in.
+pub type Listing { products: Map<(Text, Text), Product> }
+
+pub fn Listing.new() -> Listing { Listing { products: Map() } }
+
+pub fn Listing.add(edit self, take row: Product) {
+  key = product_key(row.publisher, row.name)
+  if edit @products.get(key) is some(earlier) {
+    merged = earlier.support.merged(row.support)
+
+    // Capitals can change how a name is read, so the order of the rows mustn't choose them.
+    if row.support.lowest().is_below(earlier.support.lowest()) { earlier = row }
+    earlier.support = merged
+  } else {
+    // A name that the catalog would refuse is refused now, while its row is known.
+    for text in [row.name, "{row.publisher} {row.name}"] { _ = with_words(text) }
+    @products[key] = row
+  }
+}
+
+pub fn Listing.catalog(self) -> Catalog {
+  var known = Catalog.new()
+  for _, listed in @products { known.add_product(listed) }
+  known
+}
+
+fn with_words(text: Str) -> Name {
+  name = Name.of(text)
+  if name.key.is_empty() { fail Refusal.no_words }
+  name
+}
+
 pub type Catalog {
   publishers: Map<Text, Text>,
   products: Map<(Text, Text), Frozen<Product>>,
@@ -122,8 +155,7 @@ fn product_key(publisher: Str, name: Str) -> (Text, Text) {
 fn Catalog.add_spelling(edit self, product: Frozen<Product>, text: Str, origin: Origin) {
   claim if succeeds { @knows(text, product) }
 
-  name = Name.of(text)
-  if name.key.is_empty() { fail Refusal.no_words }
+  name = with_words(text)
   var releases = product.numbers_of(Name.of(product.name))
   if origin is :alias and not releases.is_empty() { releases += product.numbers_of(name) }
   edit known = @spellings.get_or_insert(name.key, [])

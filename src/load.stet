@@ -9,7 +9,7 @@ pub data LoadError { message: Text }
 
 pub fn read_survey(supported: Path, aliases: Path?, inventories: [Path]) -> Survey {
   var known = Catalog.new(), machines = Fleet.new()
-  read_file(supported, contents => sheets.read_supported(contents, edit known))
+  read_file(supported, contents => { known = sheets.read_supported(contents) })
   if aliases is some(path) {
     read_file(path, contents => sheets.read_aliases(contents, edit known))
   }

@@ -76,3 +76,20 @@ test "a folder with no inventories is reported" {
   Env.arguments.push("other")
   expect main() == 1 and Log.lines == ["inventory: other: it has no .csv files"]
 }
+
+test "a bad line stops the program, which names the later row and what's wrong" {
+  blank = "a product that has a row with a blank line can't have another row"
+  (rows, message) = each(
+    ("8.x,8u381", `2: "8.x" isn't a line of numbers and dots, such as 11 or 3.12`),
+    ("11,8u381", "2: the oldest supported version, 8.0.381, isn't in line 11"),
+    ("1.8,8u381", "2: the oldest supported version, 8.0.381, isn't in line 1.8"),
+    ("8,8u381 08,8u381", "3: line 8 of that product is already listed"),
+    ("11,11.0.20 11.0,11.0.21", "3: line 11.0 overlaps line 11 of that product"),
+    (",8u381 11,11.0.20", "3: {blank}"),
+    ("11,11.0.20 ,8u381", "3: {blank}"),
+  )
+  list = rows.words().map(cells => "Oracle,Java,{cells}\n").join("")
+  Fs.files["supported.csv"] = concat(["publisher,product,line,oldest_supported\n", list])
+  expect main() == 1 and Stdout.out.is_empty()
+  expect Log.lines == ["inventory: supported.csv:{message}"]
+}

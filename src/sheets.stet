@@ -3,24 +3,36 @@
 import csv
 import time { Date }
 import unicode
-import ./catalog { Catalog, Product }
+import ./catalog { Catalog, Listing, Product, Refusal }
 import ./fleet { Fleet, Program, Row }
+import ./letters { without_invisible }
+import ./support { BadSupport, Line, Support }
 import ./version { Version }
 
 pub data Problem { line: Size?, message: Text }
 
-pub fn read_supported(contents: [u8], edit known: Catalog) {
-  each_row(contents, ["publisher", "product", "oldest_supported"], cells => {
-    oldest_supported = Version.read(cells[2])
-      else fail BadRow { message: "\"{cells[2]}\" isn't a version" }
-    product = Product {
-      publisher: required(cells[0], "publisher"),
-      name: cells[1],
-      support: :since(oldest_supported),
+pub fn read_supported(contents: [u8]) -> Catalog {
+  var listing = Listing.new()
+  each_row(contents, ["publisher", "product", "oldest_supported", "line"], cells => {
+    oldest = Version.read(cells[2]) else fail BadRow { message: "\"{cells[2]}\" isn't a version" }
+    publisher = required(cells[0], "publisher")
+    line = line_in(cells[3])
+    listing.add(Product { publisher, name: cells[1], support: Support.of(line, oldest) }) catch e {
+      fail match e {
+        Refusal(refusal) => BadRow { message: refusal.message }
+        BadSupport(bad) => BadRow { message: bad.message() }
+      }
     }
-
-    known.add_product(product) catch refusal { fail BadRow { message: refusal.message } }
   })
+
+  listing.catalog() catch refusal { fail Problem { line: none, message: refusal.message } }
+}
+
+fn line_in(cell: Str) -> Line? {
+  if without_invisible(cell).is_blank() { return none }
+  line = Line.read(cell)
+    else fail BadRow { message: "\"{cell}\" isn't a line of numbers and dots, such as 11 or 3.12" }
+  line
 }
 
 pub fn read_aliases(contents: [u8], edit known: Catalog) {
@@ -66,9 +78,9 @@ fn each_row_of_text(text: Str, columns: [Str], handle: fn([Str]) fails BadRow) {
         fail csv.ParseError { line: reader.line, kind: :wrong_cell_count }
       }
 
-      handle(positions.map(at => unicode.trim(reader.row[at]))) catch bad {
-        fail Problem { line: reader.line, message: bad.message }
-      }
+      cells =
+        positions.map(found => if found is some(at) { unicode.trim(reader.row[at]) } else { "" })
+      handle(cells) catch bad { fail Problem { line: reader.line, message: bad.message } }
     }
   } catch csv.ParseError(invalid) {
     fail Problem { line: invalid.line, message: "{invalid.kind.message()}" }
@@ -91,12 +103,20 @@ fn next_filled_row(edit reader: csv.Reader) -> Bool {
 
 fn column_name(heading: Text) -> Text { heading.trim().lower_ascii().replace(" ", "_") }
 
-fn position_of(column: Str, header: [Text], line: Size) -> Size {
+// A file can leave these out, and then their cells are blank.
+const optional_columns: List<Text> = ["line"]
+
+fn position_of(column: Str, header: [Text], line: Size) -> Size? {
   if header.count(name => name == column) > 1 {
     fail Problem { line, message: "two columns are named {column}" }
   }
 
-  header.find(column) else fail Problem { line: none, message: "it has no column named {column}" }
+  found = header.find(column)
+  if found is none and not optional_columns.has(column) {
+    fail Problem { line: none, message: "it has no column named {column}" }
+  }
+
+  found
 }
 
 // Windows writes UTF-16 in little-endian order, with a byte-order mark.

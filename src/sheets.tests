@@ -1,4 +1,4 @@
-import ./fixtures { as_utf16, fleet_of, row, small_catalog }
+import ./fixtures { as_utf16, fleet_of, java_lines, row, small_catalog, support_of }
 import ./names { Name }
 
 const header = "machine,office,date,name,version\n"
@@ -48,23 +48,32 @@ test "a bad inventory is refused, with the line and the reason" {
 }
 
 test "the two lists make a catalog" {
-  var known = Catalog.new()
-  read_supported("Publisher,Product,Oldest supported\nMozilla,Firefox,v115\n", edit known)
+  var known = read_supported("Publisher,Product,Oldest supported\nMozilla,Firefox,v115\n")
   read_aliases("alias,publisher,product\nFeuerfuchs,Mozilla,Firefox\n", edit known)
   expect known.resolve(Name.of("Feuerfuchs")) is :assigned(found)
     and found.product.support is :since(oldest)
     and oldest.label() == "115.0"
 }
 
+fn problem_in(supported: Str) -> Problem? {
+  _ = read_supported(supported) catch problem { return problem }
+  none
+}
+
 test "a bad list is refused" {
-  var known = small_catalog()
-  for bad in ["A,B,latest", "A,B,", ",B,1", "A,,1", "Mozilla,Firefox,1"] {
-    expect read_supported("publisher,product,oldest_supported\n{bad}", edit known) fails Problem {
-      line: 2,
-      ..,
-    }
+  start = "publisher,product,oldest_supported\nMozilla,Firefox,115"
+  for (bad, message) in [
+    ("A,B,latest", `"latest" isn't a version`),
+    ("A,B,", `"" isn't a version`),
+    (",B,1", "the publisher is blank"),
+    ("A,,1", "the name has no letters or digits"),
+    ("Mozilla,Firefox,1", "that product is already listed"),
+  ] {
+    // The first bad row is the one that's named.
+    expect problem_in("{start}\n{bad}\nC,D,none") == Problem { line: 3, message }
   }
 
+  var known = small_catalog()
   expect read_aliases("alias,publisher,product\nFox,Mozilla,Fierfox", edit known) fails Problem {
     line: 2,
     ..,
@@ -91,4 +100,36 @@ test "blank rows and unused columns change nothing but line numbers" {
 
 test "a column that's used can't be there twice" {
   expect fleet_in("Version,{header}2,pc1,Oslo,2026-03-01,A,1") fails Problem { line: 1, .. }
+}
+
+fn product_in(known: Catalog, raw: Str) -> Product? {
+  if known.resolve(Name.of(raw)) is :assigned(found) { found.product.value } else { none }
+}
+
+const list_header = "publisher,product,line,oldest_supported\n"
+
+test "a product's lines are one product with one set of aliases, in any order and case" {
+  var rows = ["ORACLE,java,21,21.0.2", "Oracle,Java, 08 ,8u381", "A,B,,1", "oracle,JAVA,11,11.0.20"]
+  rows.rotate_left(each(0..4))
+  if each(false, true) { rows.reverse() }
+  var known = read_supported(list_header + rows.join("\n"))
+  read_aliases("alias,publisher,product\nJRE,oracle,java\n", edit known)
+  expect product_in(known, "JRE") == product_in(known, "Oracle Java")
+  expect product_in(known, "JRE")
+    == Product { publisher: "Oracle", name: "Java", support: support_of(java_lines) }
+}
+
+test "the order of the rows changes no match, even where capitals do" {
+  var rows = ["Acme,Draw lt LT,1,1", "Acme,DRAW LT LT,2,2"]
+  if each(false, true) { rows.reverse() }
+  expect product_in(read_supported(list_header + rows.join("\n")), "Draw") is not none
+}
+
+test "a blank line is the same as no column for lines" {
+  expect read_supported("{list_header}Mozilla,Firefox,{each("", " ", "\u{200e}")},115")
+    == read_supported("publisher,product,oldest_supported\nMozilla,Firefox,115")
+}
+
+test "two products can have the same line" {
+  expect problem_in("{list_header}Oracle,Java,8,8u381\nAzul,Java,8,8u1\nAzul,Zulu,8,8") is none
 }

@@ -51,6 +51,19 @@ pub type BadSupport =
   | blank_and_line
   | blank_twice
 
+pub fn BadSupport.message(self) -> Text {
+  match self {
+    :outside_line(one) =>
+      "the oldest supported version, {one.oldest.label()}, isn't in line {one.line.label()}"
+    :overlapping(later, earlier) if later == earlier =>
+      "line {later.label()} of that product is already listed"
+    :overlapping(later, earlier) =>
+      "line {later.label()} overlaps line {earlier.label()} of that product"
+    :blank_and_line => "a product that has a row with a blank line can't have another row"
+    :blank_twice => "that product is already listed"
+  }
+}
+
 // What one row of the supported list says.
 pub fn Support.of(line: Line?, oldest: Version) -> Support {
   claim fails == (line is some(own) and not own.has(oldest))
@@ -81,6 +94,14 @@ fn Lines.add(edit self, added: SupportedLine) {
   }
 
   @all.insert(@all.find_where(one => added.oldest.is_below(one.oldest)) else @all.size, added)
+}
+
+// The oldest version that's supported at all.
+pub fn Support.lowest(self) -> Version {
+  match self {
+    :since(oldest) => oldest
+    :by_line(lines) => lines.all[0].oldest
+  }
 }
 
 // A version is behind if it's below what it needs.
