@@ -1,7 +1,7 @@
 // One reported program, judged against the catalog.
 import ./catalog { Catalog, Match, Product, is_other_release }
 import ./names { Name, key_in }
-import ./support { Lines }
+import ./support { Line, Lines }
 import ./version { Version }
 
 // A raw name, and what became of it.
@@ -126,6 +126,12 @@ pub fn Install.version_label(self) -> Text { @version?.label() else "unreadable"
 pub fn Install.needed(self) -> Version? {
   product = try @naming.product()
   if product.support is :since(oldest) { oldest } else { product.support.needed_by(try @version) }
+}
+
+pub fn Install.line(self) -> Line? { (try @naming.lines()).line_of(try @version) }
+
+pub fn Install.is_above_every_line(self) -> Bool {
+  @naming.lines() is some(lines) and @version is some(found) and lines.are_passed_by(found)
 }
 
 fn judge(outcome: Match, installed: Version?) -> Standing {

@@ -151,10 +151,9 @@ test "the version chooses the line, and a number in the name never does" {
     ("Java 11", "", "line -, needs -, unreadable"),
   ] {
     found = Install.new(Frozen.of(Naming.of(raw, java_by_line())), written)
-    lines = found.naming.lines() else panic("it has no lines")
-    line = if found.version is some(own) { lines.line_of(own)?.label() } else { none }
+    line = found.line()?.label() else "-"
     needed = found.needed()?.label() else "-"
-    expect "line {line else "-"}, needs {needed}, {found.standing.name}" == expected
+    expect "line {line}, needs {needed}, {found.standing.name}" == expected
   }
 }
 

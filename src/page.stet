@@ -64,7 +64,14 @@ pub fn Page.below(parent: Group) -> Page {
     )
   }
 
-  Page.new(parent.label, :groups(children))
+  Page.new(parent.label, :groups(children), lines_caption(parent))
+}
+
+fn lines_caption(parent: Group) -> Text? {
+  if parent.level is not :product { return none }
+  example = parent.example()
+  lines = try example.naming.lines()
+  "Lines: {lines.all.map(one => "{one.line.label()} from {one.oldest.label()}").join(", ")}"
 }
 
 pub fn Page.of_names(title: Str, take names: List<Folded>) -> Page {

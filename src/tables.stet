@@ -16,7 +16,11 @@ pub fn show(shown: Page) -> Size {
       0
     }
     :groups(groups) if groups[0].level is :machine => machine_table(groups, shown.selected)
-    :groups(groups) => group_table(groups, shown.selected)
+    :groups(groups) => {
+      var chosen = shown.selected
+      ui.with_size((width, _) => { chosen = group_table(groups, shown.selected, width) })
+      chosen
+    }
     :names(names) => name_table(names, shown.selected)
     :installs(installs) => install_table(installs, shown.selected)
   }
@@ -41,24 +45,38 @@ fn count_cell(count: Int, style: Style = Style {}) {
   )
 }
 
-fn group_table(groups: [Frozen<Group>], selected: Size) -> Size {
-  columns = [
-    ui.TableColumn { title: groups[0].level.title },
-    count_column("Machines"),
-    count_column("Behind"),
-    count_column("Unreadable"),
-    ui.TableColumn { title: "" },
-  ]
+type GroupColumn = label | line | machines | behind | unreadable | remark
+
+// Remarks about lines are long, so they get the room that the labels don't need, and they wrap.
+fn group_table(groups: [Frozen<Group>], selected: Size, width: Size) -> Size {
+  level = groups[0].level
+  has_lines = level is not :publisher
+    and groups[0].section is :assigned
+    and groups.any(child => child.example().naming.lines() is not none)
+  shown = GroupColumn.all.filter(column => column is not :line or (has_lines and level is :version))
+  columns = shown.map(column => match column {
+    :label if has_lines => ui.TableColumn { title: level.title, width: :at_most(width / 3) }
+    :label => ui.TableColumn { title: level.title }
+    :line => ui.TableColumn { title: "Line", width: :fit }
+    :machines => count_column("Machines")
+    :behind => count_column("Behind")
+    :unreadable => count_column("Unreadable")
+    :remark => ui.TableColumn { title: "" }
+  })
+
   ui.table_list("groups", columns, groups.size, selected, takes_focus: false, (row, column) => {
     child = groups[row]
     is_assigned = child.section is :assigned
-    match column {
-      0 => ui.label(child.label, style: if is_assigned { Style {} } else { style_for(:unassigned) })
-      1 => count_cell(child.tally.machines)
-      2 | 3 if not is_assigned => ui.label("")
-      2 => count_cell(child.tally.behind, style_for(:behind))
-      3 => count_cell(child.tally.unreadable, style_for(:unreadable))
-      else => ui.label(remark(child.value))
+    match shown[column] {
+      :label =>
+        ui.label(child.label, style: if is_assigned { Style {} } else { style_for(:unassigned) })
+      :line => ui.label(child.example().line()?.label() else "")
+      :machines => count_cell(child.tally.machines)
+      :behind | :unreadable if not is_assigned => ui.label("")
+      :behind => count_cell(child.tally.behind, style_for(:behind))
+      :unreadable => count_cell(child.tally.unreadable, style_for(:unreadable))
+      :remark if has_lines => ui.text(remark(child.value))
+      :remark => ui.label(remark(child.value))
     }
   })
 }
@@ -67,10 +85,13 @@ fn remark(child: Group) -> Text {
   example = child.example()
   match child.level {
     :company | :publisher => if child.section is :assigned { share_bar(child.tally) } else { "" }
+    :product if example.naming.lines() is some(lines) =>
+      "{share_bar(child.tally)} lines {lines.all.map(one => one.line.label()).join(", ")}"
     :product if child.section is :assigned =>
       "{share_bar(child.tally)} needs {needed(example.value)}"
     :product => folding.reason(example.naming.value)
     :version | :office if example.standing is :behind => "behind, needs {needed(example.value)}"
+    :version | :office if example.is_above_every_line() => "supported, newer than every line"
     :version | :office => example.standing.name
     :machine => panic("machines have a table of their own")
   }
@@ -100,6 +121,9 @@ fn machine_table(groups: [Frozen<Group>], selected: Size) -> Size {
       0 => ui.label(member.machine.name)
       1 => ui.label("{member.machine.date}")
       2 => ui.label(standing.name, style: style_for(standing))
+      // With lines, a machine can well have a copy of each.
+      _ if member.holding().counted.naming.lines() is not none =>
+        ui.text(installed_versions(member.holding()))
       else => ui.label(installed_versions(member.holding()))
     }
   })

@@ -9,7 +9,7 @@ pub fn show(edit state: Browser) {
     show_summary(state.summary)
     ui.separator()
     ui.text(trail(state), style: Style { bold: true })
-    if state.current.caption is some(caption) { ui.label(caption) }
+    if state.current.caption is some(caption) { show_caption(caption) }
     ui.separator()
 
     // Each page gets its own scroll position and column widths.
@@ -39,6 +39,22 @@ fn show_summary(summary: Summary) {
       style: style_for(:unassigned),
     },
   ])
+}
+
+// It only wraps after a comma, so that a line stays beside its oldest supported version.
+fn show_caption(caption: Str) {
+  ui.with_size(height: :fit, (width, _) => {
+    var rows = List<Text>()
+    for piece in caption.split_text(", ") {
+      if edit rows.last() is some(row) and row.size + piece.size + 3 <= width {
+        row.add(", {piece}")
+      } else {
+        rows.push(piece)
+      }
+    }
+
+    ui.text(rows.join(",\n"))
+  })
 }
 
 fn trail(state: Browser) -> Text {
