@@ -1,5 +1,7 @@
-// A slow model of the tree for small_catalog, which is written from the spec's words.
-import ./fixtures { fleet_of, row, small_catalog }
+// A slow model of the tree for small_catalog and a Java with lines, which is written from the
+// spec's words.
+import ./catalog { Product }
+import ./fixtures { fleet_of, row, small_catalog, support_of }
 import ./group { Tally }
 import ./survey { Survey }
 
@@ -10,9 +12,17 @@ pub table Title | raw: Str                       | publisher: Str          | pro
   chinese       | "火狐"                         | "Mozilla"               | "Firefox"        | 1150
   mail          | "Thunderbird"                  | "Mozilla"               | "Thunderbird"    | 1020
   acrobat       | "ACROBAT READER"               | "Adobe"                 | "Acrobat Reader" | 236
+  java          | "Java"                         | "Oracle"                | "Java"           | 235
+  runtime       | "Java 115 (x64)"               | "Oracle"                | "Java"           | 235
   reader        | "Reader"                       | "Unassigned: ambiguous" | "Reader"         | none
   mystery       | "Mystery"                      | "Unassigned: unknown"   | "Mystery"        | none
 }
+
+pub fn Title.has_lines(self) -> Bool { @product == "Java" }
+
+// Each line, and its oldest supported version in tenths. So 23.5 is supported though 115.0 isn't,
+// 102.0 is between the lines, and 120.1 is above them.
+const lines: List<(Int, Int)> = [(23, 235), (110, 1102), (115, 1151)]
 
 pub table Release | raw: Str  | label: Str   | tenths: Int? {
   ancient         | "23,5"    | "23.5"       | 235
@@ -28,20 +38,42 @@ pub type Office = oslo | rome
 pub type Day = Int where 1 <= it <= 3
 pub data Report { computer: Computer, office: Office, day: Day, title: Title, release: Release }
 
+pub fn Report.line(self) -> Int? {
+  major = (try @release.tenths) / 10
+  if @title.has_lines() and lines.any(line => line.0 == major) { major } else { none }
+}
+
+pub fn Report.is_above_lines(self) -> Bool {
+  @title.has_lines() and @release.tenths is some(tenths) and lines.all(line => line.0 < tenths / 10)
+}
+
+pub fn Report.needs(self) -> Int? {
+  if not @title.has_lines() { return @title.oldest }
+  major = (try @release.tenths) / 10
+  own = lines.first_where(line => line.0 == major)
+  (own else lines.first_where(line => line.0 > major) else lines.last())?.1
+}
+
 pub fn Report.is_behind(self) -> Bool {
-  @title.oldest is some(oldest) and @release.tenths is some(tenths) and tenths < oldest
+  tenths = @release.tenths else return false
+  if @title.has_lines() and @line() is none { return not @is_above_lines() }
+  @needs() is some(needed) and tenths < needed
 }
 
 pub fn Report.is_unreadable(self) -> Bool { @title.oldest is not none and @release.tenths is none }
 
+// The oldest that's behind, or else one that can't be read, or else the oldest.
+pub fn counted_of(copies: [Report]) -> Report {
+  behind = copies.filter(other => other.is_behind())
+  (if behind.is_empty() { copies } else { behind }).sorted_by(
+    other => other.release.tenths else 0
+  )[0]
+}
+
 // The labels of the groups that a report belongs in, from its publisher to its machine.
 pub fn model_path(report: Report, current: [Report]) -> List<Text> {
   own = current.filter(other => other.computer == report.computer)
-  copies = own.filter(other => other.title.product == report.title.product)
-  behind = copies.filter(other => other.is_behind())
-  counted = (if behind.is_empty() { copies } else { behind }).sorted_by(
-    other => other.release.tenths else 0
-  )[0]
+  counted = counted_of(own.filter(other => other.title.product == report.title.product))
   offices = Office.all.filter(office => own.any(other => other.office == office))
   [
     report.title.publisher,
@@ -85,5 +117,8 @@ pub fn real_survey(reports: [Report]) -> Survey {
       report.computer.name, report.office.name, report.day, report.title.raw, report.release.raw,
     )
   )
-  Survey.of(fleet_of(rows), small_catalog())
+  var known = small_catalog()
+  support = support_of([("115", "115.1"), ("23", "23.5"), ("110", "110.2")])
+  known.add_product(Product { publisher: "Oracle", name: "Java", support })
+  Survey.of(fleet_of(rows), known)
 }

@@ -1,6 +1,8 @@
 // Opens every page by its keys, and compares the rows that are drawn with the slow model.
 import ./browser { Browser }
-import ./model { Computer, Release, Report, latest_of, model_path, model_tallies, real_survey }
+import ./model {
+  Computer, Release, Report, Title, counted_of, latest_of, model_path, model_tallies, real_survey,
+}
 import ./view
 
 const down = "\x1b[B"
@@ -58,8 +60,19 @@ fn Expected.row_start(self) -> Text {
   }
 
   counts = if @is_assigned() { " {@tally.behind} {@tally.unreadable}" } else { "" }
-  status = if @level() is :version | :office { " {status_of(@inside)}" } else { "" }
-  "{@label()} {@tally.machines}{counts}{status}"
+  counted = counted_of(@inside)
+  line = if @level() is :version and counted.line() is some(own) { " {own}" } else { "" }
+  status = if @level() is :version | :office { " {long_status(counted)}" } else { "" }
+  "{@label()}{line} {@tally.machines}{counts}{status}"
+}
+
+fn long_status(report: Report) -> Text {
+  if report.is_behind() { return "behind, needs {needs_label(report)}" }
+  if report.is_above_lines() { "supported, newer than every line" } else { status_of([report]) }
+}
+
+fn needs_label(report: Report) -> Text {
+  report.needs().map(tenths => "{tenths / 10}.{tenths % 10}") else ""
 }
 
 fn check_groups(screen: Screen, path: [Text], groups: [Expected]) {
@@ -72,6 +85,7 @@ fn check_groups(screen: Screen, path: [Text], groups: [Expected]) {
   var urgent = List<Text>()
   for at, child in children {
     expect rows[at].starts_with(child.row_start())
+    if child.level() is :version | :office { expect rows[at] == child.row_start() }
     if child.tally.behind > 0 or not child.is_assigned() { urgent.push(rows[at]) }
     check_names(screen.after(down.repeat(at) + "n"), child.inside)
     opened = screen.after(down.repeat(at) + "\r")
@@ -107,8 +121,8 @@ fn check_inventory(screen: Screen, own: [Report]) {
 }
 
 fn inventory_row(report: Report) -> Text {
-  cells = if report.title.oldest is some(tenths) {
-    "{report.title.product} {report.release.raw} {tenths / 10}.{tenths % 10}"
+  cells = if report.title.oldest is not none {
+    "{report.title.product} {report.release.raw} {needs_label(report)}"
   } else {
     "{report.release.raw}"
   }
@@ -152,5 +166,15 @@ test "machines that share a version and an office each get their own row" {
       Report { computer, office: :oslo, day, title: :firefox, release: releases[Int(computer)] },
       Report { computer, office: :oslo, day, title: :acrobat, release: :newest },
     ]
+  }))
+}
+
+test "every mix of three copies of a product with lines is counted as the model says" {
+  check_screens([Title.java, :runtime, :java].map(title => Report {
+    computer: :pc1,
+    office: :oslo,
+    day: 1,
+    title,
+    release: each(Release.ancient, :older, :exact, :newest, :blank),
   }))
 }
