@@ -23,7 +23,7 @@ behind, and open any group to see the raw names in it and the reason for each. I
 | File | Columns |
 |-|-|
 | Inventories: any number of files, or folders that have .csv files anywhere below them | machine, office, date, name, version |
-| `--supported`, which lists the products | publisher, product, oldest_supported |
+| `--supported`, which lists the products | publisher, product, oldest_supported, and optionally line |
 | `--aliases`, which is optional | alias, publisher, product |
 
 They're CSV with a header row, in UTF-8 or Windows' UTF-16, separated by commas, semicolons or tabs.
@@ -45,6 +45,32 @@ closing bracket, such as "(x64 sk)" or "(x86 es-CL)". Any other language needs a
 
 To assign an unknown name, add an alias and start again. To settle an ambiguous one, remove the alias
 that's wrong; its reason names both. NOTES.md has the rules for matching names and reading versions.
+
+## Release lines
+
+To support several releases of a product at once, give it a row for each line, in any order:
+
+    publisher,product,line,oldest_supported
+    Oracle,Java,8,8u381
+    Oracle,Java,11,11.0.20
+    Oracle,Java,21,21.0.2
+    Mozilla,Firefox,,115.3
+
+A line is whole numbers with dots between. A version is in it if its numbers, as they're read, begin
+with the line's. So 1.8.0_402 is in 8 and not in 1.8, and 3.10 isn't in 3.1.
+
+| A version that's | Needs | Status |
+|-|-|-|
+| In a listed line | That line's oldest supported version | Behind if it's below that |
+| Below or between the lines | That of the next line up | Behind |
+| Above every line | That of the highest line | "supported, newer than every line" |
+| Unreadable | Nothing | It flags nothing |
+
+A machine still counts once for the product: under its oldest version that's behind, or else under
+"unreadable" if it has such a copy, or else under its oldest. Its inventory shows what each copy needs.
+
+A product has either one row with a blank line, or lines that don't overlap as 3 and 3.12 do. Each
+oldest supported version has to be in its own line. Anything else is a bad row.
 
 ## Limits
 

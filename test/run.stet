@@ -18,10 +18,18 @@ const offices = 20
 const machines_per_office = 500
 const products = 50
 
-// In January every machine was behind. By March only one in ten still is.
+// In January every machine was behind. By March only one in ten still is. Every other product
+// has eight lines.
 fn write_inputs() {
-  var supported = "publisher,product,oldest_supported\n"
-  for product in 0..products { supported.add("Acme,Tool{product},2.0\n") }
+  var supported = "publisher,product,line,oldest_supported\n"
+  for product in 0..products {
+    if product % 2 == 0 {
+      supported.add("Acme,Tool{product},,2.0\n")
+    } else {
+      for line in 2..10 { supported.add("Acme,Tool{product},{line},{line}.1\n") }
+    }
+  }
+
   io.save("supported.csv", supported, durable: false)
 
   io.make_folders("scans")
@@ -63,6 +71,9 @@ fn main() {
   )
   terminal.add("\r\r\r\r".bytes)
   wait_for(terminal, edit screen, "Acme › Tool0 › 1.5 › Office 0")
+  terminal.add("\x1b[D\x1b[D\x1b[D\x1b[B\r".bytes)
+  wait_for(terminal, edit screen, "9 from 9.1")
+  wait_for(terminal, edit screen, "supported, newer than every line")
   terminal.add("q".bytes)
 
   // Read to the end, since it can't end while the terminal's buffer is full.
