@@ -95,14 +95,21 @@ Proved:
 - **The latest inventory.** Each machine that reported is listed once, with its last date and just
   the programs of that date. The order of the rows doesn't change which those are. Which spellings
   are one machine, and the office that it's shown under, are only tested.
-- **The flag.** A machine is flagged exactly when one of its latest rows is below its product's
-  supported version. A version that can't be read is never judged supported, and a supported copy on
-  the same machine doesn't hide it.
+- **The flag.** A machine is flagged exactly when one of its latest rows is below what that copy
+  needs. A version that can't be read is never judged supported, and a supported copy on the same
+  machine doesn't hide it.
+- **What a version needs.** Without lines, it's the product's oldest supported version. In a line,
+  it's that line's, whatever the other lines are. Below or between the lines, a version is behind and
+  needs that of the next one up. Above them all, it's supported and needs the highest's. A product's
+  lines never overlap, and each has its own oldest supported version in it. Reading a line from its
+  text, and gathering a product's rows in any order and case, are only tested.
 - **The order of versions.** The first number that differs decides, and a missing one is zero. Then
   alpha, beta and release candidate come before the release, and then a suffix's numbers decide.
   Reading a version from its text, Java's styles included, and writing its label are only tested.
 - **Once per product.** A machine has one entry for each product, which has its installs of that
-  product and no others. It's listed under the version of one of those, and none of them is older.
+  product and no others. It's listed under the version of one of those: one that's behind if any is,
+  and otherwise an unreadable one if there is one. No copy is older than that one, unless the product
+  has lines, and the older copy is supported while that one is behind.
 - **The counts.** A group counts each machine in it once: as behind if one of its entries there is,
   and otherwise as unreadable if one is. The company's totals count its machines in the same way.
   Opening a group puts each entry under its own heading and no other. That two products or two
@@ -127,8 +134,9 @@ Proved:
 
 The rest is only tested:
 - On generated inventories, every group, list of raw names and machine is opened by its keys. Its
-  rows, counts and statuses are compared with a slow model, as are the order of the groups and
-  what b hides. The reasons, / and u have examples.
+  rows, counts, statuses, lines and needs are compared with a slow model, as are the order of the
+  groups and what b hides. The reasons, / and u have examples, as do the lists of a product's lines,
+  with eight of them at 80 by 24.
 - Generated rows are spread over files, folders, separators and encodings, and all the latest have
   to arrive. On a failing disk, the load has to stop or be complete.
 - Generated Java updates are reported in each style, with and without a build. Generated names check
@@ -137,3 +145,4 @@ The rest is only tested:
   after an architecture, and generated accents have to join offices and keep machines apart.
 - A script runs the built program on a million rows, and checks its totals. Measured by hand on
   three sets of data, five million rows from 50,000 machines load in 2 to 9 seconds and up to 1.3 GB.
+  Giving every product eight lines took one such load from 2 seconds to about 3.5.

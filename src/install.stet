@@ -124,6 +124,9 @@ pub fn Install.version_label(self) -> Text { @version?.label() else "unreadable"
 
 // It's none for an unassigned name, or if the product has lines and the version can't be read.
 pub fn Install.needed(self) -> Version? {
+  claim (@standing is :behind)
+    == (@version is some(found) and result is some(needed) and found.is_below(needed))
+
   product = try @naming.product()
   if product.support is :since(oldest) { oldest } else { product.support.needed_by(try @version) }
 }

@@ -75,6 +75,15 @@ pub fn Support.of(line: Line?, oldest: Version) -> Support {
 
 // What a product's earlier rows and a later one say together.
 pub fn Support.merged(self, later: Support) -> Support {
+  claim if succeeds {
+    self is :by_line(first)
+      and later is :by_line(second)
+      and result is :by_line(both)
+      and every one: SupportedLine {
+        both.all.has(one) == (first.all.has(one) or second.all.has(one))
+      }
+  }
+
   :by_line(earlier_lines) = self else {
     fail if later is :since(_) { BadSupport.blank_twice } else { BadSupport.blank_and_line }
   }
@@ -88,6 +97,9 @@ pub fn Support.merged(self, later: Support) -> Support {
 fn Lines.add(edit self, added: SupportedLine) {
   proved require added.line.has(added.oldest)
   claim fails == (old @all).any(one => one.line.overlaps(added.line))
+  claim if succeeds {
+    every one: SupportedLine { @all.has(one) == ((old @all).has(one) or one == added) }
+  }
 
   if @all.first_where(one => one.line.overlaps(added.line)) is some(earlier) {
     fail BadSupport.overlapping(added.line, earlier.line)
@@ -106,6 +118,9 @@ pub fn Support.lowest(self) -> Version {
 
 // A version is behind if it's below what it needs.
 pub fn Support.needed_by(self, found: Version) -> Version {
+  claim if self is :since(oldest) { result == oldest }
+  claim if self is :by_line(lines) { result == lines.needed_by(found) }
+
   match self {
     :since(oldest) => oldest
     :by_line(lines) => lines.needed_by(found)
@@ -114,11 +129,40 @@ pub fn Support.needed_by(self, found: Version) -> Version {
 
 // The oldest supported version of its own line, or else of the next one up, or else of the highest.
 pub fn Lines.needed_by(self, found: Version) -> Version {
+  claim any one in @all { result == one.oldest }
+  claim every one in @all {
+    if one.line.has(found) { result == one.oldest }
+  }
+
+  // Below or between the lines it's behind, and no line starts between it and what it needs.
+  claim every one in @all {
+    if @line_of(found) is none and found.is_below(one.oldest) {
+      found.is_below(result) and not one.oldest.is_below(result)
+    }
+  }
+
+  claim if @are_passed_by(found) {
+    result == @all[@all.size - 1].oldest and result.is_below(found)
+  }
+
+  // No version gets by unless its own line supports it, or it's newer than every line.
+  claim found.is_below(result)
+    or (any one in @all { one.line.has(found) and not found.is_below(one.oldest) })
+    or every one in @all { not one.line.has(found) and one.oldest.is_below(found) }
+
   at = @all.find_where(one => not one.is_passed_by(found)) else @all.size - 1
   @all[at].oldest
 }
 
+// Adding, changing or removing another line never changes what a version in this one needs.
+pub proof fn a_line_judges_alone(before: Lines, after: Lines, kept: SupportedLine, found: Version) {
+  require before.all.has(kept), after.all.has(kept), kept.line.has(found)
+  claim before.needed_by(found) == after.needed_by(found)
+}
+
 pub fn Lines.line_of(self, found: Version) -> Line? {
+  claim every one in @all { one.line.has(found) == (result == one.line) }
+
   @all.first_where(one => one.line.has(found))?.line
 }
 
