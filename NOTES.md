@@ -28,7 +28,8 @@
   zero, so 11 is in line 11.0, and a beta of 21 is in 21. A number in the name never chooses the line.
 - A line is written in the digits 0 to 9, and is shown without leading zeros, as versions are. So
   22.04 is shown as 22.4.
-- A product with lines is matched and shown as its lowest line's row spells it.
+- A product with lines is matched and shown as its lowest line's row spells it. That changes a match
+  only where capitals make a word noise, as in "lt LT".
 - An unreadable version of a product with lines has a blank Needs. Of any other product, it needs
   the oldest supported version.
 - Only the pages of versions and offices say "supported, newer than every line". A machine's row and

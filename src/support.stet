@@ -161,12 +161,15 @@ pub proof fn a_line_judges_alone(before: Lines, after: Lines, kept: SupportedLin
 }
 
 pub fn Lines.line_of(self, found: Version) -> Line? {
+  claim (result is none) == every one in @all { not one.line.has(found) }
   claim every one in @all { one.line.has(found) == (result == one.line) }
 
   @all.first_where(one => one.line.has(found))?.line
 }
 
 pub fn Lines.are_passed_by(self, found: Version) -> Bool {
+  claim result == every one in @all { not one.line.has(found) and one.oldest.is_below(found) }
+
   @all.all(one => one.is_passed_by(found))
 }
 
