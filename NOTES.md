@@ -1,5 +1,16 @@
 # Notes
 
+## Open questions
+- `--office` "shows what that office reported, and leaves out what the other offices reported". For
+  two kinds of machine that clashes with the rules below, and the rules win. Is that what you want?
+  - One that has moved is shown only in its new office. What its old office reported is no longer its
+    latest inventory (rule 1).
+  - One that two offices reported on its latest date is shown in both, whole, under "Berlin + Paris".
+    Half of its inventory could hide a copy that's behind (rules 3 and 5). So the offices' totals can
+    add up to more than the company's.
+- An office whose machines have all moved away opens with Machines 0 and no dates, since some row
+  has it. Should it stop the program, as a typo does?
+
 ## Rules that must always hold
 1. Only a machine's latest inventory counts, in whatever order I load the files.
 2. A machine counts once per product, however many versions, lines or spellings of it are installed.
@@ -20,6 +31,8 @@
 11. A version in a listed line is judged by that line alone. Adding, changing or removing another
     line never changes its verdict, and nor does the order of the rows.
 12. A product that's listed without lines needs its one oldest supported version, of every copy.
+13. Every spelling of one office that I give to `--office` gives the same machines and counts.
+14. Without `--office`, every answer is the whole company's, and no page says "Office: " at its top.
 
 ## Other rules
 - A machine with several versions of a product counts under its oldest that's behind. With none
@@ -40,6 +53,9 @@
 - A date in the future is still the latest. The top of the screen gives the range of the dates that
   count, so that a wrong clock shows.
 - A machine's name is unique across the company, so one name in two offices is a machine that moved.
+- `--office` takes a name that some row has. "Berlin + Paris" and "(no office)" are only labels, so
+  it doesn't find them. A name of only spaces and invisible characters is blank.
+- The top of the screen gives the office's name without the spaces around it, on a row of its own.
 - A version starts with a number, after an optional "v" or a word for "version". Dots, commas or
   underscores separate its numbers, or else dashes throughout. They're compared one by one, and a
   missing number is zero. A mix of dots and commas can't be read, since it may be a list. A number
