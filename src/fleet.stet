@@ -1,5 +1,6 @@
 // Keeps each machine's latest inventory, as rows arrive in any order.
 import time { Date }
+import unicode
 import ./letters
 
 // A program exactly as a machine reported it.
@@ -14,6 +15,26 @@ pub data Inventory {
   date: Date,
   offices: List<Text> = [],
   programs: List<Program> = [],
+}
+
+// The one office that the analyst asked to see. `name` is as she typed it.
+pub type Office { pub readonly name: Text, key: Text }
+
+// It's none for a blank name.
+pub fn Office.named(typed: Str) -> Office? {
+  claim (result is none) == letters.office_key(typed).is_empty()
+  claim if result is some(office) { office.key == letters.office_key(typed) }
+
+  key = letters.office_key(typed)
+  if key.is_empty() { none } else { Office { name: unicode.trim(typed), key } }
+}
+
+pub fn Office.is_spelled(self, reported: Str) -> Bool { letters.office_key(reported) == @key }
+
+// With no office, the whole company is shown.
+pub fn Inventory.is_shown_for(self, office: Office?) -> Bool {
+  wanted = office else return true
+  @offices.any(reported => wanted.is_spelled(reported))
 }
 
 // `rows` are all those that were ever recorded. Only proofs keep them.

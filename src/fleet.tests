@@ -54,3 +54,7 @@ test "an empty inventory replaces an earlier one" {
   empty = Row { ..row("pc1", "Oslo", 2, "", ""), program: none }
   expect program_names([empty, row("pc1", "Oslo", 1, "A", "1")]) == [[]]
 }
+
+test "a blank name isn't an office" {
+  expect Office.named(each("", "  ", "\t", "\u{a0}", " \u{200e} ")) is none
+}

@@ -1,6 +1,6 @@
 // Judges every machine's latest inventory against the catalog.
 import ./catalog { Catalog }
-import ./fleet { Fleet, Inventory, Program, Row, key_of }
+import ./fleet { Fleet, Inventory, Office, Program, Row, key_of }
 import ./install { Install, Naming, is_too_old }
 import ./letters
 import ./machine { Machine }
@@ -9,28 +9,34 @@ import ./version { Version }
 
 part proofs/survey
 
-pub type Survey { pub readonly machines: List<Frozen<Machine>> }
+// It has the machines of `office`, or of the whole company if that's none.
+pub type Survey { pub readonly machines: List<Frozen<Machine>>, pub readonly office: Office? }
   // No machine is listed twice.
   claim @machines.all_distinct(computer => key_of(computer.name))
 
-pub fn Survey.of(reported: Fleet, known: Catalog) -> Survey {
-  claim result.machines.size == reported.latest.size
-  claim every at, computer in result.machines {
+// An office chooses among whole latest inventories, and not among rows. Otherwise a machine that
+// has moved would be judged by an old inventory, and one in two offices by half of its latest.
+pub fn Survey.of(reported: Fleet, known: Catalog, office: Office? = none) -> Survey {
+  claim if office is none { result.machines.size == reported.latest.size }
+  claim office is not none or every at, computer in result.machines {
     shows(computer.value, reported.latest.entry_list()[at].value, known)
   }
 
-  // Each machine that reported is listed.
-  claim every row in reported.rows {
+  // Without an office, each machine that reported is listed.
+  claim office is not none or every row in reported.rows {
     any computer in result.machines { row.is_from(computer.name) }
   }
 
-  // It's flagged exactly if one of its latest rows has a version below what it needs.
+  // A machine is flagged exactly if one of its latest rows, from whichever office, has a version
+  // below what it needs.
   claim every computer in result.machines {
     computer.is_flagged() == reports_old_version(computer.name, reported.rows, known)
   }
 
   var seen = Seen { known }, machines = List<Frozen<Machine>>()
-  for _, inventory in reported.latest { machines.push(Frozen.of(seen.machine_of(inventory))) }
+  for _, inventory in reported.latest {
+    if inventory.is_shown_for(office) { machines.push(Frozen.of(seen.machine_of(inventory))) }
+  }
 
   prove every at, computer in machines {
     computer.is_flagged() == reports_old_version(computer.name, reported.rows, known)
@@ -38,7 +44,7 @@ pub fn Survey.of(reported: Fleet, known: Catalog) -> Survey {
     flag_follows_rows(computer.value, reported, at, known)
   }
 
-  Survey { machines }
+  Survey { machines, office }
 }
 
 spec fn reports_old_version(name: Str, rows: [Row], known: Catalog) -> Bool {

@@ -242,3 +242,42 @@ test "with lines, a machine counts under its oldest copy that's behind" {
     }
   }
 }
+
+fn machines_in(typed: Str, rows: [Row]) -> List<Frozen<Machine>> {
+  office = Office.named(typed) else panic("a blank office")
+  Survey.of(fleet_of(rows), small_catalog(), office).machines
+}
+
+test "an office is found by its whole name" {
+  rows = [("a", "Paris"), ("b", "Paris Nord"), ("c", ""), ("d", "PARIS")].map(
+    ((name, office)) => row(name, office, 1, "Firefox", "120")
+  )
+  expect machines_in("Paris", rows).map(computer => computer.name) == ["a", "d"]
+  expect machines_in("Paris Nord", rows).map(computer => computer.name) == ["b"]
+  expect machines_in(each("Par", "Nord", "ParisNord", "(no office)"), rows).is_empty()
+}
+
+test "every spelling of an office gives the same machines" (picks: Picks) {
+  (plain, marked) = plain_and_accented(picks)
+  rows = [("a", marked), ("b", plain + "x"), ("c", plain.upper_ascii())].map(
+    ((name, office)) => row(name, office, 1, "Firefox", "100")
+  )
+  expect machines_in(plain, rows).map(computer => computer.name) == ["a", "c"]
+  for typed in [marked, plain.upper_ascii(), " {marked}\t", "\u{200e}\u{a0}{plain}\u{3000}"] {
+    expect machines_in(typed, rows) == machines_in(plain, rows)
+  }
+}
+
+test "a machine that has moved is shown only for its new office" {
+  var rows = [row("pc1", "Oslo", 1, "Firefox", "99"), row("PC1", "Rome", 2, "Firefox", "120")]
+  if each(false, true) { rows.reverse() }
+  expect machines_in("Oslo", rows).is_empty()
+  expect machines_in("Rome", rows) is [only] and not only.is_flagged()
+}
+
+test "a machine that two offices reported on one date is shown whole for both" {
+  rows = [row("pc1", "Berlin", 1, "Firefox", "120"), row("pc1", "Paris", 1, "Firefox", "99")]
+  machines = machines_in(each("Berlin", "Paris"), rows)
+  expect machines is [only] and only.is_flagged() and only.office == "Berlin + Paris"
+  expect machines == Survey.of(fleet_of(rows), small_catalog()).machines
+}
