@@ -1,13 +1,19 @@
 // Where the analyst is in the tree. This module knows nothing about the screen.
 import time { Date }
+import ./fleet { Office }
 import ./folding { Folded }
 import ./group { Group, Tally }
 import ./page { Page }
 import ./survey { Survey }
 
-// What's true of the whole company, whichever page is open. `dates` are those of the earliest and
-// the latest inventories that count.
-pub data Summary { tally: Tally, dates: (Date, Date)?, unassigned: Frozen<List<Folded>> }
+// What's true of the whole company, or of `office`, whichever page is open. `dates` are those of
+// the earliest and the latest inventories that count.
+pub data Summary {
+  office: Office?,
+  tally: Tally,
+  dates: (Date, Date)?,
+  unassigned: Frozen<List<Folded>>,
+}
 
 fn date_range(surveyed: Survey) -> (Date, Date)? {
   dates = surveyed.machines.map(computer => computer.date)
@@ -45,6 +51,7 @@ pub fn Browser.new(surveyed: Survey) -> Browser {
   unassigned =
     folding.names_in(company.members.filter(member => member.holding().standing() is :unassigned))
   summary = Summary {
+    office: surveyed.office,
     tally: company.tally,
     dates: date_range(surveyed),
     unassigned: Frozen.of(unassigned),

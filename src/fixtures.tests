@@ -57,6 +57,27 @@ pub fn fleet_of(rows: [Row]) -> Fleet {
   machines
 }
 
+pub const offices_supported = """
+  publisher,product,line,oldest_supported
+  Mozilla,Firefox,,115
+  Oracle,Java,8,8u381
+  Oracle,Java,11,11.0.20
+  """
+
+pub const offices_inventory = """
+  machine,office,date,name,version
+  pc1,Łódź,2026-12-01,Firefox,100
+  pc1,Łódź,2026-12-01,Java,8u402
+  pc2,LODZ,2026-12-03,Firefox (x64 pl),128
+  pc2,LODZ,2026-12-03,Płatnik,10.2
+  pc3,Paris,2026-11-20,Java,11.0.2
+  pc3,Paris,2026-11-20,Firefox (x64 fr),128
+  pc4,Paris Nord,2026-12-09,Firefox,
+  pc4,Paris Nord,2026-12-09,Ciel,3.0
+  pc5,Oslo,2026-12-05,,
+
+  """
+
 // As Windows writes it. Each character has to fit in 16 bits.
 pub fn as_utf16(text: Str) -> List<u8> {
   var wide: List<u8> = [0xff, 0xfe]

@@ -2,6 +2,7 @@
 // spec's words.
 import ./catalog { Product }
 import ./fixtures { fleet_of, row, small_catalog, support_of }
+import ./fleet
 import ./group { Tally }
 import ./survey { Survey }
 
@@ -90,6 +91,15 @@ pub fn latest_of(reports: [Report]) -> List<Report> {
   )
 }
 
+// The latest inventories of the machines that are now in the office.
+pub fn shown_for(office: Office?, reports: [Report]) -> List<Report> {
+  current = latest_of(reports)
+  if office is none { return current }
+  current.filter(
+    report => current.any(other => other.computer == report.computer and other.office == office)
+  )
+}
+
 pub fn model_tallies(reports: [Report]) -> Map<List<Text>, Tally> {
   current = latest_of(reports)
   var tallies = Map<List<Text>, Tally>()
@@ -111,7 +121,7 @@ pub fn model_tallies(reports: [Report]) -> Map<List<Text>, Tally> {
   tallies
 }
 
-pub fn real_survey(reports: [Report]) -> Survey {
+pub fn real_survey(reports: [Report], office: Office? = none) -> Survey {
   rows = reports.map(
     report => row(
       report.computer.name, report.office.name, report.day, report.title.raw, report.release.raw,
@@ -120,5 +130,6 @@ pub fn real_survey(reports: [Report]) -> Survey {
   var known = small_catalog()
   support = support_of([("115", "115.1"), ("23", "23.5"), ("110", "110.2")])
   known.add_product(Product { publisher: "Oracle", name: "Java", support })
-  Survey.of(fleet_of(rows), known)
+  wanted = if office is some(one) { fleet.Office.named(one.name.upper_ascii()) } else { none }
+  Survey.of(fleet_of(rows), known, wanted)
 }

@@ -1,7 +1,8 @@
 // Opens every page by its keys, and compares the rows that are drawn with the slow model.
 import ./browser { Browser }
 import ./model {
-  Computer, Release, Report, Title, counted_of, latest_of, model_path, model_tallies, real_survey,
+  Computer, Office, Release, Report, Title, counted_of, model_path, model_tallies, real_survey,
+  shown_for,
 }
 import ./view
 
@@ -130,20 +131,31 @@ fn inventory_row(report: Report) -> Text {
   squeezed("{report.title.raw} {cells} {status_of([report])}")
 }
 
-fn check_screens(reports: [Report]) {
-  current = latest_of(reports)
-  groups = model_tallies(reports).map((path, tally) => Expected {
+fn check_screens(reports: [Report], office: Office? = none) {
+  current = shown_for(office, reports)
+  groups = model_tallies(current).map((path, tally) => Expected {
     path,
     tally,
     inside: current.filter(report => model_path(report, current)[..path.size] == path),
   })
 
-  top = Screen { state: Browser.new(real_survey(reports)) }.after("")
+  top = Screen { state: Browser.new(real_survey(reports, office)) }.after("")
   total = groups[0].tally
   unassigned = Set.of(current.map(report => report.title)).count(title => title.oldest is none)
-  expect top.sections[0][1]
-    == "Machines {total.machines} Flagged {total.behind} Unreadable {total.unreadable} Unassigned names {unassigned}"
+  var heading: List<Text> = [
+    "Installed Software Inventory{scanned(current)}",
+    "Machines {total.machines} Flagged {total.behind} Unreadable {total.unreadable} Unassigned names {unassigned}",
+  ]
+  if office is some(one) { heading.insert(1, "Office: {one.name.upper_ascii()}") }
+  expect top.sections[0] == heading
+  check_names(top.after("u"), current.filter(report => report.title.oldest is none))
   check_groups(top, [], groups)
+}
+
+fn scanned(current: [Report]) -> Text {
+  days = current.map(report => report.day)
+  (some(first), some(last)) = (days.min(), days.max()) else return ""
+  " scanned 2026-03-0{first} to 2026-03-0{last}"
 }
 
 // This many rows fit on the screen without scrolling.
@@ -155,6 +167,11 @@ test "every page shows the model's rows, in its order" (reports: Reports) {
 
   // With one date no report is superseded, so the groups are fuller.
   check_screens(reports.map(report => Report { ..report, day: 1 }))
+}
+
+test "every page of one office shows the model's rows" (reports: Reports, office: Office) {
+  set_time_limit(120s)
+  check_screens(reports, office)
 }
 
 // Generated reports seldom put several machines in one version and office.

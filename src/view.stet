@@ -29,6 +29,11 @@ fn show_summary(summary: Summary) {
     if summary.dates is some((first, last)) { ui.label("scanned {first} to {last}") }
   })
 
+  // On a row of its own, a long name can't crowd out the dates or the totals.
+  if summary.office is some(office) {
+    ui.label("Office: {office.name}", style: Style { bold: true })
+  }
+
   tally = summary.tally
   ui.styled_text([
     Run { text: "Machines {tally.machines.with_commas()}   " },

@@ -1,8 +1,11 @@
 // A Session runs the view with no terminal.
 import time { Date }
 import ./catalog { Catalog }
-import ./fixtures { catalog_with, fleet_of, java_by_line, product, row, small_catalog }
-import ./fleet { Row }
+import ./fixtures {
+  catalog_with, fleet_of, java_by_line, offices_inventory, offices_supported, product, row,
+  small_catalog,
+}
+import ./fleet { Fleet, Office, Row }
 import ./sheets
 import ./survey { Survey }
 
@@ -26,9 +29,13 @@ fn browser_of(rows: [Row]) -> Browser { Browser.new(Survey.of(fleet_of(rows), sm
 
 fn screen_after(keys: Str) -> Text { screen_of(small_catalog(), office_rows(), keys) }
 
-// Returns the screen after these keys, with one space between words and no blank lines.
 fn screen_of(known: Catalog, rows: [Row], keys: Str) -> Text {
-  var state = Browser.new(Survey.of(fleet_of(rows), known)), session = ui.Session.new((80, 24))
+  screen_of_survey(Survey.of(fleet_of(rows), known), keys)
+}
+
+// Returns the screen after these keys, with one space between words and no blank lines.
+fn screen_of_survey(surveyed: Survey, keys: Str) -> Text {
+  var state = Browser.new(surveyed), session = ui.Session.new((80, 24))
   session.send_keys(keys, uses_alt: false)
   frame = session.render((edit provider) => with ui.View = edit provider { show(edit state) })
   frame.text()
@@ -427,6 +434,83 @@ test "the last product can be reached when the rows above it wrap" {
   screen = screen_of(known, rows, "\r{down.repeat(11)}")
   expect screen.contains("Product21 1 1 0") and screen.contains("3.13 ┃\n─")
   expect screen_of(known, rows, "\r{down.repeat(11)}\r").contains("Acme › Rather Long Product21")
+}
+
+// A blank name gives the whole company.
+fn office_screen(typed: Str, keys: Str, more_rows: Str = "") -> Text {
+  var machines = Fleet.new()
+  sheets.read_inventory(offices_inventory + more_rows, edit machines)
+  known = sheets.read_supported(offices_supported)
+  screen_of_survey(Survey.of(machines, known, Office.named(typed)), keys)
+}
+
+test "without an office, the top has the company's totals and names no office" {
+  expect office_screen("", "").starts_with("""
+    Installed Software Inventory scanned 2026-11-20 to 2026-12-09
+    Machines 5 Flagged 2 Unreadable 1 Unassigned names 2
+    ─
+    """)
+}
+
+test "an office has its own totals, dates and publishers, under the name that was typed" {
+  (typed, shown) = each(("lodz", "lodz"), (" ŁÓDŹ ", "ŁÓDŹ"))
+  screen = office_screen(typed, "")
+  expect screen.starts_with("""
+    Installed Software Inventory scanned 2026-12-01 to 2026-12-03
+    Office: {shown}
+    Machines 2 Flagged 1 Unreadable 0 Unassigned names 1
+    """)
+  expect screen.contains("\nMozilla 2 1 0 ") and screen.contains("\nOracle 1 0 0 ")
+}
+
+test "an office has its own raw names and versions, and all of a product's lines" {
+  names = office_screen("lodz", "n")
+  expect names.contains("\nFirefox 1 ") and names.contains("\nFirefox (x64 pl) 1 ")
+  expect names.contains("Versions as reported: \"100\"\n") and not names.contains("x64 fr")
+  unassigned = office_screen("lodz", "u")
+  expect unassigned.contains("Reason\nPłatnik 1 ") and not unassigned.contains("Ciel")
+  java = office_screen("lodz", "{down}\r\r")
+  expect java.contains("Lines: 8 from 8.0.381, 11 from 11.0.20\n─")
+  expect java.contains("Unreadable\n8.0.402 8 1 0 0 supported\n─")
+}
+
+test "every page names the office, down to a machine's inventory" {
+  (keys, rows) = each(
+    ("", "Oracle 1 1 0"),
+    ("\r", "Java 1 1 0"),
+    ("\r\r", "11.0.2 11 1 1 0"),
+    ("\r\r\r", "Paris 1 1 0"),
+    ("\r\r\r\r", "pc3 2026-11-20 behind"),
+    (
+      "\r\r\r\r\r",
+      "Java Java 11.0.2 11.0.20 behind\nFirefox (x64 fr) Firefox 128 115.0 supported\n─",
+    ),
+    ("n", "Java 1 product name"),
+    ("u", "Nothing to show."),
+    ("b/ora", "Oracle 1 1 0"),
+  )
+  screen = office_screen("Paris", keys)
+  expect screen.contains("\n{rows}") and screen.starts_with("""
+    Installed Software Inventory scanned 2026-11-20 to 2026-11-20
+    Office: Paris
+    Machines 1 Flagged 1 Unreadable 0 Unassigned names 0
+    """)
+}
+
+test "an office with nothing installed has its machine, and no publishers" {
+  screen = office_screen("Oslo", each("", "\r", "n"))
+  expect screen.contains("Office: Oslo\nMachines 1 Flagged 0 ")
+  expect screen.contains("─\nNothing to show.\n─")
+}
+
+test "a long office is cut, and the totals and dates stay, even on a crowded page" {
+  name = each("Saint-Rémy ", "上海", "a\nb").repeat(60)
+  rows = List.filled_by(30, at => "pc6,\"{name}\",2026-12-24,{"Long ".repeat(200)}Tool{at},1\n")
+  top = office_screen(name, each("", "u", "u/long", "\r\r\r\r\r"), rows.join("")).lines()
+  expect top[0] == "Installed Software Inventory scanned 2026-12-24 to 2026-12-24"
+  expect top[1].starts_with("Office: {name.replace("\n", "?").first_bytes(60)}")
+  expect top[1].ends_with("…")
+  expect top[2] == "Machines 1 Flagged 0 Unreadable 0 Unassigned names 30"
 }
 
 test "no keys break the browser of a product with lines" (
