@@ -37,9 +37,11 @@ pub fn Inventory.is_shown_for(self, office: Office?) -> Bool {
   @offices.any(reported => wanted.is_spelled(reported))
 }
 
-// `rows` are all those that were ever recorded. Only proofs keep them.
+// `rows` are all those that were ever recorded. Only proofs keep them. `offices` are theirs, as
+// they were spelled.
 pub type Fleet {
   pub readonly latest: Map<Text, Inventory>,
+  offices: Set<Text> = Set(),
   pub readonly rows: ProofOnly<List<Row>> = proof_only([]),
 }
   // Each machine that reported has one inventory, which is its latest.
@@ -108,8 +110,16 @@ pub fn Fleet.record(edit self, row: Row) {
   claim @rows == old @rows + [row]
 
   edit inventory = @latest.get_or_insert_by(key_of(row.machine), () => started_by(row))
+
+  // Most rows repeat their machine's office, and comparing is cheaper than hashing.
+  if not inventory.offices.has(row.office) { @offices.add(row.office) }
   inventory.update(row)
   @rows = proof_only(@rows + [row])
+}
+
+// Any row will do, even one of an inventory that no longer counts.
+pub fn Fleet.has_row_from(self, office: Office) -> Bool {
+  @offices.any(reported => office.is_spelled(reported))
 }
 
 fn started_by(row: Row) -> Inventory { Inventory { machine: row.machine, date: row.date } }

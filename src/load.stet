@@ -1,13 +1,18 @@
 // Reads the files that the command line names.
 import io
 import ./catalog { Catalog }
-import ./fleet { Fleet }
+import ./fleet { Fleet, Office }
 import ./sheets
 import ./survey { Survey }
 
 pub data LoadError { message: Text }
 
-pub fn read_survey(supported: Path, aliases: Path?, inventories: [Path]) -> Survey {
+pub fn read_survey(
+  supported: Path,
+  aliases: Path?,
+  inventories: [Path],
+  office_name: Text? = none,
+) -> Survey {
   var known = Catalog.new(), machines = Fleet.new()
   read_file(supported, contents => { known = sheets.read_supported(contents) })
   if aliases is some(path) {
@@ -25,7 +30,18 @@ pub fn read_survey(supported: Path, aliases: Path?, inventories: [Path]) -> Surv
     }
   }
 
-  Survey.of(machines, known)
+  office = if office_name is some(name) { office_in(machines, name) } else { none }
+  Survey.of(machines, known, office)
+}
+
+// A typo mustn't look like an office with nobody behind.
+fn office_in(machines: Fleet, name: Str) -> Office {
+  office = Office.named(name) else fail LoadError { message: "the office \"{name}\" is blank" }
+  if not machines.has_row_from(office) {
+    fail LoadError { message: "no row of the inventories has the office \"{name}\"" }
+  }
+
+  office
 }
 
 fn read_file(path: Path, parse: fn([u8]) fails sheets.Problem) {

@@ -1,4 +1,4 @@
-// inventory --supported FILE [--aliases FILE] INVENTORY...
+// inventory --supported FILE [--aliases FILE] [--office NAME] INVENTORY...
 //
 // Loads the files, and then shows the browser on the terminal until the user quits.
 import cli
@@ -16,12 +16,16 @@ data Options {
   inventories: Files,   // CSV files of machine, office, date, name and version, or folders of them
   supported: cli.File,  // a CSV file of publisher, product and oldest_supported
   aliases: cli.File?,   // a CSV file of alias, publisher and product
+  office: Text?,        // show only this office: its whole name, whatever the case or accents
 }
 
 type Files = List<cli.File> where it.size > 0
 
 Options is cli.Cli {
-  inventories as "INVENTORY", supported as "-s --supported", aliases as "-a --aliases"
+  inventories as "INVENTORY",
+  supported as "-s --supported",
+  aliases as "-a --aliases",
+  office as "-o --office NAME"
 }
 
 // How long the program has to finish after a signal such as SIGTERM.
@@ -47,6 +51,7 @@ fn main() -> u8 {
     options.supported.path(),
     options.aliases?.path(),
     inventories,
+    options.office,
   ) catch e {
     message = match e {
       io.Error(problem) => problem.unquoted()

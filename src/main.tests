@@ -2,6 +2,8 @@
 import sockets { FakeSignals }
 import system { FakeDisk, FakeEnv, FakeLog, FakeStdin, FakeStdout }
 import unix { FakeTerminal }
+import extra/tui
+import ./fixtures { offices_inventory, offices_supported }
 
 const header = "machine,office,date,name,version\n"
 
@@ -92,4 +94,69 @@ test "a bad line stops the program, which names the later row and what's wrong" 
   Fs.files["supported.csv"] = concat(["publisher,product,line,oldest_supported\n", list])
   expect main() == 1 and Stdout.out.is_empty()
   expect Log.lines == ["inventory: supported.csv:{message}"]
+}
+
+fn use_offices(options: [Text], more_rows: Str = "") {
+  Fs.files["supported.csv"] = copy offices_supported.bytes
+  Fs.files["all.csv"] = concat([offices_inventory, more_rows])
+  Env.arguments = ["-s", "supported.csv", "all.csv"]
+  Env.arguments.extend(options)
+}
+
+const leave_full_screen = "\x1b[?1049l"
+
+// Runs the program, and plays what it drew on a terminal emulator.
+fn expect_to_show(texts: [Str]) {
+  run_as_written()
+  Stdin.after(1s, "q")
+  expect main() == 0
+  var screen = tui.Pane.new(80, 24, 0)
+  (drawn, _) = Stdout.out.cut_bytes(leave_full_screen)
+  _ = screen.push(drawn)
+  for text in texts { expect screen.frame(0).text().contains(text) }
+}
+
+test "an office is chosen by either option, and the last counts" {
+  (options, shown) = each(
+    ("--office,lodz", "Office: lodz"),
+    ("-o, ŁÓDŹ ", "Office: ŁÓDŹ"),
+    ("-o,Paris,--office,lodz", "Office: lodz"),
+    ("--office,,-o,Par,-o,lodz", "Office: lodz"),
+  )
+  use_offices(options.split(',').map(option => "{option}"))
+  expect_to_show([shown, "Machines 2   Flagged 1   Unreadable 0   Unassigned names 1"])
+}
+
+test "an office that's blank, or that no row has, stops the program" {
+  missing = "no row of the inventories has the office"
+  (name, message) = each(
+    ("Par", "{missing} \"Par\""),
+    ("Oslo + Rome", "{missing} \"Oslo + Rome\""),
+    ("(no office)", "{missing} \"(no office)\""),
+    ("", `the office "" is blank`),
+    ("  ", `the office "  " is blank`),
+  )
+  use_offices(["--office", name], "pc5,Rome,2026-12-05,,\npc6,,2026-12-05,,\n")
+  expect main() == 1 and Stdout.out.is_empty()
+  expect Log.lines == ["inventory: {message}"]
+}
+
+test "an office whose machines have all moved away opens with none, in any order of rows" {
+  var rows = ["pc6,Rome,2026-01-01,Firefox,99", "pc6,Oslo,2026-12-01,Firefox,128"]
+  if each(false, true) { rows.reverse() }
+  use_offices(["-o", "rome"], rows.join("\n"))
+  expect_to_show(["Office: rome", "Machines 0", "Flagged 0", "Nothing to show."])
+  expect not Stdout.out.contains("scanned")
+}
+
+test "an office needs a row in only one of the files" {
+  use_offices(["-o", "Paris"])
+  Env.arguments.insert(each(2, 3), "scans")
+  expect_to_show(["Office: Paris", "Machines 1"])
+}
+
+test "a bad row of another office still stops the program" {
+  use_offices(["--office", "Paris"], "pc6,Oslo,2026-13-01,Firefox,128\n")
+  expect main() == 1 and Stdout.out.is_empty()
+  expect Log.lines == [`inventory: all.csv:11: "2026-13-01" isn't a date such as 2026-12-31`]
 }
