@@ -31,6 +31,13 @@ pub fn Office.named(typed: Str) -> Office? {
 
 pub fn Office.is_spelled(self, reported: Str) -> Bool { letters.office_key(reported) == @key }
 
+// What's typed finds just the offices that have its key, so all its spellings find the same ones.
+pub proof fn only_the_key_counts(typed: Str, reported: Str) {
+  claim if Office.named(typed) is some(office) {
+    office.is_spelled(reported) == (letters.office_key(reported) == letters.office_key(typed))
+  }
+}
+
 // With no office, the whole company is shown.
 pub fn Inventory.is_shown_for(self, office: Office?) -> Bool {
   wanted = office else return true
@@ -52,6 +59,10 @@ pub type Fleet {
     key_of(inventory.machine) returns _ and key_of(inventory.machine) == key
   }
   claim every _, inventory in @latest { inventory.is_latest_in(@rows) }
+  claim every row in @rows { @offices.has(row.office) }
+  claim every office in @offices {
+    any row in @rows { row.office == office }
+  }
 
 pub fn key_of(machine: Str) -> Text { letters.name_key(machine) }
 
@@ -119,6 +130,8 @@ pub fn Fleet.record(edit self, row: Row) {
 
 // Any row will do, even one of an inventory that no longer counts.
 pub fn Fleet.has_row_from(self, office: Office) -> Bool {
+  claim result == any row in @rows { office.is_spelled(row.office) }
+
   @offices.any(reported => office.is_spelled(reported))
 }
 

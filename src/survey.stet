@@ -27,6 +27,24 @@ pub fn Survey.of(reported: Fleet, known: Catalog, office: Office? = none) -> Sur
     any computer in result.machines { row.is_from(computer.name) }
   }
 
+  // With one, a machine is listed exactly if one of its latest rows has that office.
+  claim if office is some(wanted) {
+    every row in reported.rows {
+      if row.is_latest_of(row.machine, reported.rows) and wanted.is_spelled(row.office) {
+        any computer in result.machines { row.is_from(computer.name) }
+      }
+    }
+  }
+
+  claim if office is some(wanted) {
+    every computer in result.machines { is_now_in(wanted, computer.name, reported.rows) }
+  }
+
+  // An office never brings back an old inventory, or hides part of the latest.
+  claim every computer in result.machines {
+    any _, inventory in reported.latest { shows(computer.value, inventory, known) }
+  }
+
   // A machine is flagged exactly if one of its latest rows, from whichever office, has a version
   // below what it needs.
   claim every computer in result.machines {
@@ -35,16 +53,43 @@ pub fn Survey.of(reported: Fleet, known: Catalog, office: Office? = none) -> Sur
 
   var seen = Seen { known }, machines = List<Frozen<Machine>>()
   for _, inventory in reported.latest {
+    invariant machines.all_distinct(computer => key_of(computer.name))
+    invariant every computer in machines { not _rest.has(key_of(computer.name)) }
+    invariant every key, done in reported.latest {
+      _rest.has(key) or done.is_shown_for(office) returns _
+    }
+
+    invariant every key, done in reported.latest {
+      if not _rest.has(key) and done.is_shown_for(office) {
+        any computer in machines { computer.name == done.machine }
+      }
+    }
+
+    invariant if office is some(wanted) {
+      every computer in machines { is_now_in(wanted, computer.name, reported.rows) }
+    }
+
+    prove every computer in machines { key_of(computer.name) != key_of(inventory.machine) }
+    proof shown_follows_rows(inventory, reported, office)
     if inventory.is_shown_for(office) { machines.push(Frozen.of(seen.machine_of(inventory))) }
   }
 
-  prove every at, computer in machines {
+  prove every computer in machines {
     computer.is_flagged() == reports_old_version(computer.name, reported.rows, known)
   } by {
-    flag_follows_rows(computer.value, reported, at, known)
+    flag_follows_latest(computer.value, reported, known)
   }
 
+  proof latest_rows_are_shown(reported, office)
+
   Survey { machines, office }
+}
+
+spec fn is_now_in(office: Office, name: Str, rows: [Row]) -> Bool {
+  opaque
+  any row in rows {
+    row.is_latest_of(name, rows) and office.is_spelled(row.office)
+  }
 }
 
 spec fn reports_old_version(name: Str, rows: [Row], known: Catalog) -> Bool {

@@ -1,4 +1,4 @@
-// Why a machine's flag follows from the rows that were loaded.
+// Why a machine's flag, and whether an office shows it, follow from the rows that were loaded.
 part of survey
 
 proof fn flag_follows_programs(computer: Machine, inventory: Inventory, known: Catalog) {
@@ -33,5 +33,43 @@ proof fn flag_follows_rows(computer: Machine, reported: Fleet, at: Int, known: C
         and row.program is some(own)
         and identical(own, program)
     }
+  }
+}
+
+proof fn flag_follows_latest(computer: Machine, reported: Fleet, known: Catalog) {
+  require any _, inventory in reported.latest { shows(computer, inventory, known) }
+  claim computer.is_flagged() == reports_old_version(computer.name, reported.rows, known)
+
+  prove every at in 0..reported.latest.size {
+    if shows(computer, reported.latest.entry_list()[at].value, known) {
+      computer.is_flagged() == reports_old_version(computer.name, reported.rows, known)
+    }
+  } by {
+    flag_follows_rows(computer, reported, at, known)
+  }
+}
+
+proof fn latest_rows_are_shown(reported: Fleet, office: Office?) {
+  claim if office is some(wanted) {
+    every row in reported.rows {
+      if row.is_latest_of(row.machine, reported.rows) and wanted.is_spelled(row.office) {
+        reported.latest.get(key_of(row.machine)) is some(inventory)
+          and inventory.is_shown_for(office)
+      }
+    }
+  }
+
+  prove every row in reported.rows {
+    if row.is_latest_of(row.machine, reported.rows) {
+      reported.latest.get(key_of(row.machine)) is some(inventory)
+        and inventory.offices.has(row.office)
+    }
+  }
+}
+
+proof fn shown_follows_rows(inventory: Inventory, reported: Fleet, office: Office?) {
+  require any _, own in reported.latest { identical(own, inventory) }
+  claim if office is some(wanted) and inventory.is_shown_for(office) {
+    is_now_in(wanted, inventory.machine, reported.rows)
   }
 }
