@@ -72,6 +72,23 @@ A machine still counts once for the product: under its oldest version that's beh
 A product has either one row with a blank line, or lines that don't overlap as 3 and 3.12 do. Each
 oldest supported version has to be in its own line. Anything else is a bad row.
 
+## One office
+
+    tmp/main -s sample/supported.csv -a sample/aliases.csv --office "sao paulo" sample/inventories
+
+With `--office NAME` or `-o NAME`, the totals, the dates and every page cover only that office's
+machines, and the top of each page says "Office: " and the name. The levels and keys are the same.
+
+Give the whole name: `Paris` doesn't find "Paris Nord". Case, Latin accents and spaces around it don't
+count, so `lodz` finds "Łódź" and "LODZ". If the option is given twice, the last counts. A name that's
+blank, or that no row has, stops the program with exit code 1. So does a bad row from any office.
+
+It's still a machine's whole latest inventory that counts:
+- A machine that has moved is shown only in its new office. If all of an office's have, it opens with
+  Machines 0.
+- One that two offices reported on its latest date is shown in both, with the programs from both, under
+  an office such as "Berlin + Paris".
+
 ## Limits
 
 A version's text can't always say what was meant:
@@ -92,9 +109,13 @@ The proofs start from the rows that have been read, and end before a page is sea
 cover the calls that return, so they don't rule out a panic.
 
 Proved:
-- **The latest inventory.** Each machine that reported is listed once, with its last date and just
-  the programs of that date. The order of the rows doesn't change which those are. Which spellings
-  are one machine, and the office that it's shown under, are only tested.
+- **The latest inventory.** Without `--office`, each machine that reported is listed once, with its
+  last date and just the programs of that date. The order of the rows doesn't change which those are.
+  Which spellings are one machine, and the office that it's shown under, are only tested.
+- **One office.** With `--office`, a machine is listed exactly if one of its latest rows has that
+  office. It's listed once, and has and is flagged by its whole latest inventory. An office is found
+  exactly if some row has it. Which spellings are one office, reading the option, stopping for a name
+  that isn't found, and the name and dates at the top are only tested.
 - **The flag.** A machine is flagged exactly when one of its latest rows is below what that copy
   needs. A version that can't be read is never judged supported, and a supported copy on the same
   machine doesn't hide it.
@@ -111,7 +132,7 @@ Proved:
   and otherwise an unreadable one if there is one. No copy is older than that one, unless the product
   has lines, and the older copy is supported while that one is behind.
 - **The counts.** A group counts each machine in it once: as behind if one of its entries there is,
-  and otherwise as unreadable if one is. The company's totals count its machines in the same way.
+  and otherwise as unreadable if one is. The totals at the top count machines in the same way.
   Opening a group puts each entry under its own heading and no other. That two products or two
   versions never share a heading is only tested.
 - **Given to neither.** Of the listed names and aliases that match a name, one beats another if
@@ -135,14 +156,15 @@ Proved:
 The rest is only tested:
 - On generated inventories, every group, list of raw names and machine is opened by its keys. Its
   rows, counts, statuses, lines and needs are compared with a slow model, as are the order of the
-  groups and what b hides. The reasons, / and u have examples, as do the lists of a product's lines,
-  with eight of them at 80 by 24.
+  groups and what b hides, for the company and for one office. The reasons, / and u have examples, as
+  do a long office's name and the lists of a product's lines, with eight of them, at 80 by 24.
 - Generated rows are spread over files, folders, separators and encodings, and all the latest have
   to arrive. On a failing disk, the load has to stop or be complete.
 - Generated Java updates are reported in each style, with and without a build. Generated names check
   when a reason says that numbers agree or differ, that what it calls ignored makes no difference,
   and that how a number is written doesn't change its product. Every two-letter language is tried
   after an architecture, and generated accents have to join offices and keep machines apart.
-- A script runs the built program on a million rows, and checks its totals. Measured by hand on
-  three sets of data, five million rows from 50,000 machines load in 2 to 9 seconds and up to 1.3 GB.
-  Giving every product eight lines took one such load from 2 seconds to about 3.5.
+- A script runs the built program on a million rows, and checks the company's totals and one
+  office's. Measured by hand on four sets of data, five million rows from 50,000 machines load in 1 to
+  9 seconds and up to 1.3 GB. Giving every product eight lines took one such load from 2 seconds to
+  about 3.5. Choosing one office of twenty took another from 1.2 seconds to 0.7.

@@ -47,9 +47,8 @@ fn write_inputs() {
   }
 }
 
-fn main() {
-  write_inputs()
-  program = Env.get("PROGRAM") else panic("PROGRAM isn't set")
+// Starts the program, lets `browse` type into it, and then quits.
+fn run<E>(command: exec.Command, browse: fn(net.Conn, edit tui.Pane) fails E) {
   options = exec.Start {
     input: :terminal,
     output: :terminal,
@@ -58,25 +57,41 @@ fn main() {
     input_permit: exec.any_input(),
   }
 
-  :started(child) = exec.start(
-    "env {exec.any_argument(program)} --supported supported.csv scans",
-    options,
-  ) else panic("it didn't start")
+  :started(child) = exec.start(command, options) else panic("it didn't start")
   terminal = Exec.stream(child, :input) else panic("it has no terminal")
   var screen = tui.Pane.new(80, 24, 0)
-  wait_for(
-    terminal,
-    edit screen,
-    "Machines 10,000   Flagged 1,000   Unreadable 0   Unassigned names 0",
-  )
-  terminal.add("\r\r\r\r".bytes)
-  wait_for(terminal, edit screen, "Acme › Tool0 › 1.5 › Office 0")
-  terminal.add("\x1b[D\x1b[D\x1b[D\x1b[B\r".bytes)
-  wait_for(terminal, edit screen, "9 from 9.1")
-  wait_for(terminal, edit screen, "supported, newer than every line")
+  browse(terminal, edit screen)
   terminal.add("q".bytes)
 
   // Read to the end, since it can't end while the terminal's buffer is full.
   while tasks.limit_waits(60s, () => terminal.next()) is not none {}
   if not exec.wait_for_end(child) is :exited(0) { panic("it didn't end cleanly") }
+}
+
+fn main() {
+  write_inputs()
+  program = Env.get("PROGRAM") else panic("PROGRAM isn't set")
+  company: exec.Command = "env {exec.any_argument(program)} --supported supported.csv scans"
+  run(company, (terminal, edit screen) => {
+    wait_for(
+      terminal,
+      edit screen,
+      "Machines 10,000   Flagged 1,000   Unreadable 0   Unassigned names 0",
+    )
+    terminal.add("\r\r\r\r".bytes)
+    wait_for(terminal, edit screen, "Acme › Tool0 › 1.5 › Office 0")
+    terminal.add("\x1b[D\x1b[D\x1b[D\x1b[B\r".bytes)
+    wait_for(terminal, edit screen, "9 from 9.1")
+    wait_for(terminal, edit screen, "supported, newer than every line")
+  })
+
+  // Offices 10 to 19 begin with this one's name.
+  one_office: exec.Command =
+    "env {exec.any_argument(program)} -s supported.csv -o {exec.any_argument("office 1")} scans"
+  run(one_office, (terminal, edit screen) => {
+    wait_for(terminal, edit screen, "Machines 500   Flagged 50   Unreadable 0")
+    terminal.add("\r\r\r\r".bytes)
+    wait_for(terminal, edit screen, "Acme › Tool0 › 1.5 › Office 1")
+    wait_for(terminal, edit screen, "Office: office 1")
+  })
 }
