@@ -105,55 +105,55 @@ Lithuanian.
 
 ## What's proved, and what's tested
 
-The proofs start from the rows that have been read, and end before a page is searched or drawn. They
-cover the calls that return, so they don't rule out a panic.
+The proofs cover what the program decides once it has read your files. They don't rule out a crash.
+Every rule below also relies on these jobs, which are only tested:
+- Reading the options and the files, and gathering the supported list's rows into products and lines.
+- Reading a version from its text, Java's styles included, and deciding that one can't be read. A
+  version that's misread can get the wrong verdict.
+- Splitting a program's name into its words, editions and numbers.
+- Deciding which spellings are one machine, one office or one publisher.
+- The screen: which page a key opens, what / finds, scrolling, and all that's drawn. That includes the
+  dates at the top, a reason's words, and the line and need that are shown beside a version.
 
 Proved:
 - **The latest inventory.** Without `--office`, each machine that reported is listed once, with its
-  last date and just the programs of that date. The order of the rows doesn't change which those are.
-  Which spellings are one machine, and the office that it's shown under, are only tested.
+  last date and just the programs of that date, whatever the order of the rows. The office that it's
+  shown under is only tested.
 - **One office.** With `--office`, a machine is listed exactly if one of its latest rows has that
-  office. It's listed once, and has and is flagged by its whole latest inventory. An office is found
-  exactly if some row has it. Which spellings are one office, reading the option, stopping for a name
-  that isn't found, and the name and dates at the top are only tested.
-- **The flag.** A machine is flagged exactly when one of its latest rows is below what that copy
-  needs. A version that can't be read is never judged supported, and a supported copy on the same
-  machine doesn't hide it.
-- **What a version needs.** Without lines, it's the product's oldest supported version. In a line,
-  it's that line's, whatever the other lines are. Below or between the lines, a version is behind and
-  needs that of the next one up. Above them all, it's supported and needs the highest's. A product's
-  lines never overlap, and each has its own oldest supported version in it. Reading a line from its
-  text, and gathering a product's rows in any order and case, are only tested.
+  office. It's listed once, and judged on its whole latest inventory, even rows from another office.
+  An office is found exactly if some row has it. Stopping when it isn't found is only tested.
+- **The flag.** A machine is flagged exactly when its latest inventory has a copy of a product that's
+  below the version it needs. A supported copy beside it doesn't hide that. An unassigned name or an
+  unreadable version flags nothing, and is never called supported.
+- **What a version needs.** If its product has no lines, it needs the oldest supported version. In a
+  line, it needs that line's, whatever the other lines are. Below or between the lines, it's behind and
+  needs that of the next line up. Above them all, it's supported. A product's lines never overlap, and
+  each line's oldest supported version is in that line.
 - **The order of versions.** The first number that differs decides, and a missing one is zero. Then
   alpha, beta and release candidate come before the release, and then a suffix's numbers decide.
-  Reading a version from its text, Java's styles included, and writing its label are only tested.
-- **Once per product.** A machine has one entry for each product, which has its installs of that
-  product and no others. It's listed under the version of one of those: one that's behind if any is,
-  and otherwise an unreadable one if there is one. No copy is older than that one, unless the product
-  has lines, and the older copy is supported while that one is behind.
-- **The counts.** A group counts each machine in it once: as behind if one of its entries there is,
-  and otherwise as unreadable if one is. The totals at the top count machines in the same way.
-  Opening a group puts each entry under its own heading and no other. That two products or two
-  versions never share a heading is only tested.
-- **Given to neither.** Of the listed names and aliases that match a name, one beats another if
-  their editions or numbers differ, and the name has all of the first's and none that only the
-  second has. A name is ambiguous exactly if two products have one that's unbeaten. A product gets it
-  only by beating all those of other products, and never if another's fits it exactly. A later
-  product or alias displaces no earlier one. Splitting a name into its words, editions and numbers is
-  only tested.
-- **Numbered products.** If a name and its product's listed name both have numbers, one of the name's
-  agrees with one in the listed name, or in an alias that it matches. A name is turned away for its
-  numbers only if none does. Leaving out an alias that repeats another, or a number such as the 7 of
+- **Once per product.** A machine counts once for a product, under the version of one of its copies.
+  That's its oldest that's behind, or else an unreadable one, or else its oldest.
+- **The counts.** A group counts each of its machines once: as behind if it's behind for a product in
+  that group, or else as unreadable if it has an unreadable version there. The totals at the top count
+  machines in the same way. Opening a group puts each machine's product under its own heading and no
+  other. That two products or two versions never share a heading is only tested.
+- **Given to neither.** When a name matches several listed names or aliases, editions and numbers
+  decide. Of two matches that differ in those, one fits better if the name has all of its editions and
+  numbers, and none that only the other has. So "Acrobat Pro 2017" fits Acrobat Pro better than Acrobat.
+  A name is ambiguous exactly if its best matches belong to different products. One that fits a
+  product exactly is never given to another. A later product or alias never replaces an earlier one.
+- **Numbered products.** A product that's listed with a number gets a name that has numbers only if one
+  of them agrees with the product's, or with that of a matching alias. A name is turned away for its
+  numbers only if none agrees. Leaving out an alias that repeats another, or a number such as the 7 of
   7-Zip, is only tested.
-- **Nothing disappears.** A group's raw names are just those of its installs, each with every version
-  that was reported. The list of unassigned names has all of them, and none that's assigned. Sorting
-  a page loses no row, and b hides only assigned groups with nobody behind. Which page a key opens,
-  the words of a reason, and the count of machines beside a raw name are only tested.
-- **Your place.** When a filter or b is applied to a page, the selected row stays selected if it's
-  still shown, and otherwise the first is. Telling two identical rows apart, and scrolling to the
-  selection, are only tested.
+- **Nothing disappears.** A group's raw names are exactly those that were folded into it. Each keeps
+  every version that was reported, though the screen shows only those that fit on one line. The list
+  of unassigned names has all of them, and none that's assigned. Sorting a page loses no row, and b
+  hides only assigned groups with nobody behind. The count beside a raw name is only tested.
+- **Your place.** When a filter or b changes a page, the selected row stays selected if it's still
+  shown, and otherwise the first row is selected. Telling two identical rows apart is only tested.
 
-The rest is only tested:
+How the rest is tested:
 - On generated inventories, every group, list of raw names and machine is opened by its keys. Its
   rows, counts, statuses, lines and needs are compared with a slow model, as are the order of the
   groups and what b hides, for the company and for one office. The reasons, / and u have examples, as
