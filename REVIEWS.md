@@ -63,3 +63,70 @@ These follow the written rules, or the rules are silent. I saw each, and each co
   without a word, so that office would be missing.
 - **Text that's cut at 80 by 24.** A name that could be nine Visual C++ releases has its reason cut, and
   pushes the table's rows off the screen. "Versions as reported" has room for three of Chrome's.
+
+## 2027-01-08, at efacf1b
+
+A second look, at what the review above left out. The code is the same, so its bugs still stand. I read
+the code, and ran the built program on a terminal. I tried:
+- Products with one or two numbers, or whose whole name is an edition, and aliases with numbers. Names
+  in several scripts, and with invisible or control characters.
+- About 150 versions, mostly against a supported version that has a suffix, such as "SP2" or "Update 3".
+- Odd file names, loops of links, pipes, other line endings, Excel's and PowerShell's first lines, and
+  dates in other forms. Each .csv was loaded, or stopped the program with a message.
+- `/` in several scripts, keys typed ahead, Ctrl-C, and 600,000 rows of random names and versions.
+  Nothing crashed.
+- Other kinds of large input: 50,000 files, 50,000 products with 200,000 aliases, 4,000 aliases of one
+  product, and pages of 200,000 machines, versions or names. Each took 2 seconds at most. Only 50,000
+  names of one product on one machine were slow, at 15 seconds for `n`, and no real machine has those.
+
+### Bugs, worst first
+1. **An older update is supported if it's written without ".0".** ESXi needs `7.0 Update 3`, and is
+   reported at `7 Update 2` or `7U1`.
+   - Right: behind, as `7.0 Update 2` and `7.0U1` are. NOTES.md says that a missing number is zero.
+   - Seen: supported. It goes wrong the other way too: against `7 Update 3`, both `7.0 Update 3` and
+     `7.0 Update 4` are behind. And `2019 Update 1` is supported against `2019 SP2`, though `2019 SP1`
+     is behind. This is like the first bug above, but for another of Java's styles.
+2. **Another release is counted as a numbered product, if its name has Arabic digits or a Chinese
+   point.** The list has "Python 3.12" from 3.12.4. A machine reports "Python ٣.١١.٤" or
+   "Python 3。11。4", at 3.11.4 written the same way.
+   - Right: unknown, as "Python 3.11.4" is, since 3.11.4 doesn't agree with 3.12 (rule 8). The version's
+     cell is read in those scripts.
+   - Seen: it's counted as Python 3.12, and flagged. "Python ۳.۱۳.۰" is a supported Python 3.12. With
+     "Python 2" and "Python 3" listed, "Python ٢.٧.٣" is unassigned, so its machine isn't flagged against
+     2.7.18, as that of "Python 2.7.3" is.
+3. **An invisible character counts in an unassigned name, and for `/`.** NOTES.md says that it counts in
+   no name. It's ordinary in Persian, and in text that's copied from Windows.
+   - Report "Firefox Nightly" with U+200B after "Fire", and type `u` and `/firefox`. It should be found
+     (rule 5), but the page says "Nothing to show." Nor is the office خرم‌آباد, which has U+200C, found
+     by the same letters without it.
+   - One machine reports the unknown "Zoom", and another the same with U+200E after it. That should be
+     one name on two machines. The top says "Unassigned names 2", and `u` has two rows that look the same.
+   - A machine's cell has only U+200B. That should stop the program with "the machine is blank", as an
+     empty cell does. It's loaded, and all such rows are one machine. So Oslo's row with Firefox 128
+     replaced Paris's of the day before with 99, and the top said Machines 1, Flagged 0.
+
+### Gaps for the owner to decide
+These follow the written rules, or the rules are silent. I saw each, and each could mislead.
+- **One number that agrees is enough.** "Sage 50 2024" takes "Sage 50 2019", "Sage 100 2024" and
+  "Sage 200 2024", and judges them by its own version. README.md says that it's "just that release".
+  "Python 3.12" takes "Python 3.9.2-3" for its last 3, and not "Python 3.9.2-2". Should a number that
+  differs turn a name away?
+- **An alias's number doesn't limit it,** unless the product's name has one too. With the alias
+  "Office 365" for "Apps for Enterprise", "Office 2016" at 16.0.4266 is a supported copy of that.
+- **A product whose whole name is an edition.** Avast's "Business" takes "Avast Free", and Google's
+  "Home" takes plain "Google".
+- **An edition that's joined to a number.** With Firefox from 128 and Firefox ESR from 115, "Mozilla
+  Firefox 115.3.0esr" is Firefox, and flagged. So is "Mozilla Firefox" at `115.3.0esr`.
+- **Suffixes of different kinds are compared as one.** `2019 Build 1500` and `2019 (15.0.2000)` are
+  supported against `2019 SP2`. `5.17.1.100` is supported against `5.17.1 (28914)`, while
+  `5.17.1 (30000)` is behind `5.17.1.28914`.
+- **Other words for a beta.** `2.0.0-prerelease`, `2.0.0-M1`, `2.0.0.CR1`, `2.0.0-canary.3` and
+  `2.0 Early Access` are all supported against 2.0.0, while `2.0.0-pre-release` is behind.
+- **Files that are left out without a word.** Tabs are accepted, but a .tsv in a folder is skipped, so
+  its machines are missing. Of two `--aliases` files, only the last is read.
+- **A stray quote in a file with tabs.** If one name is `"Foo` and a later one is `Display 24"`, the rows
+  from one to the other become one unknown name. That's valid CSV, but it hid an old Firefox between them.
+- **Full-width letters in a machine's name.** ｐｃ１ and pc1 are two machines, so the older inventory
+  still counts. Ｐａｒｉｓ and Paris are one office.
+- **Products that look the same at 80 by 24.** Visual C++ 2012 and 2013 are both "Microsoft Visual C++
+  20…", and Edge's need is cut to "120.0.2…".
