@@ -436,6 +436,50 @@ test "the last product can be reached when the rows above it wrap" {
   expect screen_of(known, rows, "\r{down.repeat(11)}\r").contains("Acme › Rather Long Product21")
 }
 
+// The page of versions of the one product that's listed.
+fn versions_screen(name: Str, oldest: Str, reported: [Str]) -> Text {
+  rows = one_machine_each(reported.map(written => (name, written)))
+  screen_of(catalog_of(["Acme,{name},,{oldest}"]), rows, "\r\r")
+}
+
+test "underscores separate the numbers of a product that isn't Java" {
+  expect versions_screen("Terraform", "1.9", ["1.5.0_1", "1.8.0_12"]).contains("""
+    1.5.0.1 1 1 0 behind, needs 1.9
+    1.8.0.12 1 1 0 behind, needs 1.9
+    """)
+  expect versions_screen("Terraform", "1.5.0_1", ["1.9.8"]).contains("\n1.9.8 1 0 0 supported")
+}
+
+test "an update is a suffix for a product that isn't Java" {
+  expect versions_screen("ESXi", "7.0 Update 3", ["7 Update 2", "7.0 Update 2", "7U1"]).contains("""
+    7.0 (1) 1 1 0 behind, needs 7.0 (3)
+    7.0 (2) 2 2 0 behind, needs 7.0 (3)
+    """)
+  expect versions_screen("ESXi", "7 Update 3", ["7.0 Update 3", "7.0 Update 4"]).contains("""
+    7.0 (3) 1 0 0 supported
+    7.0 (4) 1 0 0 supported
+    """)
+}
+
+test "every copy of a Java is read in Java's styles, whatever the machine calls it" {
+  var known = catalog_of(["Red Hat,OpenJDK,,8u381", "Azul,ZULU,8,1.8.0_381"])
+  known.add_alias("Runtime", "Red Hat", "OpenJDK")
+  rows = one_machine_each([
+    ("OpenJDK", "1.8.0.202.b08-2.el9"),
+    ("Runtime", "1.8.0_202"),
+    ("Runtime 8 Update 202", "8.0.2020.8"),
+  ])
+  expect screen_of(known, rows, "\r\r").contains("\n8.0.202 3 3 0 behind, needs 8.0.381\n")
+  expect screen_of(known, one_machine_each([("ZULU", "8u402")]), "\r\r")
+    .contains("\n8.0.402 8 1 0 0 supported\n")
+}
+
+test "an unassigned name's own text says whether it's a Java" {
+  (raw, label) = each(("Acme JRE", "8.0.202"), ("Acme", "1.8.0.202"))
+  expect screen_of(java_catalog(), one_machine_each([(raw, "1.8.0_202")]), "\r\r")
+    .contains("\n{label} 1 unassigned\n")
+}
+
 // A blank name gives the whole company.
 fn office_screen(typed: Str, keys: Str, more_rows: Str = "") -> Text {
   var machines = Fleet.new()
