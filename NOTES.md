@@ -22,6 +22,7 @@
 6. A version that can't be read is never shown as supported.
 7. A Java update gets one version and one verdict, in Windows' style, as 8u402 or as 1.8.0_402, with
    or without its build, and in Red Hat's style. README.md's limits give the two exceptions.
+   No other product is read in those styles.
 8. A name is never counted as a numbered product when it has numbers and none of them agrees.
 9. Only words that are written as a language, by the rules below, are taken off a name as one. So
    "AutoCAD LT (x64 lt)" is never AutoCAD. Such a word goes even if it was meant as part of the
@@ -66,12 +67,14 @@
 - An alpha, a beta or a release candidate is below its release. src/version.stet lists their words.
 - Numbers in a suffix ("SP2", "(26186)") or a lone letter ("1.1.1w") only break a tie. Other words,
   an architecture ("x64") and a package's epoch ("1:") are ignored.
+- A word that makes a product a Java can be part of a longer one, as in "OpenJDK" or "JavaScript", and
+  can have accents or full-width letters. It can't span a space, so "DJ Remix" isn't a JRE.
 - Java's 8u381, 8 Update 381 and 1.8.0_381 all mean 8.0.381. If the next number is a build ("b09"),
   no number from there on counts. A word such as "ea" still puts it below its release.
 - Red Hat's 1.8.0.381.b09 is 8.0.381 too, for 1.5 to 1.8. It needs a dot or a dash and then its
   build, so 1.8.0.381 is compared as written, and 1.8.0.4b2 is a beta of 1.8.0.4.
-- If a name says "N Update U", and its version's first three numbers as written are N, 0 and ten
-  times U, the version is N.0.U, whatever follows. It's judged, grouped and ordered as that. A
+- If a Java's name says "N Update U", and its version's first three numbers as written are N, 0 and
+  ten times U, the version is N.0.U, whatever follows. It's judged, grouped and ordered as that. A
   machine's inventory and a group's raw names show it as reported.
 - Names are compared without case, accents, spacing, trademark signs or punctuation other than +
   and #. Languages, editions, architectures and version numbers are noise, and src/noise.stet lists

@@ -31,6 +31,12 @@ Columns can be in any order, and others are ignored. Dates look like 2026-12-31.
 one date are one inventory, and a row with no name or version records an empty one. A bad row stops
 the program with its file and line, and exit code 1.
 
+A product is a Java if its listed name contains Java, JDK, JRE, Temurin, Corretto, Zulu, Liberica or
+Semeru, in any case. Its publisher and aliases don't count, and an unassigned name goes by its own
+text. Only a Java is read in Java's styles. For anything else, 1.5.0_1 is 1.5.0.1, and "Update 2" or
+"U2" is a suffix like "SP2". To list another Java, put one of those words in its name, as in
+"GraalVM JDK", and add an alias for the name that the machines report, such as "GraalVM".
+
 Write Java's supported version like 8u381 or 1.8.0_381-b09, and not in Windows' numbering (8.0.3810).
 A machine that reports "Java 8 Update 202" at 8.0.2020.8 has 8.0.202, as does one that reports
 1.8.0_202 or Red Hat's 1.8.0.202.b08-2.el9. Any other product with two numberings is compared as

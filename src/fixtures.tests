@@ -3,12 +3,14 @@ import time { Date }
 import ./catalog { Catalog, Product }
 import ./fleet { Fleet, Program, Row }
 import ./support { Line, Support }
-import ./version { Version }
+import ./version { Numbering, Version }
 
-pub fn version_of(written: Str) -> Version { Version.read(written) else panic("not a version") }
+pub fn version_of(written: Str, numbering: Numbering = :java) -> Version {
+  Version.read(written, numbering) else panic("not a version")
+}
 
 pub fn product(publisher: Str, name: Str, oldest: Str) -> Product {
-  Product { publisher, name, support: :since(version_of(oldest)) }
+  Product { publisher, name, support: :since(version_of(oldest, Numbering.of(name))) }
 }
 
 // Each row is a line, which may be blank, and its oldest supported version.

@@ -2,7 +2,7 @@
 import ./catalog { Catalog, Match, Product, is_other_release }
 import ./names { Name, key_in }
 import ./support { Line, Lines }
-import ./version { Version }
+import ./version { Numbering, Version }
 
 // A raw name, and what became of it.
 pub type Naming {
@@ -10,8 +10,10 @@ pub type Naming {
   pub readonly parts: Name,
   pub readonly outcome: Match,
   pub readonly considered: Set<Text>,
+  pub readonly numbering: Numbering,
 }
   claim is_split_from(@parts, @raw)
+  claim @numbering == numbering_for(@outcome, @raw)
   // A name is never counted as a numbered product when it has numbers and none of them agrees.
   claim if @outcome is :assigned(spelling) {
     not is_other_release(spelling.product.numbers_of(@parts), spelling)
@@ -37,11 +39,18 @@ spec fn is_split_from(parts: Name, raw: Str) -> Bool {
   parts == Name.of(raw)
 }
 
+// Every copy of a product is numbered as its listed name says, whatever the machine calls it.
+pub fn numbering_for(outcome: Match, raw: Str) -> Numbering {
+  Numbering.of(if outcome is :assigned(spelling) { spelling.product.name } else { raw })
+}
+
 pub fn Naming.of(raw: Str, known: Catalog) -> Naming {
   claim result.raw == raw and result.is_resolved_by(known)
 
   parts = Name.of(raw)
-  Naming { raw, parts, outcome: known.resolve(parts), considered: known.considered_in(parts) }
+  outcome = known.resolve(parts)
+  numbering = numbering_for(outcome, raw)
+  Naming { raw, parts, outcome, considered: known.considered_in(parts), numbering }
 }
 
 pub spec fn Naming.is_resolved_by(self, known: Catalog) -> Bool {
@@ -91,15 +100,15 @@ pub type Install {
   pub readonly version: Version?,
   pub readonly standing: Standing,
 }
-  claim is_read_from(@version, @written_version, @naming.parts)
+  claim is_read_from(@version, @written_version, @naming.value)
   claim (@standing is :behind) == is_too_old(@naming.outcome, @version)
   claim if @standing is :supported { @version is not none and @naming.outcome is :assigned(_) }
   claim (@standing is :unreadable) == (@version is none and @naming.outcome is :assigned(_))
   claim (@standing is :unassigned) == (@naming.outcome is not :assigned(_))
 
-spec fn is_read_from(installed: Version?, written: Str, name: Name) -> Bool {
+spec fn is_read_from(installed: Version?, written: Str, naming: Naming) -> Bool {
   opaque
-  installed == Version.read(written, name.updates)
+  installed == Version.read(written, naming.numbering, naming.parts.updates)
 }
 
 pub spec fn is_too_old(outcome: Match, installed: Version?) -> Bool {
@@ -111,7 +120,7 @@ pub spec fn is_too_old(outcome: Match, installed: Version?) -> Bool {
 pub fn Install.new(naming: Frozen<Naming>, written_version: Str) -> Install {
   claim identical(result.naming, naming) and result.written_version == written_version
 
-  installed = Version.read(written_version, naming.parts.updates)
+  installed = Version.read(written_version, naming.numbering, naming.parts.updates)
   Install {
     naming,
     written_version,

@@ -7,14 +7,15 @@ import ./catalog { Catalog, Listing, Product, Refusal }
 import ./fleet { Fleet, Program, Row }
 import ./letters { without_invisible }
 import ./support { BadSupport, Line, Support }
-import ./version { Version }
+import ./version { Numbering, Version }
 
 pub data Problem { line: Size?, message: Text }
 
 pub fn read_supported(contents: [u8]) -> Catalog {
   var listing = Listing.new()
   each_row(contents, ["publisher", "product", "oldest_supported", "line"], cells => {
-    oldest = Version.read(cells[2]) else fail BadRow { message: "\"{cells[2]}\" isn't a version" }
+    oldest = Version.read(cells[2], Numbering.of(cells[1]))
+      else fail BadRow { message: "\"{cells[2]}\" isn't a version" }
     publisher = required(cells[0], "publisher")
     line = line_in(cells[3])
     listing.add(Product { publisher, name: cells[1], support: Support.of(line, oldest) }) catch e {

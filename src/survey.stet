@@ -1,7 +1,7 @@
 // Judges every machine's latest inventory against the catalog.
 import ./catalog { Catalog }
 import ./fleet { Fleet, Inventory, Office, Program, Row, key_of }
-import ./install { Install, Naming, is_too_old }
+import ./install { Install, Naming, is_too_old, numbering_for }
 import ./letters
 import ./machine { Machine }
 import ./names { Name }
@@ -102,7 +102,9 @@ spec fn reports_old_version(name: Str, rows: [Row], known: Catalog) -> Bool {
 spec fn is_old(program: Program, known: Catalog) -> Bool {
   opaque
   name = Name.of(program.name)
-  is_too_old(known.resolve(name), Version.read(program.version, name.updates))
+  outcome = known.resolve(name)
+  numbering = numbering_for(outcome, program.name)
+  is_too_old(outcome, Version.read(program.version, numbering, name.updates))
 }
 
 spec fn is_judged_from(one: Install, program: Program, known: Catalog) -> Bool {

@@ -68,21 +68,35 @@ pub const words_for_version: List<Text> = [
   "wersja", "sürüm", "версия", "バージョン", "版本", "버전",
 ].map(word => text_search.fold(word))
 
+// Only Java means 8.0.381 by 1.8.0_381 or 8u381.
+pub type Numbering = plain | java
+
+const words_for_java: List<Text> = [
+  "java", "jdk", "jre", "temurin", "corretto", "zulu", "liberica", "semeru",
+]
+
+// A name's key won't do here, since without its spaces "DJ Remix" has a JRE in it.
+pub fn Numbering.of(name: Str) -> Numbering {
+  text = folded(name)
+  if words_for_java.any(word => text.contains(word)) { :java } else { :plain }
+}
+
 // What a program's name means by "8 Update 202".
 pub data Update { major: Int, number: Int }
 
 // Returns none unless the text is one version, which starts with a number after any word for
 // "version". `updates` are those in the name of the program that has this version.
-pub fn Version.read(written: Str, updates: [Update] = []) -> Version? {
+pub fn Version.read(written: Str, numbering: Numbering, updates: [Update] = []) -> Version? {
   text = in_one_spelling(written)
   (prefix, rest) = unicode.split_prefix_where(text, char => not char.is_digit())
   lead = prefix.trim_chars(ascii_set(" \t.:"))
   if not prefix.is_blank() and lead != "v" and not words_for_version.has(lead) { return none }
 
   reported = try split_parts(rest)
-  windows_update = updates.first_where(update => is_windows_style(reported, update))
+  is_java = numbering is :java
+  windows_update = updates.first_where(update => is_java and is_windows_style(reported, update))
   plain = without_epoch(reported)
-  java = as_java_update(plain)
+  java = if is_java { as_java_update(plain) } else { none }
   parts = java else plain
   last = try last_main_number(parts)
   if has_another_version(parts[last..]) { return none }
@@ -107,9 +121,10 @@ pub fn Version.read(written: Str, updates: [Update] = []) -> Version? {
   }
 }
 
+fn folded(text: Str) -> Text { text_search.fold(unicode.nfkc(without_invisible(text))) }
+
 fn in_one_spelling(written: Str) -> Text {
-  var text = text_search.fold(unicode.nfkc(without_invisible(written)))
-    .replace(", ", ",")  // Windows resources write 1.2.3 as "1, 2, 3".
+  var text = folded(written).replace(", ", ",")  // Windows resources write 1.2.3 as "1, 2, 3".
   for point in ["。", "\u{66b}"] { text = text.replace(point, ".") }  // Chinese and Arabic
   for architecture in noise.architectures { text = text.replace(architecture, "x64") }
   noise.with_one_width(text)
@@ -205,8 +220,8 @@ fn as_java_update(parts: [Part]) -> List<Part>? {
   }
 }
 
-// Whether these start like 0_381, or like 0.381.b09. Without its build, Red Hat's style could be
-// any product's version.
+// Whether these start like 0_381, or like 0.381.b09. Without its build, Red Hat's style looks
+// like an ordinary version.
 fn starts_update(parts: [Part]) -> Bool {
   parts is [Part { number: 0, after: "_" }, _, ..]
     or parts is [Part { number: 0, after: "." }, Part { after: ".b" | "-b", .. }, _, ..]

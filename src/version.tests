@@ -1,6 +1,13 @@
-import ./fixtures { architecture_suffixes, with_invisible }
+import ./fixtures { architecture_suffixes, version_of, with_invisible }
 
-fn version(text: Str) -> Version { Version.read(text) else panic("{text} can't be read") }
+// What isn't in one of Java's styles has to be read alike for every product.
+fn read_alike(text: Str) -> Version? {
+  found = Version.read(text, :plain)
+  expect (text, Version.read(text, :java)) == (text, found)
+  found
+}
+
+fn version(text: Str) -> Version { read_alike(text) else panic("{text} can't be read") }
 
 test "each style of a version has the same label" {
   for (written, label) in [
@@ -18,9 +25,6 @@ test "each style of a version has the same label" {
     ("3.0.18 64-bit", "3.0.18"),
     ("1:3.0.18", "3.0.18"),
     ("115.3.1esr", "115.3.1"),
-    ("8u381", "8.0.381"),
-    ("8 Update 381", "8.0.381"),
-    ("1.8.0_381", "8.0.381"),
     ("19", "19.0"),
     ("0", "0.0"),
     ("5.16 (26186)", "5.16 (26186)"),
@@ -29,6 +33,15 @@ test "each style of a version has the same label" {
   ] {
     expect version(written).label() == label
   }
+}
+
+test "each of Java's styles has the same label" {
+  expect version_of(each("8u381", "8 Update 381", "1.8.0_381"), :java).label() == "8.0.381"
+}
+
+test "for any other product, an update is a suffix like a service pack" {
+  written = each("7", "7.0") + each(" Update 2", "U2", " u2")
+  expect version_of(written, :plain) == version("7 SP2")
 }
 
 test "a word for version, an epoch or an architecture changes no version" {
@@ -43,10 +56,11 @@ test "a word for version, an epoch or an architecture changes no version" {
     "2.0b2",
     "2.0 SP1",
   )
+  numbering = each(Numbering.all)
   for prefix in ["", "v", "Version: ", "ver. ", "1:"] {
     for suffix in architecture_suffixes {
       written = "{prefix}{plain}{suffix}"
-      expect (written, version(written).label()) == (written, version(plain).label())
+      expect (written, version_of(written, numbering)) == (written, version_of(plain, numbering))
     }
   }
 }
@@ -65,12 +79,12 @@ test "a text with two possible readings gets the one that README.md gives" {
 }
 
 test "a version can't start with a dot, which would make .9 the newer 9" {
-  expect Version.read(each(".9", " . 9", ":9")) is none
+  expect read_alike(each(".9", " . 9", ":9")) is none
 }
 
 test "what isn't a version can't be read" {
-  expect Version.read(each("64-bit", "64ビット", "120.0, 99.0")) is none
-  expect Version.read(each("", " ", "v", "n/a", "x64", "error 404", "-1", "1.99999999999999999999"))
+  expect read_alike(each("64-bit", "64ビット", "120.0, 99.0")) is none
+  expect read_alike(each("", " ", "v", "n/a", "x64", "error 404", "-1", "1.99999999999999999999"))
     is none
 }
 
@@ -110,7 +124,7 @@ test "a b and digits keep their meaning after anything but a Java update" {
     ("1.8.0_402.1b2", "8.0.402.1 beta (2)"),
     ("8u402-web2", "8.0.402 (2)"),
   ] {
-    expect version(written).label() == label
+    expect version_of(written, :java).label() == label
   }
 }
 
@@ -135,7 +149,7 @@ test "a label reads back as its version, so two versions never share one" (
 }
 
 test "any text can be tried" (text: Text) {
-  if Version.read("{each("", "1.2")}{text}") is some(found) {
+  if Version.read("{each("", "1.2")}{text}", each(Numbering.all)) is some(found) {
     expect version(found.label()) == found
   }
 }
@@ -166,13 +180,13 @@ test "two versions in one cell are never read as one" {
   for first in styles {
     for second in styles {
       written = "{first}{between}{second}"
-      expect (written, Version.read(written)) is (_, none)
+      expect (written, read_alike(written)) is (_, none)
     }
   }
 }
 
 test "whole numbers can be a list too" {
-  expect Version.read(each("120; 99", "120/99", "128 ESR, 102 ESR")) is none
+  expect read_alike(each("120; 99", "120/99", "128 ESR, 102 ESR")) is none
 }
 
 test "a suffix with numbers or commas of its own doesn't make a list" {
@@ -196,7 +210,10 @@ test "a suffix with numbers or commas of its own doesn't make a list" {
 
 test "an invisible character changes no version" {
   plain = styles[each(0..styles.size)]
-  expect Version.read(with_invisible(plain)) == version(plain)
+  marked = with_invisible(plain)
+  for numbering in Numbering.all {
+    expect Version.read(marked, numbering) == version_of(plain, numbering)
+  }
 }
 
 test "a version is the same in each script's digits and point" (numbers: [u16; 3]) {
@@ -209,7 +226,7 @@ test "a version is the same in each script's digits and point" (numbers: [u16; 3
       written = written.replace("{char}", "{script.char_list()[at]}")
     }
 
-    expect Version.read(written) == version(plain)
+    expect read_alike(written) == version(plain)
   }
 }
 
