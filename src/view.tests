@@ -541,6 +541,28 @@ test "every page names the office, down to a machine's inventory" {
     """)
 }
 
+test "an office is one office, whatever its spaces" {
+  var rows = [
+    row("pc1", "Paris Nord", 1, "Firefox", "128"),
+    row("pc2", "Paris\u{a0}Nord", 1, "Firefox", "100"),
+    row("pc3", "Paris  Nord", 1, "Firefox", "100"),
+    row("pc4", "Paris-Nord", 1, "Firefox", "100"),
+  ]
+  rows.rotate_left(each(0..4))
+  for space in [" ", "\u{a0}", "\u{3000}"] {
+    surveyed = Survey.of(fleet_of(rows), small_catalog(), Office.named("Paris{space}Nord"))
+    expect screen_of_survey(surveyed, "").contains("Machines 3 Flagged 2")
+  }
+
+  expect screen_of(small_catalog(), rows, "\r\r\r").contains("""
+    Office Machines Behind Unreadable
+    Paris Nord 2 2 0 behind, needs 115.0
+    Paris-Nord 1 1 0 behind, needs 115.0
+    ─
+    """)
+  expect screen_of(small_catalog(), rows, "\r\r\r/paris nord").contains("\nParis Nord 2 2 0")
+}
+
 test "an office with nothing installed has its machine, and no publishers" {
   screen = office_screen("Oslo", each("", "\r", "n"))
   expect screen.contains("Office: Oslo\nMachines 1 Flagged 0 ")
