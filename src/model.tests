@@ -35,9 +35,29 @@ pub table Release | raw: Str  | label: Str   | tenths: Int? {
 }
 
 pub type Computer = pc1 | pc2 | pc3
-pub type Office = oslo | rome
+
+pub table Office | label: Str {
+  oslo           | "oslo"
+  san_jose       | "san jose"
+}
+
+// How a row writes the space in its office.
+pub table Space | raw: Str {
+  ordinary      | " "
+  no_break      | "\u{a0}"
+  double        | "  "
+}
+
 pub type Day = Int where 1 <= it <= 3
-pub data Report { computer: Computer, office: Office, day: Day, title: Title, release: Release }
+
+pub data Report {
+  computer: Computer,
+  office: Office,
+  day: Day,
+  title: Title,
+  release: Release,
+  space: Space = :ordinary,
+}
 
 pub fn Report.line(self) -> Int? {
   major = (try @release.tenths) / 10
@@ -80,7 +100,7 @@ pub fn model_path(report: Report, current: [Report]) -> List<Text> {
     report.title.publisher,
     report.title.product,
     counted.release.label,
-    offices.map(office => office.name).join(" + "),
+    offices.map(office => office.label).join(" + "),
     report.computer.name,
   ]
 }
@@ -124,12 +144,16 @@ pub fn model_tallies(reports: [Report]) -> Map<List<Text>, Tally> {
 pub fn real_survey(reports: [Report], office: Office? = none) -> Survey {
   rows = reports.map(
     report => row(
-      report.computer.name, report.office.name, report.day, report.title.raw, report.release.raw,
+      report.computer.name,
+      report.office.label.replace(" ", report.space.raw),
+      report.day,
+      report.title.raw,
+      report.release.raw,
     )
   )
   var known = small_catalog()
   support = support_of([("115", "115.1"), ("23", "23.5"), ("110", "110.2")])
   known.add_product(Product { publisher: "Oracle", name: "Java", support })
-  wanted = if office is some(one) { fleet.Office.named(one.name.upper_ascii()) } else { none }
+  wanted = if office is some(one) { fleet.Office.named(one.label.upper_ascii()) } else { none }
   Survey.of(fleet_of(rows), known, wanted)
 }

@@ -268,6 +268,40 @@ test "every spelling of an office gives the same machines" (picks: Picks) {
   }
 }
 
+// All of Unicode's spaces.
+const spaces = " \t\n\u{b}\u{c}\r\u{85}\u{a0}\u{1680}\u{2000}\u{2001}\u{2002}\u{2003}\u{2004}"
+  + "\u{2005}\u{2006}\u{2007}\u{2008}\u{2009}\u{200a}\u{2028}\u{2029}\u{202f}\u{205f}\u{3000}"
+
+// A run of spaces. Each may have an invisible character after it.
+type Gap = List<(u8, Bool)> where it.size > 0
+
+fn spaced(words: [Str], gap: Gap) -> Text {
+  kinds = spaces.char_list()
+  run = gap.map(
+    ((pick, is_marked)) => "{kinds[pick % kinds.size]}{if is_marked { "\u{200e}" } else { "" }}"
+  )
+  words.join(run.join(""))
+}
+
+test "any run of spaces in an office is one space, and nothing else is" (gaps: [Gap; 3]) {
+  words = each("Le Mans Nord", "Нижний Новгород", "上海 浦东").words().list()
+  others = ["", "-", "'", "’", " - "].map(joint => words.join(joint))
+  offices = [spaced(words, gaps[0]), spaced(words, gaps[1])] + others
+  rows = List.filled_by(offices.size, at => row("pc{at}", offices[at], 1, "Firefox", "100"))
+  expect machines_in(spaced(words, gaps[2]), rows).map(computer => computer.name) == ["pc0", "pc1"]
+  shown = offices_of(rows)
+  expect shown[0] == shown[1] and shown[2..] == others
+}
+
+test "other spaces make a second machine or publisher" {
+  other = "Front{each("\u{a0}", "  ", "\u{3000}", "\t")}Desk"
+  var known = small_catalog()
+  for publisher in ["Front Desk", other] { known.add_product(product(publisher, "Mail", "1")) }
+  rows = [row(other, "Oslo", 1, "Firefox", "100"), row("Front Desk", "Oslo", 2, "Firefox", "120")]
+  expect Survey.of(fleet_of(rows), known).machines.map(computer => computer.is_flagged())
+    == [true, false]
+}
+
 test "a machine that has moved is shown only for its new office" {
   var rows = [row("pc1", "Oslo", 1, "Firefox", "99"), row("PC1", "Rome", 2, "Firefox", "120")]
   if each(false, true) { rows.reverse() }

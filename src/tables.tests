@@ -146,7 +146,7 @@ fn check_screens(reports: [Report], office: Office? = none) {
     "Installed Software Inventory{scanned(current)}",
     "Machines {total.machines} Flagged {total.behind} Unreadable {total.unreadable} Unassigned names {unassigned}",
   ]
-  if office is some(one) { heading.insert(1, "Office: {one.name.upper_ascii()}") }
+  if office is some(one) { heading.insert(1, "Office: {one.label.upper_ascii()}") }
   expect top.sections[0] == heading
   check_names(top.after("u"), current.filter(report => report.title.oldest is none))
   check_groups(top, [], groups)
