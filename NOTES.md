@@ -108,6 +108,8 @@
 - An unassigned name flags no machine, since it has no supported version.
 - Machines, offices and publishers are compared without case, and shown in one of their spellings.
   Turkish i, ı, İ and I are one letter, and Greek accents don't count, since capitals drop them.
+- An office is listed with ordinary spaces, whichever it was reported with. Inside a machine's or a
+  publisher's name, the kind and number of spaces count.
 - Accents on Latin letters count in machines and publishers, but not in offices. There ł is l, ø is
   o, and đ and ð are d, but æ isn't ae. Other marks, as in й and ガ, count in all three.
 - Invisible characters, such as direction marks, don't count in any name, version or line.

@@ -86,8 +86,11 @@ With `--office NAME` or `-o NAME`, the totals, the dates and every page cover on
 machines, and the top of each page says "Office: " and the name. The levels and keys are the same.
 
 Give the whole name: `Paris` doesn't find "Paris Nord". Case, Latin accents and spaces around it don't
-count, so `lodz` finds "Łódź" and "LODZ". If the option is given twice, the last counts. A name that's
-blank, or that no row has, stops the program with exit code 1. So does a bad row from any office.
+count, so `lodz` finds "Łódź" and "LODZ". Here and in the files, any kind of space in an office's name,
+or a run of them, is one ordinary space. Hyphens and apostrophes count, so "Paris-Nord" is another office.
+
+If the option is given twice, the last counts. A name that's blank, or that no row has, stops the
+program with exit code 1. So does a bad row from any office.
 
 It's still a machine's whole latest inventory that counts:
 - A machine that has moved is shown only in its new office. If all of an office's have, it opens with

@@ -17,11 +17,11 @@ pub fn name_key(name: Str) -> Text {
   key
 }
 
-// Like name_key, but accents on Latin letters don't count. In other scripts a mark can make another
-// letter, as it does in й and ガ.
+// Like name_key, but all spaces are alike, and accents on Latin letters don't count. In other
+// scripts a mark can make another letter, as it does in й and ガ.
 pub fn office_key(office: Str) -> Text {
   var key = "", is_latin = false
-  for char in name_key(office).chars {
+  for char in name_key(single_spaced(office)).chars {
     if unicode.category(char) is :nonspacing_mark {
       if not is_latin { key.push_char(char) }
     } else {
@@ -36,6 +36,16 @@ pub fn office_key(office: Str) -> Text {
 // Unicode doesn't split ł or ø into a letter and a mark. A letter that folds to two, like æ, stays.
 fn without_stroke(letter: Char) -> Char {
   if text_search.fold("{letter}").char_list() is [plain] { plain } else { letter }
+}
+
+// Any kind of space, or a run of them, becomes one ordinary space.
+pub fn single_spaced(text: Str) -> Text {
+  unicode.words(text).filter(word => not is_blank(word)).join(" ")
+}
+
+// Str.is_blank misses some invisible characters, such as direction marks.
+pub fn is_blank(text: Str) -> Bool {
+  unicode.trim_where(text, char => char.is_space() or unicode.is_default_ignorable(char)).is_empty()
 }
 
 pub fn without_invisible(text: Str) -> Text {

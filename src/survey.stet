@@ -162,7 +162,7 @@ fn Seen.office_of(edit self, reported: [Text]) -> Text {
   for office in reported {
     key = letters.office_key(office)
     if not key.is_empty() {
-      offices.push_unique(@office_spellings.get_or_insert(key, office))
+      offices.push_unique(@office_spellings.get_or_insert(key, letters.single_spaced(office)))
     }
   }
 
