@@ -480,6 +480,37 @@ test "an unassigned name's own text says whether it's a Java" {
     .contains("\n{label} 1 unassigned\n")
 }
 
+test "patches go from a to z and then za to zz, and are shown by their letters" {
+  reported = ["1.0.2zh", "1.0.2za", "1.0.2z", "1.0.2u", "1.0.2a", "1.0.2"]
+  expect versions_screen("OpenSSL", "1.0.2u", reported).contains("""
+    1.0.2 1 1 0 behind, needs 1.0.2u
+    1.0.2a 1 1 0 behind, needs 1.0.2u
+    1.0.2u 1 0 0 supported
+    1.0.2z 1 0 0 supported
+    1.0.2za 1 0 0 supported
+    1.0.2zh 1 0 0 supported
+    """)
+  expect versions_screen("OpenSSL", "1.0.2zh", reported).contains("Machines 6 Flagged 5")
+}
+
+test "a patch decides before a package's release does" {
+  reported = ["1.1.1k-4.el8", "1.1.1g-15.el8_3", "1.1.1g", "1.1.1c-2.el8", "1.1.1-8.el8"]
+  expect versions_screen("OpenSSL", "1.1.1g", reported).contains("""
+    1.1.1 (8.8) 1 1 0 behind, needs 1.1.1g
+    1.1.1c (2.8) 1 1 0 behind, needs 1.1.1g
+    1.1.1g 1 0 0 supported
+    1.1.1g (15.8.3) 1 0 0 supported
+    1.1.1k (4.8) 1 0 0 supported
+    """)
+}
+
+test "a letter with a digit after it isn't a patch" {
+  expect versions_screen("OpenSSH", "9.3p2", ["9.3p1"])
+    .contains("\n9.3 (1) 1 1 0 behind, needs 9.3 (2)\n")
+  expect versions_screen("Firefox", "115", ["115.0b2"])
+    .contains("\n115.0 beta (2) 1 1 0 behind, needs 115.0\n")
+}
+
 // A blank name gives the whole company.
 fn office_screen(typed: Str, keys: Str, more_rows: Str = "") -> Text {
   var machines = Fleet.new()
