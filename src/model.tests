@@ -30,6 +30,8 @@ pub table Release | raw: Str  | label: Str   | tenths: Int? {
   older           | "v102"    | "102.0"      | 1020
   exact           | "115.0.0" | "115.0"      | 1150
   short           | "115"     | "115.0"      | 1150
+  updated         | "115u2"   | "115.0 (2)"  | 1150
+  patched         | "115.0a"  | "115.0a"     | 1150
   newest          | "120.1"   | "120.1"      | 1201
   blank           | ""        | "unreadable" | none
 }
@@ -59,6 +61,25 @@ pub data Report {
   space: Space = :ordinary,
 }
 
+fn Report.is_java_update(self) -> Bool { @release is :updated and @title.product == "Java" }
+
+fn Report.label(self) -> Str {
+  if @is_java_update() { "115.0.2" } else { @release.label }
+}
+
+// A newer version has a higher rank. Within a tenth, a third number outranks a patch, and that
+// outranks a suffix.
+pub fn Report.rank(self) -> Int? {
+  within = match @release {
+    :updated if @is_java_update() => 3
+    :patched => 2
+    :updated => 1
+    else => 0
+  }
+
+  (try @release.tenths) * 4 + within
+}
+
 pub fn Report.line(self) -> Int? {
   major = (try @release.tenths) / 10
   if @title.has_lines() and lines.any(line => line.0 == major) { major } else { none }
@@ -86,9 +107,7 @@ pub fn Report.is_unreadable(self) -> Bool { @title.oldest is not none and @relea
 // The oldest that's behind, or else one that can't be read, or else the oldest.
 pub fn counted_of(copies: [Report]) -> Report {
   behind = copies.filter(other => other.is_behind())
-  (if behind.is_empty() { copies } else { behind }).sorted_by(
-    other => other.release.tenths else 0
-  )[0]
+  (if behind.is_empty() { copies } else { behind }).sorted_by(other => other.rank() else 0)[0]
 }
 
 // The labels of the groups that a report belongs in, from its publisher to its machine.
@@ -99,7 +118,7 @@ pub fn model_path(report: Report, current: [Report]) -> List<Text> {
   [
     report.title.publisher,
     report.title.product,
-    counted.release.label,
+    counted.label(),
     offices.map(office => office.label).join(" + "),
     report.computer.name,
   ]

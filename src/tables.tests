@@ -48,8 +48,7 @@ fn Expected.is_assigned(self) -> Bool { not @path[0].starts_with("Unassigned") }
 
 fn Expected.position(self) -> (Text, Int, Text) {
   if @level() is :version {
-    release = Release.all.first_where(one => one.label == @label()) else panic("no such release")
-    return ("", release.tenths else Int.max_value(), "")
+    return ("", counted_of(@inside).rank() else Int.max_value(), "")
   }
 
   (if @is_assigned() { "" } else { @path[0] }, -@tally.behind, @label())

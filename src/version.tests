@@ -99,6 +99,53 @@ test "versions are in order" {
   }
 }
 
+// From the oldest to the newest.
+fn all_patches() -> List<Text> {
+  letters = "abcdefghijklmnopqrstuvwxyz".char_list()
+  [""] + letters.map(letter => "{letter}") + letters.map(letter => "z{letter}")
+}
+
+const suffixes: List<Text> = [
+  "", "-8.el8", "-15.el8_3", "-99.el9.x86_64", "-1ubuntu2.20", "-0+deb11u5", " SP2", " (26186)",
+  "-fips", " x64", " (64-bit)", "+3ea45f1",
+]
+
+test "a later patch is newer whatever the suffixes, but never than the next number" (
+  numbers: [u8; 3],
+  picks: [u8; 2],
+) {
+  main = "{numbers[0]}.{numbers[1]}.{numbers[2]}"
+  sides = picks.map(
+    pick => all_patches().map(patch => version("{main}{patch}{suffixes[pick % suffixes.size]}"))
+  )
+  next = version("{numbers[0]}.{numbers[1]}.{Int(numbers[2]) + 1} alpha")
+  for i, a in sides[0] {
+    expect a.is_below(next)
+    for b in sides[1][i + 1..] { expect a.is_below(b) and not b.is_below(a) }
+  }
+}
+
+test "a patch adds its letters to a label, and changes nothing else" {
+  suffix = each(suffixes + ["-dev", " beta 2", "-rc1"])
+  for patch in all_patches() {
+    expected = version("1.0.2{suffix}").label().replace("1.0.2", "1.0.2{patch}")
+    for written in ["1.0.2{patch}{suffix}", "1:1.0.2{patch.upper_ascii()}{suffix}", expected] {
+      expect (written, version(written).label()) == (written, expected)
+    }
+  }
+}
+
+test "the stage decides before the patch" {
+  rising = ["1.0.2zz-dev", "1.0.2 beta 9", "1.0.2a beta", "1.0.2zz rc", "1.0.2"].map(version)
+  for at in 1..rising.size { expect rising[at - 1].is_below(rising[at]) }
+}
+
+test "no other letters are a patch" {
+  expect version("1.0.2" + each("ab", "yz", "zaa", "esr", " g", "-g", ".g", "я", "x64")).label()
+    == "1.0.2"
+  expect version("1.0.2" + each("p2", "z2", "za2")).label() == "1.0.2 (2)"
+}
+
 test "each word for a prerelease puts it in its stage" {
   expect version("2.0-{each("alpha", "dev", "Nightly", "SNAPSHOT", "alpha.1")}").stage is :alpha
   expect version("2.0 {each("beta", "pre", "Preview 2", "ea")}").stage is :beta
