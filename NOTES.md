@@ -34,6 +34,8 @@
 12. A product that's listed without lines needs its one oldest supported version, of every copy.
 13. Every spelling of one office that I give to `--office` gives the same machines and counts.
 14. Without `--office`, every answer is the whole company's, and no page says "Office: " at its top.
+15. Of two releases with the same main numbers, the one with the later patch is the newer, whatever
+    suffix either has.
 
 ## Other rules
 - A machine with several versions of a product counts under its oldest that's behind. With none
@@ -65,8 +67,9 @@
   bar, & or line break, or another dotted one follows a space or "and". One that's in brackets, or
   after some other word ("build 14.2"), is a suffix.
 - An alpha, a beta or a release candidate is below its release. src/version.stet lists their words.
-- Numbers in a suffix ("SP2", "(26186)") or a lone letter ("1.1.1w") only break a tie. Other words,
-  an architecture ("x64") and a package's epoch ("1:") are ignored.
+- A version with a patch is shown without its last zeros, like any other, so 1.1.0g is shown as 1.1g.
+- Numbers in a suffix ("SP2", "(26186)") only break a tie. Other words, an architecture ("x64") and a
+  package's epoch ("1:") are ignored.
 - A word that makes a product a Java can be part of a longer one, as in "OpenJDK" or "JavaScript", and
   can have accents or full-width letters. It can't span a space, so "DJ Remix" isn't a JRE.
 - Java's 8u381, 8 Update 381 and 1.8.0_381 all mean 8.0.381. If the next number is a build ("b09"),

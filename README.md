@@ -42,6 +42,11 @@ A machine that reports "Java 8 Update 202" at 8.0.2020.8 has 8.0.202, as does on
 1.8.0_202 or Red Hat's 1.8.0.202.b08-2.el9. Any other product with two numberings is compared as
 written, so list it in the one that the machines report.
 
+A patch, as in OpenSSL's 1.0.2u or 1.0.2zh, is one Latin letter, or z and one more. It's joined to the
+last main number and has no digit right after it, so 2.0b2 and 9.3p1 have none. The order is no patch,
+a to z, and then za to zz. The main numbers decide first, then alpha, beta or release candidate, then
+the patch, and then a suffix's numbers. So 1.1.1-8.el8 is behind 1.1.1g.
+
 A product that's listed with a number is just that release: "Office 2021" doesn't take "Office 2016",
 which is shown as unknown. To judge that too, list it as a product of its own. To let a release go by
 a second number, add an alias that has it, such as "Microsoft Office 16".
@@ -117,8 +122,8 @@ Lithuanian.
 The proofs cover what the program decides once it has read your files. They don't rule out a crash.
 Every rule below also relies on these jobs, which are only tested:
 - Reading the options and the files, and gathering the supported list's rows into products and lines.
-- Reading a version from its text, Java's styles included, and deciding that one can't be read. A
-  version that's misread can get the wrong verdict.
+- Reading a version from its text, Java's styles and patches included, and deciding that one can't be
+  read, or that a name is a Java's. A version that's misread can get the wrong verdict.
 - Splitting a program's name into its words, editions and numbers.
 - Deciding which spellings are one machine, one office or one publisher.
 - The screen: which page a key opens, what / finds, scrolling, and all that's drawn. That includes the
@@ -139,7 +144,8 @@ Proved:
   needs that of the next line up. Above them all, it's supported. A product's lines never overlap, and
   each line's oldest supported version is in that line.
 - **The order of versions.** The first number that differs decides, and a missing one is zero. Then
-  alpha, beta and release candidate come before the release, and then a suffix's numbers decide.
+  alpha, beta and release candidate come before the release. Then the later patch is the newer, and
+  only then do a suffix's numbers decide.
 - **Once per product.** A machine counts once for a product, under the version of one of its copies.
   That's its oldest that's behind, or else an unreadable one, or else its oldest.
 - **The counts.** A group counts each of its machines once: as behind if it's behind for a product in

@@ -139,6 +139,10 @@ test "Windows' style is the release, even with -ea after it" {
   expect java_install("Java 8 Update 381", "8.0.3810-ea").version_label() == "8.0.381"
 }
 
+test "a Java update's patch stays, with or without its build" {
+  expect java_install("Java", each("8u402c", "1.8.0_402c-b06")).version_label() == "8.0.402c"
+}
+
 test "a build that doesn't come right after the update leaves the version as written" {
   found = java_install("Java", "1.8.0.181-7.b13.el7", oldest: "8u51")
   expect found.version_label() == "1.8.0.181 (7.13.7)" and found.standing is :behind

@@ -14,21 +14,26 @@ pub table Stage | label: Str {
 // Zeros at the end are dropped, so that 2.1 and 2.1.0 are equal.
 type Numbers = List<Int> where it.last() != 0 and it.all(number => number >= 0)
 
+// The letters of OpenSSL's 1.0.2u or 1.0.2zh, if there are any. Their order is the alphabet's.
+type Patch = Text where it.bytes is [] | ['a'..='z'] | ['z', 'a'..='z']
+
 // `build` holds the numbers that come after the main ones, as in "2.1 beta 3" or "2.1 SP3".
-pub data Version { numbers: Numbers, stage: Stage, build: Numbers }
+pub data Version { numbers: Numbers, stage: Stage, patch: Patch, build: Numbers }
 
 // Versions are in the order of their ranks.
-pub type Rank = (List<Int>, Int, List<Int>)
+pub type Rank = (List<Int>, Int, Text, List<Int>)
 
-pub fn Version.rank(self) -> Rank { (@numbers, Int(@stage), @build) }
+pub fn Version.rank(self) -> Rank { (@numbers, Int(@stage), @patch, @build) }
 
 pub fn Version.is_below(self, other: Version) -> Bool {
-  // The main numbers decide, then the stage, and then the numbers after it.
+  // The main numbers decide, then the stage, then the patch, and then the numbers after those.
   claim result
     == if @numbers != other.numbers {
       are_lower(@numbers, other.numbers)
     } else if @stage != other.stage {
       (@stage, other.stage) is (:alpha, _) | (:beta, :candidate) | (_, :released)
+    } else if @patch != other.patch {
+      place_of(@patch) < place_of(other.patch)
     } else {
       are_lower(@build, other.build)
     }
@@ -47,6 +52,15 @@ spec fn are_lower(a: [Int], b: [Int]) -> Bool {
 
 pub spec fn number_at(numbers: [Int], at: Int) -> Int { numbers.get(at) else 0 }
 
+// No patch is 0, a to z are 1 to 26, and za to zz are 27 to 52.
+spec fn place_of(patch: Patch) -> Int {
+  match patch.bytes {
+    [letter] => letter - 'a' + 1
+    [_, letter] => 26 + letter - 'a' + 1
+    else => 0
+  }
+}
+
 // Of two different versions exactly one is lower, and no three go round in a circle.
 pub proof fn versions_are_in_one_order(a: Version, b: Version, c: Version) {
   claim (a == b) == (not a.is_below(b) and not b.is_below(a))
@@ -58,7 +72,7 @@ pub fn Version.label(self) -> Text {
   var numbers: List<Int> = copy @numbers
   numbers.grow_to(2, 0)
   build = if @build.is_empty() { "" } else { " ({dotted(@build)})" }
-  "{dotted(numbers)}{@stage.label}{build}"
+  "{dotted(numbers)}{@patch}{@stage.label}{build}"
 }
 
 fn dotted(numbers: [Int]) -> Text { numbers.map(number => "{number}").join(".") }
@@ -102,21 +116,22 @@ pub fn Version.read(written: Str, numbering: Numbering, updates: [Update] = []) 
   if has_another_version(parts[last..]) { return none }
   if windows_update is some(update) {
     numbers = without_last_zeros([update.major, 0, update.number])
-    return Version { numbers, stage: :released, build: [] }
+    return Version { numbers, stage: :released, patch: "", build: [] }
   }
 
   (main, tail) = (parts[..=last], parts[last + 1..])
   numbers = without_last_zeros(main.map(part => part.number))
-  suffix = parts[last].after
+  (patch, suffix) = split_patch(parts[last..])
 
   // A Java update's build isn't a beta, and neither it nor a package's release breaks a tie.
   if java is not none and main.size == 3 and not tail.is_empty() and starts_java_build(suffix) {
-    return Version { numbers, stage: stage_by_word(rest), build: [] }
+    return Version { numbers, stage: stage_by_word(rest), patch, build: [] }
   }
 
   Version {
     numbers,
     stage: stage_of(parts[last..], rest),
+    patch,
     build: without_last_zeros(build_numbers(suffix, tail)),
   }
 }
@@ -232,6 +247,14 @@ fn starts_java_build(before: Str) -> Bool {
   unicode.split_suffix_where(before, unicode.is_letter).1 == "b"
 }
 
+// `parts` starts at the last of the main numbers. Returns its patch, and the text after that.
+fn split_patch(parts: [Part]) -> (Patch, Str) {
+  after = parts[0].after
+  (letters, rest) = unicode.split_prefix_where(after, char => char is 'a'..='z')
+  is_before_digit = rest.is_empty() and parts.size > 1  // as in 3.0b2 or 9.3p1
+  if not is_before_digit and Patch.of(letters) is some(patch) { (patch, rest) } else { ("", after) }
+}
+
 // `parts` starts at the last of the main numbers, and `text` is the whole version.
 fn stage_of(parts: [Part], text: Str) -> Stage {
   if parts is [Part { after: "a", .. }, _, ..] { return :alpha }
@@ -263,17 +286,9 @@ table stage_named(word: Str) -> Stage? {
   else                                        => none
 }
 
-// `suffix` is the text right after the main numbers, and `tail` is all that follows it.
+// `suffix` is the text after the main numbers and any patch, and `tail` is all that follows it.
 fn build_numbers(suffix: Str, tail: [Part]) -> List<Int> {
   var numbers = List<Int>(), before = suffix
-
-  // A lone letter, as in OpenSSL's 1.1.1w, counts patches. One before a number, as in 3.0b2,
-  // doesn't.
-  (letters, rest) = unicode.split_prefix_where(suffix, char => char is 'a'..='z')
-  if letters.size == 1 and (tail.is_empty() or not rest.is_empty()) {
-    numbers.push(letters[0] - 'a' + 1)
-  }
-
   for part in tail {
     if not is_architecture(before, part.after) { numbers.push(part.number) }
     before = part.after

@@ -184,11 +184,13 @@ test "the first number that differs decides, and a missing one is zero" (a: [u8;
 test "a label reads back as its version, so two versions never share one" (
   numbers: List<u16>,
   stage: Stage,
+  pick: u8,
   build: List<u16>,
 ) {
   original = Version {
     numbers: without_last_zeros(numbers.map(number => Int(number))),
     stage,
+    patch: all_patches()[pick % all_patches().size],
     build: without_last_zeros(build.map(number => Int(number))),
   }
 
