@@ -69,6 +69,13 @@ test "a bad row stops the program, which says where it is" {
   expect Log.lines == [`inventory: scans/bad.csv:2: "soon" isn't a date such as 2026-12-31`]
 }
 
+test "a machine with only an invisible name stops the program" {
+  Stdin.after(1s, "q")  // If the row were loaded, the program would wait for a key.
+  Fs.files["scans/bad.csv"] = concat([header, "\u{200b},Oslo,2026-03-01,Firefox,128\n"])
+  expect main() == 1 and Stdout.out.is_empty()
+  expect Log.lines == ["inventory: scans/bad.csv:2: the machine is blank"]
+}
+
 test "a missing file is reported" {
   Env.arguments.push("gone.csv")
   expect main() == 1 and Log.lines == ["inventory: gone.csv: no such file or folder"]

@@ -159,6 +159,22 @@ fn one_machine_each(reports: [(Str, Str)]) -> List<Row> {
   List.filled_by(reports.size, at => row("pc{at}", "Oslo", 1, reports[at].0, reports[at].1))
 }
 
+test "an invisible character doesn't make a second unassigned name" {
+  names = ["Zoom", "Zoom\u{200e}", "Fire\u{200b}fox Nightly"]
+  rows = one_machine_each(names.map(name => (name, "1")))
+  known = catalog_with(product("Mozilla", "Firefox", "115"))
+  screen = screen_of(known, rows, "u")
+  expect screen.contains("Unassigned names 2") and screen.contains("Reason\nZoom 2 ")
+  found = screen_of(known, rows, "u/firefox")
+  expect found.contains("Reason\nFirefox Nightly 1 ") and not found.contains("Zoom")
+}
+
+test "/ finds a Persian office with or without its invisible character" {
+  rows = [row("pc1", "Oslo", 1, "Firefox", "1"), row("pc2", "خرم\u{200c}آباد", 1, "Firefox", "1")]
+  screen = screen_of(small_catalog(), rows, "\r\r\r/" + each("خرم\u{200c}آباد", "خرمآباد"))
+  expect screen.contains(" 1 1 0 behind") and not screen.contains("Oslo")
+}
+
 fn java_catalog() -> Catalog { catalog_with(product("Oracle", "Java", "8u381")) }
 
 test "Java from Windows is judged, grouped and ordered with Java from Linux" {
