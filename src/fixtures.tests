@@ -87,10 +87,29 @@ pub fn as_utf16(text: Str) -> List<u8> {
   wide
 }
 
+const invisible: List<Text> = [
+  "\u{ad}",
+  "\u{200b}",
+  "\u{200c}",
+  "\u{200e}",
+  "\u{200f}",
+  "\u{202a}",
+  "\u{2066}",
+  "\u{feff}",
+]
+
+// Adds an invisible character somewhere in an ASCII text, or beyond a space at either end.
+pub fn marked(text: Str, pick: u8) -> Text {
+  mark = invisible[pick % invisible.size]
+  padded = " {text} "
+  at = pick / invisible.size % (padded.size + 1)
+  "{padded[..at]}{mark}{padded[at..]}".trim()
+}
+
 // Tries each invisible character at each place in a text, which has to be ASCII.
 pub fn with_invisible(text: Str) -> Text {
   at = each(0..text.size + 1)
-  mark = each("\u{ad}", "\u{200b}", "\u{200e}", "\u{200f}", "\u{202a}", "\u{2066}", "\u{feff}")
+  mark = invisible[each(0..invisible.size)]
   "{text[..at]}{mark}{text[at..]}"
 }
 

@@ -1,4 +1,4 @@
-import ./fixtures { catalog_with, fleet_of, product, row, small_catalog }
+import ./fixtures { catalog_with, fleet_of, marked, product, row, small_catalog }
 import ./group { Group }
 import ./survey { Survey }
 
@@ -60,6 +60,38 @@ test "each name is under exactly one heading, with its machines counted once" (
     expect folded.machines == Set.of(own.map(report => report.0)).size
     expect folded.versions == Set.of(own.map(report => report.2))
   }
+}
+
+// Every group's counts, and the machines and versions of each of its raw names.
+fn counts_below(parent: Group) -> List<Text> {
+  names = names_in(parent.members).map(folded => (folded.machines, folded.versions.keys()))
+  ["{parent.tally} {names}"] + parent.children().flat_map(child => counts_below(child.value))
+}
+
+test "invisible characters in any names change no flag, group or count of raw names" (
+  reports: List<(u8, u8, Bool, [u8; 3])>,
+  picks: [u8; 5],
+) {
+  raws = ["Firefox", "Acme Draw 2 (x64 sk)", "Sketch", "Draw 3", "Reader", "Mystery"]
+  counts = [false, true].map(is_marked => {
+    listed = ["Acme", "Draw 2", "Sketch", "Acme", "Draw 2"]
+    cells = marked_if(listed, picks, is_marked)
+    var known = small_catalog()
+    known.add_product(product(cells[0], cells[1], "100"))
+    known.add_alias(cells[2], cells[3], cells[4])
+    rows = reports.map(((computer, name, is_old, marks)) => {
+      own = marked_if(["pc{computer % 3}"[..], "Le Mans", raws[name % raws.size]], marks, is_marked)
+      row(own[0], own[1], 1, own[2], if is_old { "99" } else { "128" })
+    })
+
+    counts_below(Group.company(Survey.of(fleet_of(rows), known)))
+  })
+
+  expect counts[1] == counts[0]
+}
+
+fn marked_if(names: [Str], picks: [u8], is_marked: Bool) -> List<Text> {
+  List.filled_by(names.size, at => if is_marked { marked(names[at], picks[at]) } else { names[at] })
 }
 
 // A name as its parts, from few enough that two names often share some.

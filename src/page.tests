@@ -1,4 +1,4 @@
-import ./fixtures { fleet_of, row, small_catalog }
+import ./fixtures { catalog_with, fleet_of, marked, product, row, small_catalog }
 import ./survey { Survey }
 
 type Kind = groups | names | installs
@@ -15,7 +15,10 @@ fn page_of(kind: Kind) -> Page {
     ("Mystery", "1"),
     ("MYSTERY", "1"),
   ].map(((name, written)) => row("pc1", "Oslo", 1, name, written))
-  surveyed = Survey.of(fleet_of(rows), small_catalog())
+  page_in(Survey.of(fleet_of(rows), small_catalog()), kind)
+}
+
+fn page_in(surveyed: Survey, kind: Kind) -> Page {
   company = Group.company(surveyed)
   match kind {
     :groups => Page.below(company)
@@ -61,5 +64,20 @@ test "a filter keeps the selected row if it can, and otherwise selects the first
     if not shown.any(at => chosen == at) { chosen = shown.first() }
     expect labels_of(page.rows.value) == shown.map(at => labels[at])
     expect shown.get(page.selected) == chosen
+  }
+}
+
+test "a filter ignores invisible characters, in the query and on every kind of page" (
+  picks: [u8; 4],
+) {
+  listed = product(marked("Acme", picks[0]), marked("Draw", picks[1]), "1")
+  rows = [row("pc1", "Oslo", 1, marked("Sketch", picks[2]), "1")]
+  surveyed = Survey.of(fleet_of(rows), catalog_with(listed, ["Sketch"]))
+  for (kind, shown) in [(Kind.groups, "acme"), (:names, "sketch"), (:installs, "sketch draw")] {
+    var page = page_in(surveyed, kind)
+    for query in ["acme", "draw", "sketch", ""] {
+      page.filter(marked(query, picks[3]).replace(" ", ""), false)
+      expect (kind, query, page.rows.value.count() == 1) == (kind, query, shown.contains(query))
+    }
   }
 }

@@ -1,4 +1,5 @@
 import ./fixtures { as_utf16, fleet_of, java_lines, row, small_catalog, support_of }
+import ./fleet { Inventory }
 import ./names { Name }
 
 const header = "machine,office,date,name,version\n"
@@ -128,6 +129,37 @@ test "the order of the rows changes no match, even where capitals do" {
 test "a blank line is the same as no column for lines" {
   expect read_supported("{list_header}Mozilla,Firefox,{each("", " ", "\u{200e}")},115")
     == read_supported("publisher,product,oldest_supported\nMozilla,Firefox,115")
+}
+
+// What the three files give, or else what's wrong with them.
+fn outcome_of(cells: [Text]) -> (Catalog, List<Inventory>, Problem?) {
+  var known = Catalog.new(), machines = Fleet.new()
+  {
+    known = read_supported(list_header + cells[..4].join(","))
+    read_aliases("alias,publisher,product\n" + cells[4..7].join(","), edit known)
+    read_inventory(header + cells[7..].join(","), edit machines)
+  } catch problem {
+    return (known, [], problem)
+  }
+
+  (known, machines.latest.values(), none)
+}
+
+test "any cell with only spaces and invisible characters is blank" (picks: List<u8>) {
+  unseen =
+    " \t\u{a0}\u{3000}\u{ad}\u{200b}\u{200c}\u{200e}\u{202a}\u{2066}\u{3164}\u{feff}".char_list()
+  blank = picks.map(pick => "{unseen[pick % unseen.size]}").join("")
+  cells = "Acme,Draw,1,1.2,Sketch,Acme,Draw,pc1,Oslo,2026-03-01,Sketch,1.1".split(',').list()
+  for start in 0..cells.size {
+    for end in start + 1..=cells.size {
+      outcomes = ["", blank[..]].map(
+        text => outcome_of(
+          List.filled_by(cells.size, at => "{if start <= at < end { text } else { cells[at] }}")
+        )
+      )
+      expect (cells[start..end], outcomes[1] == outcomes[0]) is (_, true)
+    }
+  }
 }
 
 test "two products can have the same line" {
