@@ -36,6 +36,7 @@
 14. Without `--office`, every answer is the whole company's, and no page says "Office: " at its top.
 15. Of two releases with the same main numbers, the one with the later patch is the newer, whatever
     suffix either has.
+16. Adding an invisible character to any name never changes which machines are flagged.
 
 ## Other rules
 - A machine with several versions of a product counts under its oldest that's behind. With none
@@ -115,7 +116,8 @@
   publisher's name, the kind and number of spaces count.
 - Accents on Latin letters count in machines and publishers, but not in offices. There ł is l, ø is
   o, and đ and ð are d, but æ isn't ae. Other marks, as in й and ガ, count in all three.
-- Invisible characters, such as direction marks, don't count in any name, version or line.
+- Invisible characters, such as direction marks, don't count in any name, version or line. Raw names
+  that differ only in those are shown in one of their spellings, even in a machine's inventory.
 - A row that can't be read, a product that's listed twice other than for separate lines, or an alias
   of an unlisted product stops the program before it shows anything. The first such row is the one
   that's named. No row is skipped unless it's blank.

@@ -31,6 +31,9 @@ Columns can be in any order, and others are ignored. Dates look like 2026-12-31.
 one date are one inventory, and a row with no name or version records an empty one. A bad row stops
 the program with its file and line, and exit code 1.
 
+A cell with only spaces and invisible characters is blank. Raw names that differ only in invisible
+characters are one raw name. `/` ignores them, both in what you type and in what it searches.
+
 A product is a Java if its listed name contains Java, JDK, JRE, Temurin, Corretto, Zulu, Liberica or
 Semeru, in any case. Its publisher and aliases don't count, and an unassigned name goes by its own
 text. Only a Java is read in Java's styles. For anything else, 1.5.0_1 is 1.5.0.1, and "Update 2" or

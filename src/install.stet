@@ -1,30 +1,35 @@
 // One reported program, judged against the catalog.
 import ./catalog { Catalog, Match, Product, is_other_release }
+import ./letters { visible_part }
 import ./names { Name, key_in }
 import ./support { Line, Lines }
 import ./version { Numbering, Version }
 
-// A raw name, and what became of it.
+// A raw name, and what became of it. Only its visible part is matched, but it's shown whole, since
+// an invisible character can shape the letters around it.
 pub type Naming {
   pub readonly raw: Text,
+  pub readonly visible: Text,
   pub readonly parts: Name,
   pub readonly outcome: Match,
   pub readonly considered: Set<Text>,
   pub readonly numbering: Numbering,
 }
-  claim is_split_from(@parts, @raw)
-  claim @numbering == numbering_for(@outcome, @raw)
+  claim @visible == visible_part(@raw)
+  claim is_split_from(@parts, @visible)
+  claim @numbering == numbering_for(@outcome, @visible)
   // A name is never counted as a numbered product when it has numbers and none of them agrees.
   claim if @outcome is :assigned(spelling) {
     not is_other_release(spelling.product.numbers_of(@parts), spelling)
   }
   // The same, from the texts alone. An alias only lends its numbers to a name that matches it.
-  claim if @outcome is :assigned(spelling) { key_in(spelling.text) == key_in(@raw) }
+  claim if @outcome is :assigned(spelling) { key_in(spelling.text) == key_in(@visible) }
   claim if @outcome is :assigned(spelling) {
-    spelling.product.numbers_in(@raw).is_empty()
+    spelling.product.numbers_in(@visible).is_empty()
       or spelling.product.numbers_in(spelling.product.name).is_empty()
-      or share_a_number(spelling.product.value, @raw, spelling.product.name)
-      or (spelling.origin is :alias and share_a_number(spelling.product.value, @raw, spelling.text))
+      or share_a_number(spelling.product.value, @visible, spelling.product.name)
+      or (spelling.origin is :alias
+        and share_a_number(spelling.product.value, @visible, spelling.text))
   }
 
 spec fn share_a_number(product: Product, a: Str, b: Str) -> Bool {
@@ -47,10 +52,11 @@ pub fn numbering_for(outcome: Match, raw: Str) -> Numbering {
 pub fn Naming.of(raw: Str, known: Catalog) -> Naming {
   claim result.raw == raw and result.is_resolved_by(known)
 
-  parts = Name.of(raw)
+  visible = visible_part(raw)
+  parts = Name.of(visible)
   outcome = known.resolve(parts)
-  numbering = numbering_for(outcome, raw)
-  Naming { raw, parts, outcome, considered: known.considered_in(parts), numbering }
+  numbering = numbering_for(outcome, visible)
+  Naming { raw, visible, parts, outcome, considered: known.considered_in(parts), numbering }
 }
 
 pub spec fn Naming.is_resolved_by(self, known: Catalog) -> Bool {

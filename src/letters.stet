@@ -48,6 +48,10 @@ pub fn is_blank(text: Str) -> Bool {
   unicode.trim_where(text, char => char.is_space() or unicode.is_default_ignorable(char)).is_empty()
 }
 
+// Two raw names are one if this is the same. A mark at either end can have kept a space from being
+// trimmed.
+pub fn visible_part(raw: Str) -> Text { unicode.trim(without_invisible(raw)) }
+
 pub fn without_invisible(text: Str) -> Text {
   unicode.split_where(text, unicode.is_default_ignorable).join("")
 }

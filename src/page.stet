@@ -3,6 +3,7 @@ import text_search
 import ./folding { Folded }
 import ./group { Group }
 import ./install { Install }
+import ./letters { without_invisible }
 import ./machine { Machine }
 
 pub type Rows = groups(List<Frozen<Group>>) | names(List<Folded>) | installs(List<Frozen<Install>>)
@@ -132,7 +133,7 @@ pub fn Page.filter(edit self, query: Str, is_behind_only: Bool) {
       and keeps_place(before, old @selected, shown, @selected)
   }
 
-  wanted = text_search.fold(query)
+  wanted = searchable(query)
   prove if query.is_empty() { wanted.is_empty() }
   places = match @all_rows.value {
     :groups(groups) => places_where(groups, child => {
@@ -180,8 +181,10 @@ spec fn keeps_place<T: Exact>(before: [T], was: Int, after: [T], now: Int) -> Bo
 }
 
 fn mentions(text: Str, wanted: Str) -> Bool {
-  wanted.is_empty() or text_search.fold(text).contains(wanted)
+  wanted.is_empty() or searchable(text).contains(wanted)
 }
+
+fn searchable(text: Str) -> Text { text_search.fold(without_invisible(text)) }
 
 // An unreadable version comes last.
 fn is_older(a: Group, b: Group) -> Bool {

@@ -5,7 +5,7 @@ import time { Date }
 import unicode
 import ./catalog { Catalog, Listing, Product, Refusal }
 import ./fleet { Fleet, Program, Row }
-import ./letters { without_invisible }
+import ./letters { is_blank }
 import ./support { BadSupport, Line, Support }
 import ./version { Numbering, Version }
 
@@ -30,7 +30,7 @@ pub fn read_supported(contents: [u8]) -> Catalog {
 }
 
 fn line_in(cell: Str) -> Line? {
-  if without_invisible(cell).is_blank() { return none }
+  if cell.is_empty() { return none }
   line = Line.read(cell)
     else fail BadRow { message: "\"{cell}\" isn't a line of numbers and dots, such as 11 or 3.12" }
   line
@@ -79,13 +79,16 @@ fn each_row_of_text(text: Str, columns: [Str], handle: fn([Str]) fails BadRow) {
         fail csv.ParseError { line: reader.line, kind: :wrong_cell_count }
       }
 
-      cells =
-        positions.map(found => if found is some(at) { unicode.trim(reader.row[at]) } else { "" })
+      cells = positions.map(found => if found is some(at) { trimmed(reader.row[at]) } else { "" })
       handle(cells) catch bad { fail Problem { line: reader.line, message: bad.message } }
     }
   } catch csv.ParseError(invalid) {
     fail Problem { line: invalid.line, message: "{invalid.kind.message()}" }
   }
+}
+
+fn trimmed(cell: Str) -> Str {
+  if is_blank(cell) { "" } else { unicode.trim(cell) }
 }
 
 // Only the header is looked at, since versions can have commas in them.
@@ -96,7 +99,7 @@ fn separator_of(text: Str) -> csv.Separator {
 
 fn next_filled_row(edit reader: csv.Reader) -> Bool {
   while reader.next() {
-    if reader.row.any(cell => not unicode.trim(cell).is_empty()) { return true }
+    if reader.row.any(cell => not is_blank(cell)) { return true }
   }
 
   false

@@ -101,15 +101,16 @@ spec fn reports_old_version(name: Str, rows: [Row], known: Catalog) -> Bool {
 
 spec fn is_old(program: Program, known: Catalog) -> Bool {
   opaque
-  name = Name.of(program.name)
+  visible = letters.visible_part(program.name)
+  name = Name.of(visible)
   outcome = known.resolve(name)
-  numbering = numbering_for(outcome, program.name)
+  numbering = numbering_for(outcome, visible)
   is_too_old(outcome, Version.read(program.version, numbering, name.updates))
 }
 
 spec fn is_judged_from(one: Install, program: Program, known: Catalog) -> Bool {
   opaque
-  one.naming.raw == program.name
+  one.naming.visible == letters.visible_part(program.name)
     and one.written_version == program.version
     and one.naming.is_resolved_by(known)
 }
@@ -137,7 +138,9 @@ type Seen {
   installs: Map<Program, Frozen<Install>> = Map(),
   office_spellings: Map<Text, Text> = Map(),
 }
-  claim every raw, naming in @namings { naming.raw == raw and naming.is_resolved_by(@known) }
+  claim every visible, naming in @namings {
+    naming.visible == visible and naming.is_resolved_by(@known)
+  }
   claim every program, one in @installs { is_judged_from(one.value, program, @known) }
 
 fn Seen.machine_of(edit self, inventory: Inventory) -> Machine {
@@ -151,7 +154,10 @@ fn Seen.install_of(edit self, program: Program) -> Frozen<Install> {
   claim is_judged_from(result.value, program, @known)
 
   if @installs.get(program) is some(found) { return found }
-  naming = @namings.get_or_insert_by(program.name, () => Frozen.of(Naming.of(program.name, @known)))
+
+  // Raw names that differ only in invisible characters all get the first one's spelling.
+  visible = letters.visible_part(program.name)
+  naming = @namings.get_or_insert_by(visible, () => Frozen.of(Naming.of(program.name, @known)))
   judged = Frozen.of(Install.new(naming, program.version))
   @installs[program] = judged
   judged
