@@ -1,5 +1,8 @@
 import time { Date }
-import ./fixtures { fleet_of, java_by_line, product, row, small_catalog, with_invisible }
+import ./fixtures {
+  catalog_with, fleet_of, java_by_line, product, row, small_catalog, with_invisible,
+}
+import ./folding
 
 fn machine_with(programs: [(Str, Str)]) -> Frozen<Machine> {
   rows = programs.map(((name, written)) => row("pc1", "Oslo", 1, name, written))
@@ -112,6 +115,26 @@ test "an invisible office is no office" {
 
 test "a current version isn't flagged for an Arabic or Chinese point" {
   expect not machine_with([("Acrobat Reader", each("٢٣٫٧", "23。7"))]).is_flagged()
+}
+
+fn verdict(known: Catalog, raw: Str, written: Str) -> (Text?, Bool) {
+  computer = Survey.of(fleet_of([row("pc1", "Oslo", 1, raw, written)]), known).machines[0]
+  (computer.holdings[0].counted.naming.product()?.name, computer.is_flagged())
+}
+
+test "a name's number is one number in Arabic digits, or with a Chinese point" {
+  known = catalog_with(product("PSF", "Python 3.12", "3.12.4"))
+  raw = each("Python ٣.١١.٤", "Python 3。11。4", "Python ۳.۱۳.۰")
+  expect folding.reason(Naming.of(raw, known)) == "not Python 3.12 (PSF): the numbers differ"
+  expect verdict(known, raw, "3.11.4") == (none, false)
+  expect verdict(known, "Python ٣.١٢.١", "3.12.1") == ("Python 3.12", true)
+  expect folding.reason(Naming.of("Python ٣.١٢.١", known)).ends_with(`version "٣.١٢.١" agrees`)
+}
+
+test "a number in Arabic digits chooses between two releases" {
+  var known = catalog_with(product("PSF", "Python 2", "2.7.18"))
+  known.add_product(product("PSF", "Python 3", "3.12"))
+  expect verdict(known, "Python ٢.٧.٣", "2.7.3") == ("Python 2", true)
 }
 
 test "a beta of the supported version is behind in Russian and Japanese too" {
