@@ -113,6 +113,19 @@ pub fn with_invisible(text: Str) -> Text {
   "{text[..at]}{mark}{text[at..]}"
 }
 
+// Each has its ten digits, and then its point.
+pub const scripts: List<Text> = [
+  "٠١٢٣٤٥٦٧٨٩٫", "۰۱۲۳۴۵۶۷۸۹٫", "０１２３４５６７８９．", "0123456789。", "0123456789｡",
+  "٠١٢٣٤٥٦٧٨٩.", "०१२३४५६७८९.", "০১২৩৪৫৬৭৮৯.", "๐๑๒๓๔๕๖๗๘๙.", "၀၁၂၃၄၅၆၇၈၉.", "௦௧௨௩௪௫௬௭௮௯.",
+  "0123456789.",
+]
+
+pub fn in_script(text: Str, script: Str) -> Text {
+  var written: Text = text
+  for at, char in script.char_list() { written = written.replace("0123456789."[at..=at], "{char}") }
+  written
+}
+
 pub const architecture_suffixes: List<Text> = [
   "", " x64", " (x86)", " x86_64", " x86-64", " amd64", " arm64", " aarch64", " i386", " i686",
   " win32", " (64-bit)", " 32 bits", "-64bit", " 64 ビット", " (64位)", " 64비트", " 64 бит",

@@ -1,4 +1,4 @@
-import ./fixtures { architecture_suffixes }
+import ./fixtures { architecture_suffixes, in_script, scripts }
 
 fn key(raw: Str) -> Text { Name.of(raw).key }
 
@@ -84,6 +84,20 @@ test "a name's numbers are those that are version noise" {
     .is_empty()
   expect Name.of("Java 8 Update 21 v22.04lts").numbers().map(number => number.parts.join("."))
     == ["8", "22.4"]
+}
+
+test "a name is split alike in each script's digits and point" (picks: List<u8>) {
+  pieces = [
+    " ", ".", ",", "_", "u", " v", "0", "7", " 3.12", " 2021", "esr", " Update ", " 8 Update 202",
+    "-Zip", " (x86_64 sk)", " 64-bit", " (32/64-bit)", " 32/64 bits", "版",
+  ]
+  raw = "Writer" + picks.first_items(8).map(pick => pieces[pick % pieces.size]).join("")
+  plain = Name.of(raw)
+  for script in scripts {
+    name = Name.of(in_script(raw, script))
+    expect (script, name.key, name.numbers(), name.qualifiers(), name.updates)
+      == (script, plain.key, plain.numbers(), plain.qualifiers(), plain.updates)
+  }
 }
 
 test "an architecture is noise in a name, as it is in a version" {

@@ -1,4 +1,4 @@
-import ./fixtures { architecture_suffixes, version_of, with_invisible }
+import ./fixtures { architecture_suffixes, in_script, scripts, version_of, with_invisible }
 
 // What isn't in one of Java's styles has to be read alike for every product.
 fn read_alike(text: Str) -> Version? {
@@ -267,15 +267,8 @@ test "an invisible character changes no version" {
 
 test "a version is the same in each script's digits and point" (numbers: [u16; 3]) {
   plain = "{numbers[0]}.{numbers[1]}.{numbers[2]}"
-  for script in [
-    "٠١٢٣٤٥٦٧٨٩٫", "۰۱۲۳۴۵۶۷۸۹٫", "０１２３４５６７８９．", "0123456789。", "0123456789｡",
-  ] {
-    var written = copy plain
-    for at, char in "0123456789.".char_list() {
-      written = written.replace("{char}", "{script.char_list()[at]}")
-    }
-
-    expect read_alike(written) == version(plain)
+  for script in scripts {
+    expect read_alike(in_script(plain, script)) == version(plain)
   }
 }
 
