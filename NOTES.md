@@ -36,7 +36,8 @@
 14. Without `--office`, every answer is the whole company's, and no page says "Office: " at its top.
 15. Of two releases with the same main numbers, the one with the later patch is the newer, whatever
     suffix either has.
-16. Adding an invisible character to any name never changes which machines are flagged.
+16. Adding an invisible character to any name, or writing a program's number in another script, never
+    changes which machines are flagged.
 
 ## Other rules
 - A machine with several versions of a product counts under its oldest that's behind. With none
@@ -104,6 +105,8 @@
 - Two numbers agree if their parts are the same as far as the shorter goes: 3.12 agrees with 3 and
   3.12.1, but not with 3.1 or 3.11.4. Leading zeros and a suffix ("115.3esr") don't count. A reason
   says "agrees" of a number only if it does, and never of two different updates.
+- Two listed names that differ only in the script of their numbers are one product, for its lines and
+  for an alias's row.
 - A name's numbers are those that are version noise, so not the 64 of "64-bit". Nor do they include
   one that begins the product's listed name ("Archiveur 7-Zip"), or is in its publisher's ("Studio 54
   Mixer"). The number of "8 Update 202" is 8.

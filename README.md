@@ -54,6 +54,9 @@ A product that's listed with a number is just that release: "Office 2021" doesn'
 which is shown as unknown. To judge that too, list it as a product of its own. To let a release go by
 a second number, add an alias that has it, such as "Microsoft Office 16".
 
+A number in a version, a raw name, a listed name or an alias can be in any script's digits, and can have
+an Arabic or a Chinese point. So "Python ٣.١١.٤" and "Python 3。11。4" are read as "Python 3.11.4".
+
 The languages in src/noise.stet are ignored, as is any two-letter one between an architecture and a
 closing bracket, such as "(x64 sk)" or "(x86 es-CL)". Any other language needs an alias.
 

@@ -149,7 +149,7 @@ pub fn Catalog.add_alias(edit self, alias: Str, publisher: Str, name: Str) {
 }
 
 fn product_key(publisher: Str, name: Str) -> (Text, Text) {
-  (letters.name_key(publisher), letters.name_key(name))
+  (letters.name_key(publisher), letters.name_key(letters.with_plain_numbers(name)))
 }
 
 fn Catalog.add_spelling(edit self, product: Frozen<Product>, text: Str, origin: Origin) {

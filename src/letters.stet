@@ -38,6 +38,20 @@ fn without_stroke(letter: Char) -> Char {
   if text_search.fold("{letter}").char_list() is [plain] { plain } else { letter }
 }
 
+// Writes every script's digits as 0 to 9, and its point as a dot.
+pub fn with_plain_numbers(text: Str) -> Text {
+  if text.is_ascii() { return text }
+
+  var plain = ""
+  for char in text.chars { plain.push_char(plain_numeral(char)) }
+  plain
+}
+
+pub fn plain_numeral(char: Char) -> Char {
+  if unicode.digit_value(char) is some(value) { return Char("0123456789"[value]) }
+  if char is '。' | '｡' | '．' | '\u{66b}' { '.' } else { char }  // Chinese, Japanese and Arabic
+}
+
 // Any kind of space, or a run of them, becomes one ordinary space.
 pub fn single_spaced(text: Str) -> Text {
   unicode.words(text).filter(word => not is_blank(word)).join(" ")

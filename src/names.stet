@@ -1,7 +1,7 @@
 // Splits a program's name into its core, which says what product it is, and the noise around that.
 import text_search
 import unicode
-import ./letters { without_invisible }
+import ./letters { plain_numeral, with_plain_numbers, without_invisible }
 import ./noise { Kind }
 import ./version { Update, words_for_version }
 
@@ -18,6 +18,8 @@ pub data Noise {
   number: Number?,
   key_offset: Size,
 }
+
+fn Noise.in_plain_numbers(self) -> Noise { Noise { ..self, written: with_plain_numbers(@written) } }
 
 // A number that's version noise. Each part is digits without leading zeros, kept as text since it
 // can be any length. In "8 Update 202" the number is 8, and `update` holds the 202.
@@ -53,11 +55,13 @@ pub fn Name.numbers(self) -> List<Number> { @noise.filter_map(piece => piece.num
 pub fn Name.without_brand_numbers(self, publisher: Name, product: Name) -> Name {
   kept = @noise.filter(piece => {
     if piece.number is none { return true }
+    plain = piece.in_plain_numbers()
     following = @key[piece.key_offset..]
     starts_product =
-      product.key.strip_prefix(piece.written) is some(rest) and following.starts_with(rest)
-    is_in_publisher =
-      publisher.noise.has(piece) and @key.starts_with(publisher.key) and not following.is_empty()
+      product.key.strip_prefix(plain.written) is some(rest) and following.starts_with(rest)
+    is_in_publisher = publisher.noise.any(own => own.in_plain_numbers() == plain)
+      and @key.starts_with(publisher.key)
+      and not following.is_empty()
     not starts_product and not is_in_publisher
   })
 
@@ -123,17 +127,21 @@ fn split_words(text: Str) -> List<Word> {
   var ranges = List<(Size, Size)>(), is_open = false
   for (at, char) in unicode.char_indices(text) {
     end = at + char.utf8_size()
-    if not is_in_word(char) and not is_inside_number(text, at) {
+    if not is_in_word(char) and not is_inside_number(text[..at], char, text[end..]) {
       is_open = false
       continue
     }
 
-    is_wide = unicode.char_width(char) == 2
+    is_wide = unicode.char_width(plain_numeral(char)) == 2
     if is_open and not is_wide { ranges[ranges.size - 1].1 = end } else { ranges.push((at, end)) }
     is_open = not is_wide
   }
 
-  ranges.map(((start, end)) => Word { folded: text_search.fold(text[start..end]), start, end })
+  ranges.map(((start, end)) => Word {
+    folded: text_search.fold(with_plain_numbers(text[start..end])),
+    start,
+    end,
+  })
 }
 
 // The signs tell Notepad from Notepad++, and C++ from C#.
@@ -144,8 +152,10 @@ fn is_in_word(char: Char) -> Bool {
     or unicode.category(char) is :nonspacing_mark | :spacing_mark
 }
 
-fn is_inside_number(text: Str, at: Size) -> Bool {
-  text.bytes.slice(at - 1, at + 2) is some(['0'..='9', '.' | ',' | '_', '0'..='9'])
+fn is_inside_number(before: Str, char: Char, after: Str) -> Bool {
+  plain_numeral(char) is '.' | ',' | '_'
+    and not unicode.split_suffix_where(before, unicode.is_digit).1.is_empty()
+    and not unicode.split_prefix_where(after, unicode.is_digit).0.is_empty()
 }
 
 fn updates_in(words: [Word]) -> List<Update> {

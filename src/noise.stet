@@ -1,5 +1,7 @@
 // The words in a program's name that don't say which product it is. Case, accents and punctuation
 // don't matter here.
+import unicode
+import ./letters { with_plain_numbers }
 
 pub type Kind = language | edition | architecture | version
 
@@ -152,4 +154,16 @@ pub const words_for_bit: List<Text> = [
 ]
 
 // "32/64-bit" can't be listed, since it would match the release in "Studio 32 (64-bit)" too.
-pub fn with_one_width(text: Str) -> Text { text.replace(" 32/64", " 64").replace("(32/64", "(64") }
+pub fn with_one_width(text: Str) -> Text {
+  pieces = text.split('/').list()
+  var kept = ""
+  for at, next in pieces[1..] {
+    (before, digits) = unicode.split_suffix_where(pieces[at], unicode.is_digit)
+    has_both = before.bytes.last() is some(' ' | '(')
+      and with_plain_numbers(digits) == "32"
+      and with_plain_numbers(next).starts_with("64")
+    kept.add(if has_both { before } else { "{pieces[at]}/" })
+  }
+
+  kept + pieces[pieces.size - 1]
+}

@@ -1,7 +1,7 @@
 // Reads the many ways of writing a version into one form that can be compared.
 import text_search
 import unicode
-import ./letters { without_invisible }
+import ./letters { with_plain_numbers, without_invisible }
 import ./noise
 
 pub table Stage | label: Str {
@@ -136,11 +136,12 @@ pub fn Version.read(written: Str, numbering: Numbering, updates: [Update] = []) 
   }
 }
 
-fn folded(text: Str) -> Text { text_search.fold(unicode.nfkc(without_invisible(text))) }
+fn folded(text: Str) -> Text {
+  text_search.fold(with_plain_numbers(unicode.nfkc(without_invisible(text))))
+}
 
 fn in_one_spelling(written: Str) -> Text {
   var text = folded(written).replace(", ", ",")  // Windows resources write 1.2.3 as "1, 2, 3".
-  for point in ["。", "\u{66b}"] { text = text.replace(point, ".") }  // Chinese and Arabic
   for architecture in noise.architectures { text = text.replace(architecture, "x64") }
   noise.with_one_width(text)
 }
