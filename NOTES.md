@@ -1,15 +1,7 @@
 # Notes
 
 ## Open questions
-- `--office` "shows what that office reported, and leaves out what the other offices reported". For
-  two kinds of machine that clashes with the rules below, and the rules win. Is that what you want?
-  - One that has moved is shown only in its new office. What its old office reported is no longer its
-    latest inventory (rule 1).
-  - One that two offices reported on its latest date is shown in both, whole, under "Berlin + Paris".
-    Half of its inventory could hide a copy that's behind (rules 3 and 5). So the offices' totals can
-    add up to more than the company's.
-- An office whose machines have all moved away opens with Machines 0 and no dates, since some row
-  has it. Should it stop the program, as a typo does?
+None.
 
 ## Rules that must always hold
 1. Only a machine's latest inventory counts, in whatever order I load the files.
@@ -38,6 +30,10 @@
     suffix either has.
 16. Adding an invisible character to any name, or writing a program's number in another script, never
     changes which machines are flagged.
+17. A machine that has moved is shown only in its new office.
+18. A machine that two offices reported on its latest date is shown whole in both. So the offices'
+    totals can add up to more than the company's.
+19. An office whose machines have all moved opens with Machines 0.
 
 ## Other rules
 - A machine with several versions of a product counts under its oldest that's behind. With none

@@ -50,9 +50,9 @@ last main number and has no digit right after it, so 2.0b2 and 9.3p1 have none. 
 a to z, and then za to zz. The main numbers decide first, then alpha, beta or release candidate, then
 the patch, and then a suffix's numbers. So 1.1.1-8.el8 is behind 1.1.1g.
 
-A product that's listed with a number is just that release: "Office 2021" doesn't take "Office 2016",
-which is shown as unknown. To judge that too, list it as a product of its own. To let a release go by
-a second number, add an alias that has it, such as "Microsoft Office 16".
+A product that's listed with a number turns away a name whose numbers all differ: "Office 2021" doesn't
+take "Office 2016", which is shown as unknown. To judge that too, list it as a product of its own. To
+let a release go by a second number, add an alias that has it, such as "Microsoft Office 16".
 
 A number in a version, a raw name, a listed name or an alias can be in any script's digits, and can have
 an Arabic or a Chinese point. So "Python ٣.١١.٤" and "Python 3。11。4" are read as "Python 3.11.4".
@@ -111,17 +111,43 @@ It's still a machine's whole latest inventory that counts:
 
 ## Limits
 
+These can hide an old copy, or give a name to the wrong product.
+
 A version's text can't always say what was meant:
-- A list such as "120.0; 99.0" isn't split. It's unreadable, and flags nothing.
+- A list such as "120.0; 99.0" isn't split. It's unreadable, and flags nothing. So is
+  "99.0 - 2022/04/05". With a tab or a lone carriage return between two versions, the first is judged.
 - Unknown words are ignored, so "404 Not Found" is 404 and "120.0 und 99.0" is 120.
 - "120, 99" is 120.99, and "252-14.el9" is 252.14. "2.0-b2" is a build of 2.0, and
   "2.0 pre-installed" is a beta.
+- Some betas aren't recognized. 115.0~b2 is supported against 115, as are 115.0-M1, 115.0.CR1,
+  115.0-prerelease, 115.0-canary.3 and "115.0 Early Access".
+- All suffixes are compared as one kind, and after the main numbers. So "2019 Build 1500" is above
+  "2019 SP2", 5.17.1.100 is above "5.17.1 (28914)", and 1.1.1_1 is above 1.1.1g.
+- Only its name makes a product a Java. So 8u402 is "8.0 (402)" for "GraalVM", and 1.5.0_1 is 5.0.1
+  for "JavaScript Kit".
+- Java in Windows' style needs "8 Update 202" in its name. Without that, 8.0.2020.8 is supported
+  against 8u381, as Corretto's 8.202.08.1 always is.
 - Java in Windows' style is the release even with "-ea" after it, as in 8.0.3810-ea.
 - Java's build has to come right after the update. 1.8.0.181-7.b13.el7 is compared as written, so
   it's behind any 8uN.
 
-Nor can a name's. "Acme IT" is read as Acme in Italian, and "AutoCAD (x64 LT)" as AutoCAD in
-Lithuanian.
+Nor can a name's:
+- One number that agrees is enough, so "Sage 50 2024" takes "Sage 50 2019" and "Sage 100 2024".
+- An alias's number limits it only if the product's name has one too. So the alias "Office 365" gives
+  "Office 2016" to "Apps for Enterprise".
+- A product whose whole name is an edition takes the others, so Avast's "Business" takes "Avast Free".
+- An edition that's joined to a number isn't seen, so "Firefox 115.3.0esr" is Firefox even if Firefox
+  ESR is listed too.
+- "Acme IT" is read as Acme in Italian, and "AutoCAD (x64 LT)" as AutoCAD in Lithuanian.
+
+Rows can be left out without a warning:
+- In a folder, these are skipped: files that aren't .csv, such as a .tsv, names that start with a dot,
+  and broken links to folders. Of two `--aliases` files, only the last is read.
+- A stray quote at the start of a cell joins all the rows up to the next quote into that cell.
+- A row with a wrong year, such as 2062, replaces its machine's real inventory.
+- Two offices' machines with one name are taken for one that moved, so only the later inventory counts.
+- `--office` leaves out a machine whose latest rows have no office, or have another hyphen or
+  apostrophe in it, as "Xi’an" does for "Xi'an".
 
 ## What's proved, and what's tested
 

@@ -53,6 +53,35 @@ test "a cell that lists a new version and an old one isn't supported" {
   expect machine_with([("Firefox", "120.0; 99.0")]).holdings[0].standing() == :unreadable
 }
 
+test "the versions that README.md's limits give aren't flagged" {
+  (name, oldest, reported) = each(
+    ("Firefox", "115", "115.0~b2|115.0-M1|115.0.CR1|115.0-prerelease|115.0-canary.3"),
+    ("Firefox", "115", "115.0 Early Access|120.0\t99.0|120.0\r99.0|99.0 - 2022/04/05"),
+    ("Server", "2019 SP2", "2019 Build 1500"),
+    ("Zoom", "5.17.1 (28914)", "5.17.1.100"),
+    ("OpenSSL", "1.1.1g", "1.1.1_1"),
+    ("Corretto", "8u381", "8.0.2020.8|8.202.08.1"),
+  )
+  known = catalog_with(product("Acme", name, oldest))
+  for written in reported.split('|') { expect verdict(known, name, written) == (name, false) }
+}
+
+test "the names that README.md's limits give go to the products that it says" {
+  var known = catalog_with(product("Microsoft", "Apps for Enterprise", "1"), ["Office 365"])
+  known.add_product(product("Sage", "Sage 50 2024", "1"))
+  known.add_product(product("Avast", "Business", "1"))
+  for name in ["Firefox", "Firefox ESR"] { known.add_product(product("Mozilla", name, "1")) }
+  for (raw, name) in [
+    ("Sage 50 2019", "Sage 50 2024"),
+    ("Sage 100 2024", "Sage 50 2024"),
+    ("Office 2016", "Apps for Enterprise"),
+    ("Avast Free", "Business"),
+    ("Firefox 115.3.0esr", "Firefox"),
+  ] {
+    expect verdict(known, raw, "1").0 == name
+  }
+}
+
 test "a Turkish machine that was updated isn't flagged for an old inventory in capitals" {
   rows = [row("İZMİR-1", "İZMİR", 1, "Firefox", "99"), row("İzmir-1", "İzmir", 2, "Firefox", "120")]
   expect Survey.of(fleet_of(rows), small_catalog()).machines.map(computer => computer.is_flagged())
