@@ -59,6 +59,7 @@ pub fn single_spaced(text: Str) -> Text {
 
 // Str.is_blank misses some invisible characters, such as direction marks.
 pub fn is_blank(text: Str) -> Bool {
+  if text.bytes is ['!'..='~', ..] { return false }  // This is quicker, and settles most cells.
   unicode.trim_where(text, char => char.is_space() or unicode.is_default_ignorable(char)).is_empty()
 }
 
@@ -67,5 +68,6 @@ pub fn is_blank(text: Str) -> Bool {
 pub fn visible_part(raw: Str) -> Text { unicode.trim(without_invisible(raw)) }
 
 pub fn without_invisible(text: Str) -> Text {
+  if text.is_ascii() { return text }
   unicode.split_where(text, unicode.is_default_ignorable).join("")
 }
