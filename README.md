@@ -157,7 +157,7 @@ Every rule below also relies on these jobs, which are only tested:
 - Reading a version from its text, Java's styles and patches included, and deciding that one can't be
   read, or that a name is a Java's. A version that's misread can get the wrong verdict.
 - Splitting a program's name into its words, editions and numbers.
-- Deciding which spellings are one machine, one office or one publisher.
+- Deciding which spellings are one machine, one office, one publisher or one raw name.
 - The screen: which page a key opens, what / finds, scrolling, and all that's drawn. That includes the
   dates at the top, a reason's words, and the line and need that are shown beside a version.
 
@@ -211,6 +211,9 @@ How the rest is tested:
   when a reason says that numbers agree or differ, that what it calls ignored makes no difference,
   and that how a number is written doesn't change its product. Every two-letter language is tried
   after an architecture, and generated accents have to join offices and keep machines apart.
+- Java's styles are tried on products that are Java and that aren't, and every pair of patches with
+  generated suffixes. Generated spaces have to join offices. Generated invisible characters in cells,
+  names and filters, and generated scripts for a program's numbers, have to change no answer.
 - A script runs the built program on a million rows, and checks the company's totals and one
   office's. Measured by hand on four sets of data, five million rows from 50,000 machines load in 1 to
   9 seconds and up to 1.3 GB. Giving every product eight lines took one such load from 2 seconds to
