@@ -1,8 +1,9 @@
 // What the tests of several modules share.
 import time { Date }
 import ./catalog { Catalog, Product }
-import ./fleet { Fleet, Program, Row }
+import ./fleet { Fleet, Office, Program, Row }
 import ./support { Line, Support }
+import ./survey { Survey }
 import ./version { Numbering, Version }
 
 pub fn version_of(written: Str, numbering: Numbering = :java) -> Version {
@@ -57,6 +58,10 @@ pub fn fleet_of(rows: [Row]) -> Fleet {
   var machines = Fleet.new()
   for next in rows { machines.record(next) }
   machines
+}
+
+pub fn survey_of(rows: [Row], known: Catalog = small_catalog(), office: Office? = none) -> Survey {
+  Survey.of(fleet_of(rows), known, office)
 }
 
 pub const offices_supported = """

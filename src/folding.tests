@@ -1,6 +1,5 @@
-import ./fixtures { catalog_with, fleet_of, marked, product, row, small_catalog }
+import ./fixtures { catalog_with, marked, product, row, small_catalog, survey_of }
 import ./group { Group }
-import ./survey { Survey }
 
 fn reason_for(raw: Str) -> Text {
   var known = small_catalog()
@@ -50,7 +49,7 @@ test "each name is under exactly one heading, with its machines counted once" (
   reports =
     picks.map(((computer, name, release)) => ("pc{computer % 3}", raws[name % 7], "{release % 3}"))
   rows = reports.map(((computer, raw, release)) => row(computer, "Oslo", 1, raw, release))
-  company = Group.company(Survey.of(fleet_of(rows), small_catalog()))
+  company = Group.company(survey_of(rows))
   listed = company.children().flat_map(child => names_in(child.members))
 
   expected = reports.group_by(report => "{report.1}")
@@ -84,7 +83,7 @@ test "invisible characters in any names change no flag, group or count of raw na
       row(own[0], own[1], 1, own[2], if is_old { "99" } else { "128" })
     })
 
-    counts_below(Group.company(Survey.of(fleet_of(rows), known)))
+    counts_below(Group.company(survey_of(rows, known)))
   })
 
   expect counts[1] == counts[0]
@@ -232,6 +231,6 @@ test "an unlisted language after an architecture is ignored, and an old Firefox 
     expect given.starts_with(`product name "Mozilla Firefox"; ignored `)
     expect given.ends_with("language \"{language}\"")
     rows = [row("pc1", "Oslo", 1, raw, "100.0")]
-    expect Survey.of(fleet_of(rows), small_catalog()).machines[0].is_flagged()
+    expect survey_of(rows).machines[0].is_flagged()
   }
 }

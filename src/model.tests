@@ -1,7 +1,7 @@
 // A slow model of the tree for small_catalog and a Java with lines, which is written from the
 // spec's words.
 import ./catalog { Product }
-import ./fixtures { fleet_of, row, small_catalog, support_of }
+import ./fixtures { row, small_catalog, support_of, survey_of }
 import ./fleet
 import ./group { Tally }
 import ./survey { Survey }
@@ -174,5 +174,5 @@ pub fn real_survey(reports: [Report], office: Office? = none) -> Survey {
   support = support_of([("115", "115.1"), ("23", "23.5"), ("110", "110.2")])
   known.add_product(Product { publisher: "Oracle", name: "Java", support })
   wanted = if office is some(one) { fleet.Office.named(one.label.upper_ascii()) } else { none }
-  Survey.of(fleet_of(rows), known, wanted)
+  survey_of(rows, known, wanted)
 }

@@ -1,4 +1,4 @@
-import ./fixtures { catalog_with, fleet_of, marked, product, row, small_catalog }
+import ./fixtures { catalog_with, marked, product, row, survey_of }
 import ./survey { Survey }
 
 type Kind = groups | names | installs
@@ -15,7 +15,7 @@ fn page_of(kind: Kind) -> Page {
     ("Mystery", "1"),
     ("MYSTERY", "1"),
   ].map(((name, written)) => row("pc1", "Oslo", 1, name, written))
-  page_in(Survey.of(fleet_of(rows), small_catalog()), kind)
+  page_in(survey_of(rows), kind)
 }
 
 fn page_in(surveyed: Survey, kind: Kind) -> Page {
@@ -72,7 +72,7 @@ test "a filter ignores invisible characters, in the query and on every kind of p
 ) {
   listed = product(marked("Acme", picks[0]), marked("Draw", picks[1]), "1")
   rows = [row("pc1", "Oslo", 1, marked("Sketch", picks[2]), "1")]
-  surveyed = Survey.of(fleet_of(rows), catalog_with(listed, ["Sketch"]))
+  surveyed = survey_of(rows, catalog_with(listed, ["Sketch"]))
   for (kind, shown) in [(Kind.groups, "acme"), (:names, "sketch"), (:installs, "sketch draw")] {
     var page = page_in(surveyed, kind)
     for query in ["acme", "draw", "sketch", ""] {

@@ -1,12 +1,12 @@
 import time { Date }
 import ./fixtures {
-  catalog_with, fleet_of, java_by_line, product, row, small_catalog, with_invisible,
+  catalog_with, java_by_line, product, row, small_catalog, survey_of, with_invisible,
 }
 import ./folding
 
 fn machine_with(programs: [(Str, Str)]) -> Frozen<Machine> {
   rows = programs.map(((name, written)) => row("pc1", "Oslo", 1, name, written))
-  Survey.of(fleet_of(rows), small_catalog()).machines[0]
+  survey_of(rows).machines[0]
 }
 
 test "a machine is flagged only below the supported version" {
@@ -40,13 +40,13 @@ test "offices are compared without case, and a disagreement shows" {
   rows = [("a", "Rome"), ("b", "ROME"), ("b", ""), ("c", "rome"), ("c", "Oslo"), ("d", "")].map(
     ((name, office)) => row(name, office, 1, "Firefox", "120")
   )
-  offices = Survey.of(fleet_of(rows), small_catalog()).machines.map(computer => computer.office)
+  offices = survey_of(rows).machines.map(computer => computer.office)
   expect offices == ["Rome", "Rome", "Oslo + Rome", "(no office)"]
 }
 
 test "an office's case is ignored in any alphabet" {
   rows = [row("a", "Москва", 1, "Firefox", "1"), row("b", "МОСКВА", 1, "Firefox", "1")]
-  expect Survey.of(fleet_of(rows), small_catalog()).machines[1].office == "Москва"
+  expect survey_of(rows).machines[1].office == "Москва"
 }
 
 test "a cell that lists a new version and an old one isn't supported" {
@@ -84,8 +84,7 @@ test "the names that README.md's limits give go to the products that it says" {
 
 test "a Turkish machine that was updated isn't flagged for an old inventory in capitals" {
   rows = [row("İZMİR-1", "İZMİR", 1, "Firefox", "99"), row("İzmir-1", "İzmir", 2, "Firefox", "120")]
-  expect Survey.of(fleet_of(rows), small_catalog()).machines.map(computer => computer.is_flagged())
-    == [false]
+  expect survey_of(rows).machines.map(computer => computer.is_flagged()) == [false]
 }
 
 // Each language's own capitals. Turkish has two letters i, and Greek capitals drop their accents.
@@ -122,7 +121,7 @@ fn expect_one_name(first: Str, second: Str) {
   known.add_product(product(first, "Draw {first}", "1"))
   known.add_product(product(second, "Mail", "1"))
   rows = [row(first, first, 1, "Mail", "1"), row(second, second, 1, "Mail", "1")]
-  machines = Survey.of(fleet_of(rows), known).machines
+  machines = survey_of(rows, known).machines
   expect machines.size == 1 and machines[0].office == first
   expect machines[0].holdings[0].counted.naming.product()?.publisher == first
   expect known.add_product(product(first, "Draw {second}", "1")) fails :repeated_product
@@ -139,7 +138,7 @@ test "an invisible character never makes a second machine, office, publisher or 
 
 test "an invisible office is no office" {
   rows = [row("a", "Oslo", 1, "Firefox", "1"), row("a", with_invisible(""), 1, "Firefox", "1")]
-  expect Survey.of(fleet_of(rows), small_catalog()).machines[0].office == "Oslo"
+  expect survey_of(rows).machines[0].office == "Oslo"
 }
 
 test "a current version isn't flagged for an Arabic or Chinese point" {
@@ -147,7 +146,7 @@ test "a current version isn't flagged for an Arabic or Chinese point" {
 }
 
 fn verdict(known: Catalog, raw: Str, written: Str) -> (Text?, Bool) {
-  computer = Survey.of(fleet_of([row("pc1", "Oslo", 1, raw, written)]), known).machines[0]
+  computer = survey_of([row("pc1", "Oslo", 1, raw, written)], known).machines[0]
   (computer.holdings[0].counted.naming.product()?.name, computer.is_flagged())
 }
 
@@ -190,7 +189,7 @@ test "Slovak and Lithuanian programs are judged, but AutoCAD LT isn't AutoCAD" {
     ("AutoCAD LT (x64)", "20", "unknown"),
     ("AutoCAD LT (x64 lt)", "20", "unknown"),
   ] {
-    computer = Survey.of(fleet_of([row("pc1", "Oslo", 1, raw, written)]), known).machines[0]
+    computer = survey_of([row("pc1", "Oslo", 1, raw, written)], known).machines[0]
     found = computer.holdings[0].counted.naming.product()?.name else "unknown"
     expect (raw, found, computer.is_flagged()) == (raw, expected, expected != "unknown")
   }
@@ -202,7 +201,7 @@ test "an accent keeps two machines apart, so that the later doesn't hide the ear
     date: Date.of(2026, month, 1) else panic("no such date"),
   })
 
-  machines = Survey.of(fleet_of(rows), small_catalog()).machines
+  machines = survey_of(rows).machines
   expect machines.map(computer => (computer.name, computer.is_flagged()))
     == [("rené-pc", true), ("rene-pc", false)]
 }
@@ -227,7 +226,7 @@ const accented: List<Text> = [
 ]
 
 fn offices_of(rows: [Row]) -> List<Text> {
-  Survey.of(fleet_of(rows), small_catalog()).machines.map(computer => computer.office)
+  survey_of(rows).machines.map(computer => computer.office)
 }
 
 // The same name, without accents and with them.
@@ -259,8 +258,7 @@ test "Latin accents always make a second machine or publisher" (picks: Picks) {
   var known = small_catalog()
   for publisher in [plain, marked] { known.add_product(product(publisher, "Mail", "1")) }
   rows = [row(marked, "Oslo", 1, "Firefox", "100"), row(plain, "Oslo", 2, "Firefox", "120")]
-  expect Survey.of(fleet_of(rows), known).machines.map(computer => computer.is_flagged())
-    == [true, false]
+  expect survey_of(rows, known).machines.map(computer => computer.is_flagged()) == [true, false]
 }
 
 test "offices that differ in more than Latin accents stay apart" {
@@ -288,7 +286,7 @@ test "with lines, a machine counts under its oldest copy that's behind" {
   ] {
     rows = copies.split(',').map(written => row("pc1", "Oslo", 1, "Java", written))
     for ordered in [rows, rows.reversed()] {
-      computer = Survey.of(fleet_of(ordered), java_by_line()).machines[0]
+      computer = survey_of(ordered, java_by_line()).machines[0]
       expect computer.holdings is [only] and only.counted.version_label() == counted
       expect computer.is_flagged() == is_flagged
     }
@@ -297,7 +295,7 @@ test "with lines, a machine counts under its oldest copy that's behind" {
 
 fn machines_in(typed: Str, rows: [Row]) -> List<Frozen<Machine>> {
   office = Office.named(typed) else panic("a blank office")
-  Survey.of(fleet_of(rows), small_catalog(), office).machines
+  survey_of(rows, small_catalog(), office).machines
 }
 
 test "an office is found by its whole name" {
@@ -350,8 +348,7 @@ test "other spaces make a second machine or publisher" {
   var known = small_catalog()
   for publisher in ["Front Desk", other] { known.add_product(product(publisher, "Mail", "1")) }
   rows = [row(other, "Oslo", 1, "Firefox", "100"), row("Front Desk", "Oslo", 2, "Firefox", "120")]
-  expect Survey.of(fleet_of(rows), known).machines.map(computer => computer.is_flagged())
-    == [true, false]
+  expect survey_of(rows, known).machines.map(computer => computer.is_flagged()) == [true, false]
 }
 
 test "a machine that has moved is shown only for its new office" {
@@ -365,5 +362,5 @@ test "a machine that two offices reported on one date is shown whole for both" {
   rows = [row("pc1", "Berlin", 1, "Firefox", "120"), row("pc1", "Paris", 1, "Firefox", "99")]
   machines = machines_in(each("Berlin", "Paris"), rows)
   expect machines is [only] and only.is_flagged() and only.office == "Berlin + Paris"
-  expect machines == Survey.of(fleet_of(rows), small_catalog()).machines
+  expect machines == survey_of(rows).machines
 }

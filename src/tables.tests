@@ -1,35 +1,11 @@
 // Opens every page by its keys, and compares the rows that are drawn with the slow model.
-import ./browser { Browser }
 import ./model {
   Computer, Office, Release, Report, Title, counted_of, model_path, model_tallies, real_survey,
   shown_for,
 }
-import ./view
+import ./screens { Screen, down, squeezed }
 
-const down = "\x1b[B"
-
-// `sections` are the lines between the screen's rules, with one space between words.
-data Screen { state: Browser, sections: List<List<Text>> = [] }
-
-fn Screen.after(self, keys: Str) -> Screen {
-  var state = copy @state, session = ui.Session.new((140, 32))
-  session.send_keys(keys, uses_alt: false)
-  frame = session.render((edit provider) => with ui.View = edit provider { view.show(edit state) })
-  var sections: List<List<Text>> = [[]]
-  for line in frame.text().lines() {
-    if line.contains("──") {
-      sections.push([])
-    } else if not line.is_blank() {
-      sections[sections.size - 1].push(squeezed(line))
-    }
-  }
-
-  Screen { state, sections }
-}
-
-fn squeezed(line: Str) -> Text { line.words().list().join(" ") }
-
-fn Screen.rows(self) -> List<Text> { @sections[2][1..] }
+fn rows_of(screen: Screen) -> List<Text> { screen.sections()[2][1..] }
 
 fn status_of(copies: [Report]) -> Str {
   if copies[0].title.oldest is none { return "unassigned" }
@@ -79,7 +55,7 @@ fn check_groups(screen: Screen, path: [Text], groups: [Expected]) {
   children = groups
     .filter(one => one.path.size == path.size + 1 and one.path[..path.size] == path)
     .sorted_by(child => child.position())
-  rows = screen.rows()
+  rows = rows_of(screen)
   expect rows.size == children.size
 
   var urgent = List<Text>()
@@ -97,27 +73,28 @@ fn check_groups(screen: Screen, path: [Text], groups: [Expected]) {
     }
   }
 
-  expect screen.after("b").rows() == urgent
+  expect rows_of(screen.after("b")) == urgent
 }
 
 fn check_names(screen: Screen, inside: [Report]) {
   by_title = inside.group_by(report => report.title)
-  expect screen.rows().size == by_title.size
+  rows = rows_of(screen)
+  expect rows.size == by_title.size
   for title, own in by_title {
     machines = Set.of(own.map(report => report.computer)).size
-    expect screen.rows().any(row => row.starts_with("{title.raw} {machines} "))
+    expect rows.any(row => row.starts_with("{title.raw} {machines} "))
   }
 }
 
 fn check_inventory(screen: Screen, own: [Report]) {
   flag = if own.any(report => report.is_behind()) { "flagged" } else { "not flagged" }
-  expect screen.sections[1].last() == "Latest inventory 2026-03-0{own[0].day}: {flag}"
-  rows = screen.rows()
+  expect screen.sections()[1].last() == "Latest inventory 2026-03-0{own[0].day}: {flag}"
+  rows = rows_of(screen)
   expect rows.sorted() == own.map(report => inventory_row(report)).sorted()
 
   // The name and reason below the table are those of the selected row.
   last = rows.size - 1
-  expect rows[last].starts_with(screen.after(down.repeat(last)).sections[3][0])
+  expect rows[last].starts_with(screen.after(down.repeat(last)).sections()[3][0])
 }
 
 fn inventory_row(report: Report) -> Text {
@@ -138,7 +115,7 @@ fn check_screens(reports: [Report], office: Office? = none) {
     inside: current.filter(report => model_path(report, current)[..path.size] == path),
   })
 
-  top = Screen { state: Browser.new(real_survey(reports, office)) }.after("")
+  top = Screen.of(real_survey(reports, office), size: (140, 32))
   total = groups[0].tally
   unassigned = Set.of(current.map(report => report.title)).count(title => title.oldest is none)
   var heading: List<Text> = [
@@ -146,7 +123,7 @@ fn check_screens(reports: [Report], office: Office? = none) {
     "Machines {total.machines} Flagged {total.behind} Unreadable {total.unreadable} Unassigned names {unassigned}",
   ]
   if office is some(one) { heading.insert(1, "Office: {one.label.upper_ascii()}") }
-  expect top.sections[0] == heading
+  expect top.sections()[0] == heading
   check_names(top.after("u"), current.filter(report => report.title.oldest is none))
   check_groups(top, [], groups)
 }

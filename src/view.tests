@@ -1,16 +1,13 @@
-// A Session runs the view with no terminal.
 import time { Date }
 import ./catalog { Catalog }
 import ./fixtures {
-  catalog_with, fleet_of, java_by_line, offices_inventory, offices_supported, product, row,
-  small_catalog,
+  catalog_with, java_by_line, offices_inventory, offices_supported, product, row, small_catalog,
+  survey_of,
 }
 import ./fleet { Fleet, Office, Row }
+import ./screens { Screen, down, left, screen_of }
 import ./sheets
 import ./survey { Survey }
-
-const down = "\x1b[B"
-const left = "\x1b[D"
 
 fn office_rows() -> List<Row> {
   [
@@ -25,25 +22,9 @@ fn office_rows() -> List<Row> {
   ]
 }
 
-fn browser_of(rows: [Row]) -> Browser { Browser.new(Survey.of(fleet_of(rows), small_catalog())) }
+fn browser_of(rows: [Row]) -> Browser { Browser.new(survey_of(rows)) }
 
 fn screen_after(keys: Str) -> Text { screen_of(small_catalog(), office_rows(), keys) }
-
-fn screen_of(known: Catalog, rows: [Row], keys: Str) -> Text {
-  screen_of_survey(Survey.of(fleet_of(rows), known), keys)
-}
-
-// Returns the screen after these keys, with one space between words and no blank lines.
-fn screen_of_survey(surveyed: Survey, keys: Str) -> Text {
-  var state = Browser.new(surveyed), session = ui.Session.new((80, 24))
-  session.send_keys(keys, uses_alt: false)
-  frame = session.render((edit provider) => with ui.View = edit provider { show(edit state) })
-  frame.text()
-    .lines()
-    .filter(line => not line.is_blank())
-    .map(line => line.words().list().join(" "))
-    .join("\n")
-}
 
 test "publishers come first, with the most behind at the top and the unassigned after them" {
   expect screen_after("").contains("""
@@ -532,7 +513,7 @@ fn office_screen(typed: Str, keys: Str, more_rows: Str = "") -> Text {
   var machines = Fleet.new()
   sheets.read_inventory(offices_inventory + more_rows, edit machines)
   known = sheets.read_supported(offices_supported)
-  screen_of_survey(Survey.of(machines, known, Office.named(typed)), keys)
+  Screen.of(Survey.of(machines, known, Office.named(typed)), keys).text()
 }
 
 test "without an office, the top has the company's totals and names no office" {
@@ -597,8 +578,8 @@ test "an office is one office, whatever its spaces" {
   ]
   rows.rotate_left(each(0..4))
   for space in [" ", "\u{a0}", "\u{3000}"] {
-    surveyed = Survey.of(fleet_of(rows), small_catalog(), Office.named("Paris{space}Nord"))
-    expect screen_of_survey(surveyed, "").contains("Machines 3 Flagged 2")
+    surveyed = survey_of(rows, small_catalog(), Office.named("Paris{space}Nord"))
+    expect Screen.of(surveyed).text().contains("Machines 3 Flagged 2")
   }
 
   expect screen_of(small_catalog(), rows, "\r\r\r").contains("""
@@ -632,7 +613,7 @@ test "no keys break the browser of a product with lines" (
   height: u8,
 ) {
   rows = one_machine_each("7 8u402 11 22 ?".words().map(written => ("Java", written)))
-  press_any(Browser.new(Survey.of(fleet_of(rows), java_by_line())), choices, width, height)
+  press_any(Browser.new(survey_of(rows, java_by_line())), choices, width, height)
 }
 
 test "no keys break the browser, on any screen and with any data" (
