@@ -8,7 +8,7 @@ fn Catalog.outcome(self, raw: Str) -> Text {
   }
 }
 
-fn catalog_of(product_names: [Str]) -> Catalog {
+fn acme_catalog(product_names: [Str]) -> Catalog {
   var catalog = Catalog.new()
   for name in product_names { catalog.add_product(product("Acme", name, "1")) }
   catalog
@@ -29,13 +29,13 @@ test "an alias of two products is given to neither" {
 }
 
 test "a product's own name doesn't beat another's alias, and nor does a language" {
-  var catalog = catalog_of(["Notes", "Mail"])
+  var catalog = acme_catalog(["Notes", "Mail"])
   catalog.add_alias("Notes (Deutsch)", "Acme", "Mail")
   expect catalog.outcome(each("Notes", "Notes (Deutsch)")) == "Notes or Mail"
 }
 
 test "the publisher tells two products of one name apart" {
-  var catalog = catalog_of(["Backup"])
+  var catalog = acme_catalog(["Backup"])
   catalog.add_product(product("Zenith", "Backup", "1"))
   expect catalog.outcome("Backup") == "Backup or Backup"
   expect catalog.resolve(Name.of("Zenith Backup")) is :assigned(found)
@@ -43,7 +43,7 @@ test "the publisher tells two products of one name apart" {
 }
 
 test "an edition or a number tells products apart only if the name has it" {
-  catalog = catalog_of(["Draw Pro", "Draw Standard", "Python 2", "Python 3.11", "Python 3.12"])
+  catalog = acme_catalog(["Draw Pro", "Draw Standard", "Python 2", "Python 3.11", "Python 3.12"])
   expect catalog.outcome("Draw Professionnel 9") == "Draw Pro"
   expect catalog.outcome(each("Draw", "Draw Home", "Draw Pro Standard"))
     == "Draw Pro or Draw Standard"
@@ -52,7 +52,7 @@ test "an edition or a number tells products apart only if the name has it" {
 }
 
 test "a plain product doesn't get a name that hints at another" {
-  catalog = catalog_of(["Draw", "Draw Pro 2020"])
+  catalog = acme_catalog(["Draw", "Draw Pro 2020"])
   expect catalog.outcome(each("Draw", "Draw Home")) == "Draw"
   expect catalog.outcome("Draw 2020 Pro") == "Draw Pro 2020"
   expect catalog.outcome("Draw Pro") == "Draw or Draw Pro 2020"
@@ -61,7 +61,7 @@ test "a plain product doesn't get a name that hints at another" {
 test "whatever other aliases there are, one that two products share is never assigned" {
   variants = ["Draw", "Draw Pro", "Draw 2", "Draw Pro 2", "Draw Home (Deutsch)"]
   shared = variants[each(0..5)]
-  var catalog = catalog_of(["A", "B"])
+  var catalog = acme_catalog(["A", "B"])
   catalog.add_alias(variants[each(0..5)], "Acme", each("A", "B"))
   catalog.add_alias(shared, "Acme", "A")
   catalog.add_alias(shared, "Acme", "B")
@@ -73,7 +73,7 @@ test "another release isn't folded into a numbered product" {
   expect catalog.outcome("Microsoft Office Professional Plus 2016 - de-de") == "unknown"
   expect catalog.outcome("Microsoft Office Standard 2021 (64-bit)") == "Office 2021"
   expect catalog.outcome("Microsoft Office Standard (64-bit)") == "Office 2021"
-  expect catalog_of(["Windows 11"]).outcome("Windows 10 Pro") == "unknown"
+  expect acme_catalog(["Windows 11"]).outcome("Windows 10 Pro") == "unknown"
 }
 
 test "a number can agree with the listed name, or with an alias that the name matches" {
@@ -84,18 +84,18 @@ test "a number can agree with the listed name, or with an alias that the name ma
 }
 
 test "numbers agree as far as the shorter goes" {
-  catalog = catalog_of(["Python 3.12"])
+  catalog = acme_catalog(["Python 3.12"])
   expect catalog.outcome(each("Python 3.12.1 (64-bit)", "Python 3")) == "Python 3.12"
   expect catalog.outcome(each("Python 3.11.4", "Python 3.1")) == "unknown"
 }
 
 test "a number agrees however it's written" {
   raw = "Draw {each("v22.4", "22,04", "022_4_1", "22.04lts", "22.4.99999999999999999999")}"
-  expect catalog_of(["Draw 22.04"]).outcome(raw) == "Draw 22.04"
+  expect acme_catalog(["Draw 22.04"]).outcome(raw) == "Draw 22.04"
 }
 
 test "an update, an architecture or a publisher doesn't make a number agree" {
-  var catalog = catalog_of(["Java 21", "Draw 64", "7-Zip 23"])
+  var catalog = acme_catalog(["Java 21", "Draw 64", "7-Zip 23"])
   catalog.add_product(product("Studio 54", "Mixer 2", "1"))
   raw = each("Java 7 Update 21", "Draw 2 (64-bit)", "Acme 7-Zip 19", "Studio 54 Mixer 3")
   expect catalog.outcome(raw) == "unknown"
@@ -110,9 +110,9 @@ test "an alias's number counts even if another spelling fits the name better" {
 }
 
 test "an ambiguous name stays so, whichever numbers differ" {
-  expect catalog_of(["Office 2019", "Office 2021"]).outcome("Office 2016")
+  expect acme_catalog(["Office 2019", "Office 2021"]).outcome("Office 2016")
     == "Office 2019 or Office 2021"
-  expect catalog_of(["Python", "Python 3.12"]).outcome("Python 3.11") == "Python or Python 3.12"
+  expect acme_catalog(["Python", "Python 3.12"]).outcome("Python 3.11") == "Python or Python 3.12"
 }
 
 // A release of Draw, from few enough that several products often match one name.
@@ -133,7 +133,7 @@ test "how a number is written never changes which product gets a name" (
   listed: Releases,
   reported: Release,
 ) {
-  catalog = catalog_of(Set.of(listed.map(release => release.raw())).keys().map(name => name[..]))
+  catalog = acme_catalog(Set.of(listed.map(release => release.raw())).keys().map(name => name[..]))
   plain = catalog.outcome(reported.raw())
   if listed.has(reported) { expect plain == reported.raw() }
   expect catalog.outcome(reported.raw(zeros: "0")) == plain
@@ -141,13 +141,13 @@ test "how a number is written never changes which product gets a name" (
 }
 
 test "a leading zero or a suffix doesn't send a release to a broader product" {
-  catalog = catalog_of(["Draw", "Draw 07", "Firefox 115", "Firefox 115.3"])
+  catalog = acme_catalog(["Draw", "Draw 07", "Firefox 115", "Firefox 115.3"])
   expect catalog.outcome("Draw 7") == "Draw 07"
   expect catalog.outcome("Firefox 115.3esr") == "Firefox 115.3"
 }
 
 test "a suffix can tell two products apart, but a leading zero can't" {
-  catalog = catalog_of(["Draw 1.1", "Draw 1.1a", "Draw 2.4", "Draw 2.04"])
+  catalog = acme_catalog(["Draw 1.1", "Draw 1.1a", "Draw 2.4", "Draw 2.04"])
   expect catalog.outcome("Draw 1.1") == "Draw 1.1"
   expect catalog.outcome("Draw 1.01a") == "Draw 1.1a"
   expect catalog.outcome("Draw 2.4") == "Draw 2.4 or Draw 2.04"
@@ -171,5 +171,5 @@ test "a publisher's number is a release if it ends the name" {
 }
 
 test "release 32 is still a release before 64-bit" {
-  expect catalog_of(["Studio 31"]).outcome("Studio 32 (64-bit)") == "unknown"
+  expect acme_catalog(["Studio 31"]).outcome("Studio 32 (64-bit)") == "unknown"
 }

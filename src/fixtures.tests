@@ -6,7 +6,7 @@ import ./support { Line, Support }
 import ./survey { Survey }
 import ./version { Numbering, Version }
 
-pub fn version_of(written: Str, numbering: Numbering = :java) -> Version {
+pub fn version_of(written: Str, numbering: Numbering) -> Version {
   Version.read(written, numbering) else panic("not a version")
 }
 
@@ -15,8 +15,9 @@ pub fn product(publisher: Str, name: Str, oldest: Str) -> Product {
 }
 
 // Each row is a line, which may be blank, and its oldest supported version.
-pub fn support_of(rows: [(Str, Str)]) -> Support {
-  each_alone = rows.map(((line, oldest)) => Support.of(Line.read(line), version_of(oldest)))
+pub fn support_of(rows: [(Str, Str)], numbering: Numbering) -> Support {
+  each_alone =
+    rows.map(((line, oldest)) => Support.of(Line.read(line), version_of(oldest, numbering)))
   var all = copy each_alone[0]
   for later in each_alone[1..] { all = all.merged(later) }
   all
@@ -25,7 +26,9 @@ pub fn support_of(rows: [(Str, Str)]) -> Support {
 pub const java_lines: List<(Str, Str)> = [("21", "21.0.2"), ("8", "8u381"), ("11", "11.0.20")]
 
 pub fn java_by_line(lines: [(Str, Str)] = java_lines) -> Catalog {
-  catalog_with(Product { publisher: "Oracle", name: "Java", support: support_of(lines) }, ["JRE"])
+  catalog_with(Product { publisher: "Oracle", name: "Java", support: support_of(lines, :java) }, [
+    "JRE",
+  ])
 }
 
 // "Reader" could be either of two products.
@@ -103,20 +106,20 @@ const invisible: List<Text> = [
   "\u{feff}",
 ]
 
-// Adds an invisible character somewhere in an ASCII text, or beyond a space at either end.
-pub fn marked(text: Str, pick: u8) -> Text {
-  mark = invisible[pick % invisible.size]
+// Every way to add one invisible character to an ASCII text: at any place in it, or beyond a space
+// at either end.
+pub fn with_invisible(text: Str) -> List<Text> {
   padded = " {text} "
-  at = pick / invisible.size % (padded.size + 1)
-  "{padded[..at]}{mark}{padded[at..]}".trim()
+  var spellings = List<Text>()
+  for at in 0..=padded.size {
+    for mark in invisible { spellings.push("{padded[..at]}{mark}{padded[at..]}".trim()) }
+  }
+
+  spellings
 }
 
-// Tries each invisible character at each place in a text, which has to be ASCII.
-pub fn with_invisible(text: Str) -> Text {
-  at = each(0..text.size + 1)
-  mark = invisible[each(0..invisible.size)]
-  "{text[..at]}{mark}{text[at..]}"
-}
+// The choice that a generated number stands for.
+pub fn one_of(choices: [Text], pick: u8) -> Text { choices[pick % choices.size] }
 
 // Each has its ten digits, and then its point.
 pub const scripts: List<Text> = [

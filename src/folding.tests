@@ -1,4 +1,4 @@
-import ./fixtures { catalog_with, marked, product, row, small_catalog, survey_of }
+import ./fixtures { catalog_with, one_of, product, row, small_catalog, survey_of, with_invisible }
 import ./group { Group }
 
 fn reason_for(raw: Str) -> Text {
@@ -90,15 +90,19 @@ test "invisible characters in any names change no flag, group or count of raw na
 }
 
 fn marked_if(names: [Str], picks: [u8], is_marked: Bool) -> List<Text> {
-  List.filled_by(names.size, at => if is_marked { marked(names[at], picks[at]) } else { names[at] })
+  List.filled_by(names.size, at => if is_marked {
+    one_of(with_invisible(names[at]), picks[at])
+  } else {
+    names[at]
+  })
 }
 
 // A name as its parts, from few enough that two names often share some.
 type Core = draw | sketch
 type Part = Int where 1 <= it <= 2
 type Dotted = List<Part> where 1 <= it.size <= 3
-type Numbering = List<Dotted> where it.size <= 2
-data Title { core: Core, is_pro: Bool, numbers: Numbering }
+type TitleNumbers = List<Dotted> where it.size <= 2
+data Title { core: Core, is_pro: Bool, numbers: TitleNumbers }
 type Aliases = List<Title> where it.size <= 4
 
 fn dotted(number: Dotted) -> Text { number.map(part => "{part}").join(".") }
@@ -153,9 +157,9 @@ test "a reason says that a number agrees only if it does" (
 }
 
 test "a number in a product's or publisher's own name is never taken for a version" (
-  listed: Numbering,
-  aliased: Numbering,
-  reported: Numbering,
+  listed: TitleNumbers,
+  aliased: TitleNumbers,
+  reported: TitleNumbers,
 ) {
   written =
     each("BRAND Draw", "Studio FIRM BRAND-Draw", "Logiciel BRAND Draw", "Studio FIRM Sketch")
@@ -175,7 +179,7 @@ test "a number in a product's or publisher's own name is never taken for a versi
   expect outcomes[1] == outcomes[0]
 }
 
-fn numbered(name: Str, numbers: Numbering) -> Text {
+fn numbered(name: Str, numbers: TitleNumbers) -> Text {
   "{name} {numbers.map(number => dotted(number)).join(" ")}"
 }
 

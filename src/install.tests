@@ -106,7 +106,7 @@ test "a build never hides the next Java in a list" {
   }
 }
 
-test "a name changes no other version" {
+test "an update in a name changes only the version that's ten times it" {
   (major, minor, third) = (each(7, 8, 18), each(0, 1), each(0, 4, 40, 401, 400, 410, 4000))
   written = "{major}.{minor}.{third}.9"
   expected = if (major, minor, third) == (8, 0, 400) { "8.0.40" } else { written }

@@ -171,7 +171,7 @@ pub fn real_survey(reports: [Report], office: Office? = none) -> Survey {
     )
   )
   var known = small_catalog()
-  support = support_of([("115", "115.1"), ("23", "23.5"), ("110", "110.2")])
+  support = support_of([("115", "115.1"), ("23", "23.5"), ("110", "110.2")], :java)
   known.add_product(Product { publisher: "Oracle", name: "Java", support })
   wanted = if office is some(one) { fleet.Office.named(one.label.upper_ascii()) } else { none }
   survey_of(rows, known, wanted)

@@ -161,7 +161,7 @@ test "any two Latin letters between an architecture and a closing bracket are a 
   }
 }
 
-test "that holds for each architecture and bracket, anywhere in a name" {
+test "an unlisted language can follow any architecture, in any bracket, anywhere in a name" {
   (open, close) = each(("(", ")"), ("[", " ]"), ("（", "）"), ("【", "】"))
   for architecture in noise.architectures + ["64-bit", "32 bits,", "64位"] {
     for language in ["sk", "SK", "es-CL", "es\u{2011}cl"] {
@@ -171,7 +171,7 @@ test "that holds for each architecture and bracket, anywhere in a name" {
   }
 }
 
-test "other unlisted letters stay in the name" {
+test "unlisted letters stay in the name, unless they're written like the sk of (x64 sk)" {
   for (suffix, kept) in [
     ("(sk)", "sk"),
     ("- es-CL", "escl"),
@@ -196,14 +196,20 @@ test "other unlisted letters stay in the name" {
   }
 }
 
-const seven_locales: List<Text> = ["sk-SK", "sl-SI", "hr-HR", "bg-BG", "et-EE", "lt-LT", "lv-LV"]
+// Neither half of one of these is a language by itself.
+const whole_only_locales: List<Text> = [
+  "sk-SK", "sl-SI", "hr-HR", "bg-BG", "et-EE", "lt-LT", "lv-LV",
+]
 
-test "seven more locales are languages wherever de-DE is one" (before: List<u8>, after: List<u8>) {
+test "a locale that only counts whole is a language wherever de-DE is" (
+  before: List<u8>,
+  after: List<u8>,
+) {
   pieces = [" Helper", " 2021", " Pro", " x64", " (", ")", " -", " IT", " LT", " Deutsch", "版"]
   start = "Writer" + before.first_items(4).map(pick => pieces[pick % pieces.size]).join("")
   end = after.first_items(4).map(pick => pieces[pick % pieces.size]).join("")
   german = Name.of("{start} de-DE{end}")
-  for locale in seven_locales {
+  for locale in whole_only_locales {
     respelled = ["_", " ", "–"].map(joint => locale.replace("-", joint))
     for written in respelled + [locale, locale.lower_ascii(), locale.upper_ascii()] {
       name = Name.of("{start} {written}{end}")
@@ -214,7 +220,7 @@ test "seven more locales are languages wherever de-DE is one" (before: List<u8>,
 }
 
 test "a language never takes the last word of a product's name with it" {
-  for locale in seven_locales {
+  for locale in whole_only_locales {
     (language, _) = locale.cut('-')
     for half in locale.split('-') {
       listed = "Acme {half.upper_ascii()}"

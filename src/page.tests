@@ -1,4 +1,4 @@
-import ./fixtures { catalog_with, marked, product, row, survey_of }
+import ./fixtures { catalog_with, one_of, product, row, survey_of, with_invisible }
 import ./survey { Survey }
 
 type Kind = groups | names | installs
@@ -70,13 +70,14 @@ test "a filter keeps the selected row if it can, and otherwise selects the first
 test "a filter ignores invisible characters, in the query and on every kind of page" (
   picks: [u8; 4],
 ) {
-  listed = product(marked("Acme", picks[0]), marked("Draw", picks[1]), "1")
-  rows = [row("pc1", "Oslo", 1, marked("Sketch", picks[2]), "1")]
+  publisher = one_of(with_invisible("Acme"), picks[0])
+  listed = product(publisher, one_of(with_invisible("Draw"), picks[1]), "1")
+  rows = [row("pc1", "Oslo", 1, one_of(with_invisible("Sketch"), picks[2]), "1")]
   surveyed = survey_of(rows, catalog_with(listed, ["Sketch"]))
   for (kind, shown) in [(Kind.groups, "acme"), (:names, "sketch"), (:installs, "sketch draw")] {
     var page = page_in(surveyed, kind)
     for query in ["acme", "draw", "sketch", ""] {
-      page.filter(marked(query, picks[3]).replace(" ", ""), false)
+      page.filter(one_of(with_invisible(query), picks[3]).replace(" ", ""), false)
       expect (kind, query, page.rows.value.count() == 1) == (kind, query, shown.contains(query))
     }
   }

@@ -117,7 +117,7 @@ test "a product's lines are one product with one set of aliases, in any order an
   read_aliases("alias,publisher,product\nJRE,oracle,java\n", edit known)
   expect product_in(known, "JRE") == product_in(known, "Oracle Java")
   expect product_in(known, "JRE")
-    == Product { publisher: "Oracle", name: "Java", support: support_of(java_lines) }
+    == Product { publisher: "Oracle", name: "Java", support: support_of(java_lines, :java) }
 }
 
 test "the order of the rows changes no match, even where capitals do" {

@@ -5,7 +5,7 @@ test "a line is whole numbers with dots between" {
   expect Line.read("11.0")?.label() == "11.0"
 }
 
-test "nothing else is a line" {
+test "a line has no letter, sign, space, comma or empty number" {
   expect Line.read(
     each("", "8.x", "8.", ".8", "8..1", "+8", "-8", "v8", "8u381", "3,12", "8 11", "8. 1")
   ) is none
@@ -23,17 +23,18 @@ test "a version is in a line if its numbers begin with the line's" {
     ("22.04", "22.4.5", true),
     ("0", "0.0", true),
   ] {
-    expect (line, written, Line.read(line)?.has(version_of(written))) == (line, written, expected)
+    found = version_of(written, :java)
+    expect (line, written, Line.read(line)?.has(found)) == (line, written, expected)
   }
 }
 
 test "rows that can't be one product's are refused" {
-  expect support_of([(each("11", "1.8"), "8u381")]) fails :outside_line(_)
-  expect support_of([("3.12", "3.12"), ("4", "4"), ("3", "3.1")]) fails :overlapping(_, _)
-  expect support_of([("3", "3.1"), (each("03", "3.12"), "3.12")]) fails :overlapping(_, _)
-  expect support_of([("", "3"), ("4", "4")]) fails :blank_and_line
-  expect support_of([("4", "4"), ("", "3")]) fails :blank_and_line
-  expect support_of([("", "4"), ("", "3")]) fails :blank_twice
+  expect support_of([(each("11", "1.8"), "8u381")], :java) fails :outside_line(_)
+  expect support_of([("3.12", "3.12"), ("4", "4"), ("3", "3.1")], :plain) fails :overlapping(_, _)
+  expect support_of([("3", "3.1"), (each("03", "3.12"), "3.12")], :plain) fails :overlapping(_, _)
+  expect support_of([("", "3"), ("4", "4")], :plain) fails :blank_and_line
+  expect support_of([("4", "4"), ("", "3")], :plain) fails :blank_and_line
+  expect support_of([("", "4"), ("", "3")], :plain) fails :blank_twice
 }
 
 // Small numbers make ties, zeros and overlaps common.
@@ -54,10 +55,10 @@ fn DrawnRow.has(self, found: Drawn) -> Bool { found.written().starts_with(@line(
 
 fn support_from(rows: [DrawnRow]) -> Support {
   texts = rows.map(one => (one.line(), one.oldest.written()))
-  support_of(texts.map(pair => (pair.0[..], pair.1[..])))
+  support_of(texts.map(pair => (pair.0[..], pair.1[..])), :plain)
 }
 
-test "any lines, in any order, need what the ticket's words say" (
+test "a version needs its own line's oldest, or else the next line's, or else the highest's" (
   first: DrawnRow,
   others: List<DrawnRow>,
   versions: List<Drawn>,
@@ -78,11 +79,11 @@ test "any lines, in any order, need what the ticket's words say" (
   rows.sort_by(one => one.line())
   expect lines.all.map(one => one.line.label()) == rows.map(one => one.line())
   for drawn in versions {
-    found = version_of(drawn.written())
+    found = version_of(drawn.written(), :plain)
     own = rows.first_where(one => one.has(drawn))
     next_up = rows.first_where(one => drawn.written() < one.line())
     expected = own else next_up else rows[rows.size - 1]
-    expect lines.needed_by(found) == version_of(expected.oldest.written())
+    expect lines.needed_by(found) == version_of(expected.oldest.written(), :plain)
     expect lines.line_of(found)?.label() == own?.line()
     expect lines.are_passed_by(found) == (own is none and next_up is none)
     if own is none {

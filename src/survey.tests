@@ -118,13 +118,13 @@ test "capitals never make a second machine, office, publisher or product" (picks
 
 fn expect_one_name(first: Str, second: Str) {
   var known = Catalog.new()
-  known.add_product(product(first, "Draw {first}", "1"))
+  known.add_product(product(first, first, "1"))
   known.add_product(product(second, "Mail", "1"))
   rows = [row(first, first, 1, "Mail", "1"), row(second, second, 1, "Mail", "1")]
   machines = survey_of(rows, known).machines
   expect machines.size == 1 and machines[0].office == first
   expect machines[0].holdings[0].counted.naming.product()?.publisher == first
-  expect known.add_product(product(first, "Draw {second}", "1")) fails :repeated_product
+  expect known.add_product(product(first, second, "1")) fails :repeated_product
 }
 
 test "an invisible character changes no verdict" {
@@ -133,11 +133,14 @@ test "an invisible character changes no verdict" {
 }
 
 test "an invisible character never makes a second machine, office, publisher or product" {
-  expect_one_name("Oslo 1", with_invisible("Oslo 1"))
+  expect_one_name("Oslo 1", each(with_invisible("Oslo 1")))
 }
 
 test "an invisible office is no office" {
-  rows = [row("a", "Oslo", 1, "Firefox", "1"), row("a", with_invisible(""), 1, "Firefox", "1")]
+  rows = [
+    row("a", "Oslo", 1, "Firefox", "1"),
+    row("a", each(with_invisible("")), 1, "Firefox", "1"),
+  ]
   expect survey_of(rows).machines[0].office == "Oslo"
 }
 
@@ -343,7 +346,7 @@ test "any run of spaces in an office is one space, and nothing else is" (gaps: [
   expect shown[0] == shown[1] and shown[2..] == others
 }
 
-test "other spaces make a second machine or publisher" {
+test "another kind or number of spaces makes a second machine or publisher" {
   other = "Front{each("\u{a0}", "  ", "\u{3000}", "\t")}Desk"
   var known = small_catalog()
   for publisher in ["Front Desk", other] { known.add_product(product(publisher, "Mail", "1")) }

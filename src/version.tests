@@ -140,7 +140,7 @@ test "the stage decides before the patch" {
   for at in 1..rising.size { expect rising[at - 1].is_below(rising[at]) }
 }
 
-test "no other letters are a patch" {
+test "letters aren't a patch if they're too many, set apart or before a digit" {
   expect version("1.0.2" + each("ab", "yz", "zaa", "esr", " g", "-g", ".g", "я", "x64")).label()
     == "1.0.2"
   expect version("1.0.2" + each("p2", "z2", "za2")).label() == "1.0.2 (2)"
@@ -259,7 +259,7 @@ test "a suffix with numbers or commas of its own doesn't make a list" {
 
 test "an invisible character changes no version" {
   plain = styles[each(0..styles.size)]
-  marked = with_invisible(plain)
+  marked = each(with_invisible(plain))
   for numbering in Numbering.all {
     expect Version.read(marked, numbering) == version_of(plain, numbering)
   }

@@ -345,12 +345,12 @@ test "a machine counts once across the lines, and its inventory has what each co
     """)
 }
 
-fn catalog_of(list: [Text]) -> Catalog {
+fn catalog_from_csv(list: [Text]) -> Catalog {
   sheets.read_supported("publisher,product,line,oldest_supported\n{list.join("\n")}")
 }
 
 test "3.10 isn't in line 3.1" {
-  known = catalog_of(["PSF,Python,3.1,3.1.4", "PSF,Python,3.12,3.12.0"])
+  known = catalog_from_csv(["PSF,Python,3.1,3.1.4", "PSF,Python,3.12,3.12.0"])
   rows = one_machine_each("3.1.5 3.12 3 3.10.2 3.13".words().map(written => ("Python", written)))
   expect screen_of(known, rows, "\r\r").contains("""
     3.0 1 1 0 behind, needs 3.1.4
@@ -362,7 +362,7 @@ test "3.10 isn't in line 3.1" {
 }
 
 test "one list can have products with lines and without" {
-  known = catalog_of([
+  known = catalog_from_csv([
     "Mozilla,Firefox,,115",
     "Canonical,Ubuntu,22.04,22.04.3",
     "CANONICAL,ubuntu,24.04,24.04.1",
@@ -405,7 +405,7 @@ test "every line is above the table, even one that no machine has any more" {
 
 test "eight long lines fit in 80 by 24" {
   lines = List.filled_by(8, at => at + 120)
-  known = catalog_of(lines.map(line => "Google,Chrome,{line},{line}.0.6099.109"))
+  known = catalog_from_csv(lines.map(line => "Google,Chrome,{line},{line}.0.6099.109"))
   versions = (lines + [131]).map(line => "{line}.0.6099.100")
   rows = one_machine_each(versions.map(written => ("Chrome", written[..])))
   expect screen_of(known, rows, "\r")
@@ -424,7 +424,7 @@ test "eight long lines fit in 80 by 24" {
 
 test "the last product can be reached when the rows above it wrap" {
   names = List.filled_by(12, at => "Rather Long Product{at + 10}")
-  known = catalog_of(
+  known = catalog_from_csv(
     names.flat_map(name => List.filled_by(8, at => "Acme,{name},3.{at + 6},3.{at + 6}.1"))
   )
   rows = one_machine_each(names.map(name => (name[..], "3.9")))
@@ -436,7 +436,7 @@ test "the last product can be reached when the rows above it wrap" {
 // The page of versions of the one product that's listed.
 fn versions_screen(name: Str, oldest: Str, reported: [Str]) -> Text {
   rows = one_machine_each(reported.map(written => (name, written)))
-  screen_of(catalog_of(["Acme,{name},,{oldest}"]), rows, "\r\r")
+  screen_of(catalog_from_csv(["Acme,{name},,{oldest}"]), rows, "\r\r")
 }
 
 test "underscores separate the numbers of a product that isn't Java" {
@@ -459,7 +459,7 @@ test "an update is a suffix for a product that isn't Java" {
 }
 
 test "every copy of a Java is read in Java's styles, whatever the machine calls it" {
-  var known = catalog_of(["Red Hat,OpenJDK,,8u381", "Azul,ZULU,8,1.8.0_381"])
+  var known = catalog_from_csv(["Red Hat,OpenJDK,,8u381", "Azul,ZULU,8,1.8.0_381"])
   known.add_alias("Runtime", "Red Hat", "OpenJDK")
   rows = one_machine_each([
     ("OpenJDK", "1.8.0.202.b08-2.el9"),
