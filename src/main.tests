@@ -4,6 +4,7 @@ import system { FakeDisk, FakeEnv, FakeLog, FakeStdin, FakeStdout }
 import unix { FakeTerminal }
 import extra/tui
 import ./fixtures { offices_inventory, offices_supported }
+import ./screens { squeezed }
 
 const header = "machine,office,date,name,version\n"
 
@@ -86,6 +87,13 @@ test "a folder with no inventories is reported" {
   expect main() == 1 and Log.lines == ["inventory: other: it has no .csv files"]
 }
 
+test "the supported list and an inventory are both needed" {
+  (arguments, message) =
+    each(("scans", "--supported is needed"), ("--supported supported.csv", "too few arguments"))
+  Env.arguments = arguments.words().map(argument => "{argument}")
+  expect main() == 2 and Log.lines.any(line => line.contains(message))
+}
+
 test "a bad line stops the program, which names the later row and what's wrong" {
   blank = "a product that has a row with a blank line can't have another row"
   (rows, message) = each(
@@ -112,15 +120,21 @@ fn use_offices(options: [Text], more_rows: Str = "") {
 
 const leave_full_screen = "\x1b[?1049l"
 
-// Runs the program, and plays what it drew on a terminal emulator.
-fn expect_to_show(texts: [Str]) {
+// Runs the program, types these keys, and plays what it drew on a terminal emulator.
+fn terminal_after(keys: Str) -> Text {
   run_as_written()
-  Stdin.after(1s, "q")
+  if not keys.is_empty() { Stdin.after(1s, keys) }
+  Stdin.after(2s, "q")
   expect main() == 0
   var screen = tui.Pane.new(80, 24, 0)
   (drawn, _) = Stdout.out.cut_bytes(leave_full_screen)
   _ = screen.push(drawn)
-  for text in texts { expect screen.frame(0).text().contains(text) }
+  screen.frame(0).text()
+}
+
+fn expect_to_show(texts: [Str]) {
+  shown = terminal_after("")
+  for text in texts { expect shown.contains(text) }
 }
 
 test "an office is chosen by either option, and the last counts" {
@@ -166,4 +180,51 @@ test "a bad row of another office still stops the program" {
   use_offices(["--office", "Paris"], "pc6,Oslo,2026-13-01,Firefox,128\n")
   expect main() == 1 and Stdout.out.is_empty()
   expect Log.lines == [`inventory: all.csv:11: "2026-13-01" isn't a date such as 2026-12-31`]
+}
+
+test "full-width letters make a second machine, but not a second office" {
+  Fs.files["all.csv"] =
+    concat([header, "ｐｃ１,Ｐａｒｉｓ,2026-11-01,Firefox,100\npc1,Paris,2026-12-01,Firefox,128\n"])
+  Env.arguments = ["-s", "supported.csv", "-o", "paris", "all.csv"]
+  expect_to_show(["Machines 2   Flagged 1 "])
+}
+
+test "of two files of aliases, only the last is read" {
+  for (path, alias) in [("a.csv", "Fox"), ("b.csv", "Feuerfuchs")] {
+    Fs.files[path] = concat(["alias,publisher,product\n", alias, ",Mozilla,Firefox\n"])
+  }
+
+  Fs.files["all.csv"] =
+    concat([header, "pc1,Oslo,2026-03-01,Fox,100\npc2,Oslo,2026-03-01,Feuerfuchs,100\n"])
+  Env.arguments = ["-s", "supported.csv", "-a", "a.csv", "-a", "b.csv", "all.csv"]
+  shown = terminal_after("u")
+  expect shown.contains("Flagged 1   Unreadable 0   Unassigned names 1")
+  expect shown.contains(`no product or alias is "Fox"`)
+}
+
+const sample = embed "../sample/"
+
+// This is README.md's command.
+fn use_sample() {
+  for (path, contents) in sample { Fs.files["sample/{path}"] = copy contents }
+  Env.arguments = [
+    "--supported", "sample/supported.csv", "--aliases", "sample/aliases.csv", "sample/inventories",
+  ]
+}
+
+test "the sample opens with its totals, and Mozilla first" {
+  use_sample()
+  shown = squeezed(terminal_after(""))
+  expect shown.contains("scanned 2026-09-16 to 2026-12-15")
+  expect shown.contains("Machines 21 Flagged 13 Unreadable 1 Unassigned names 4 ")
+  expect shown.contains("Publisher Machines Behind Unreadable Mozilla 9 4 1 ")
+}
+
+test "the sample's ambiguous names come before its unknown ones" {
+  use_sample()
+  rows = terminal_after("u")
+    .lines()
+    .filter(line => line.contains(" 1 could be") or line.contains(" 1 no product"))
+  expect rows.map(line => line.cut_text(" 1 ").0.trim())
+    == ["Reader", "Reader (Deutsch)", "DATEV Arbeitsplatz", "企业微信"]
 }

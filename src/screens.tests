@@ -9,6 +9,7 @@ import ./view
 
 pub const down = "\x1b[B"
 pub const left = "\x1b[D"
+pub const right = "\x1b[C"
 
 // `lines` are those that aren't blank, with one space between words.
 pub type Screen { state: Browser, size: (Int, Int), lines: List<Text> }

@@ -5,7 +5,7 @@ import ./fixtures {
   survey_of,
 }
 import ./fleet { Fleet, Office, Row }
-import ./screens { Screen, down, left, screen_of }
+import ./screens { Screen, down, left, right, screen_of }
 import ./sheets
 import ./survey { Survey }
 
@@ -70,6 +70,21 @@ test "an unassigned name leads to its machines too" {
 test "going back returns to the row that was opened" {
   expect screen_after("{down}\r{left}\r").contains("Acrobat Reader 1 0 0")
   expect screen_after("\r{left}{left}") == screen_after("")
+}
+
+test "the arrows, Home, End, Backspace and Escape reach any machine of a long page, and go back" {
+  (home, end, backspace, escape) = ("\x1b[H", "\x1b[F", "\x7f", "\x1b")
+  top = Screen.of(
+    survey_of(List.filled_by(40, at => row("pc{at + 10}", "Oslo", 1, "Firefox", "100")))
+  )
+  last = top.after(right.repeat(4) + end + right)
+  expect last.text().contains("\nMozilla › Firefox › 100.0 › Oslo › pc49\n")
+  expect last.after(each("n", "\r")).text() == last.text()
+
+  first = last.after(backspace + home + right)
+  expect first.text().contains("\nMozilla › Firefox › 100.0 › Oslo › pc10\n")
+  expect first.after(escape.repeat(4)).text() != top.text()
+  expect first.after(escape.repeat(5)).text() == top.text()
 }
 
 test "n opens a group at any level, to show its raw names and their reasons" {
@@ -204,6 +219,15 @@ test "a version stands as reported unless it's ten times the name's update" {
     8.0.401 1 0 0 supported
     8.0.510 1 0 0 supported
     unreadable 1 0 1 unreadable
+    """)
+}
+
+test "of two updates in a name, the one that fits the version counts" {
+  name = "Java 7 Update 80 / 8 Update 202"
+  rows = one_machine_each([(name, "7.0.800"), (name, "8.0.2020.8")])
+  expect screen_of(java_catalog(), rows, "\r\r").contains("""
+    7.0.80 1 1 0 behind, needs 8.0.381
+    8.0.202 1 1 0 behind, needs 8.0.381
     """)
 }
 
@@ -389,6 +413,18 @@ test "one list can have products with lines and without" {
     """)
 }
 
+test "a publisher is spelled as in the lowest line of its first product" {
+  known = catalog_from_csv(["ACME,MAIL,2,2.1", "Acme,Draw,,1", "acme,Mail,1,1.5"])
+  rows = one_machine_each([("Mail", "2.0"), ("Draw", "1")])
+  expect screen_of(known, rows, "").contains("Unreadable\nacme 2 1 0 ■■■■■·····\n─")
+  expect screen_of(known, rows, "\r").contains("""
+    Product Machines Behind Unreadable
+    Mail 1 1 0 ■■■■■■■■■■ lines 1, 2
+    Draw 1 0 0 ·········· needs 1.0
+    ─
+    """)
+}
+
 test "every line is above the table, even one that no machine has any more" {
   rows = [(11, "11.0.2"), (12, "8u402")].map(((month, written)) => Row {
     ..row("pc1", "Oslo", 1, "Java", written),
@@ -498,6 +534,15 @@ test "a patch decides before a package's release does" {
     1.1.1g 1 0 0 supported
     1.1.1g (15.8.3) 1 0 0 supported
     1.1.1k (4.8) 1 0 0 supported
+    """)
+}
+
+test "a last zero before a patch doesn't make a second version" {
+  expect versions_screen("OpenSSL", "1.1.0h", ["1.1.0g", "1.1g", "1.1.0h"]).contains("""
+    Version Machines Behind Unreadable
+    1.1g 2 2 0 behind, needs 1.1h
+    1.1h 1 0 0 supported
+    ─
     """)
 }
 
