@@ -1,7 +1,7 @@
 // The raw names that were folded into a group, and the reason for each.
-import ./catalog { Spelling }
 import ./group { Member }
 import ./install { Install, Naming }
+import ./matching { Spelling }
 import ./names { Name, Noise }
 
 // `versions` are as the machines wrote them.

@@ -1,6 +1,7 @@
 // One reported program, judged against the catalog.
-import ./catalog { Catalog, Match, Product, is_other_release }
+import ./catalog { Catalog, Product }
 import ./letters { visible_part }
+import ./matching { Match, is_other_release }
 import ./names { Name, key_in }
 import ./support { Line, Lines }
 import ./version { Numbering, Version }

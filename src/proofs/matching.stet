@@ -1,5 +1,5 @@
 // Why narrowing a name's candidates never drops one without leaving a better one.
-part of catalog
+part of matching
 
 proof fn contender_beats_the_rest(similar: [Spelling], qualifiers: Set<Text>, spelling: Spelling) {
   claim spelling.is_contender(similar, qualifiers) or any best in similar {
