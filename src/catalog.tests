@@ -1,4 +1,4 @@
-import ./fixtures { catalog_with, product, small_catalog }
+import ./fixtures { catalog_of, catalog_with, product, small_catalog }
 
 fn Catalog.outcome(self, raw: Str) -> Text {
   match @resolve(Name.of(raw)) {
@@ -9,9 +9,7 @@ fn Catalog.outcome(self, raw: Str) -> Text {
 }
 
 fn acme_catalog(product_names: [Str]) -> Catalog {
-  var catalog = Catalog.new()
-  for name in product_names { catalog.add_product(product("Acme", name, "1")) }
-  catalog
+  catalog_of(product_names.map(name => product("Acme", name, "1")))
 }
 
 test "a product is found by its name, its publisher and name, or an alias" {
@@ -35,8 +33,7 @@ test "a product's own name doesn't beat another's alias, and nor does a language
 }
 
 test "the publisher tells two products of one name apart" {
-  var catalog = acme_catalog(["Backup"])
-  catalog.add_product(product("Zenith", "Backup", "1"))
+  catalog = catalog_of([product("Acme", "Backup", "1"), product("Zenith", "Backup", "1")])
   expect catalog.outcome("Backup") == "Backup or Backup"
   expect catalog.resolve(Name.of("Zenith Backup")) is :assigned(found)
     and found.product.publisher == "Zenith"
@@ -95,8 +92,8 @@ test "a number agrees however it's written" {
 }
 
 test "an update, an architecture or a publisher doesn't make a number agree" {
-  var catalog = acme_catalog(["Java 21", "Draw 64", "7-Zip 23"])
-  catalog.add_product(product("Studio 54", "Mixer 2", "1"))
+  acme = ["Java 21", "Draw 64", "7-Zip 23"].map(name => product("Acme", name, "1"))
+  catalog = catalog_of(acme + [product("Studio 54", "Mixer 2", "1")])
   raw = each("Java 7 Update 21", "Draw 2 (64-bit)", "Acme 7-Zip 19", "Studio 54 Mixer 3")
   expect catalog.outcome(raw) == "unknown"
 }
@@ -154,8 +151,8 @@ test "a suffix can tell two products apart, but a leading zero can't" {
 }
 
 test "mistakes in the lists are refused" {
+  expect small_catalog([product("mozilla", "FIREFOX", "1")]) fails :blank_twice
   var catalog = small_catalog()
-  expect catalog.add_product(product("mozilla", "FIREFOX", "1")) fails :repeated_product
   expect catalog.add_alias("Fox", "Adobe", "Firefox") fails :unlisted_product
   expect catalog.add_alias("--", "Mozilla", "Firefox") fails :no_words
 }

@@ -1,7 +1,8 @@
 // What the tests of several modules share.
 import time { Date }
-import ./catalog { Catalog, Product }
+import ./catalog { Catalog }
 import ./fleet { Fleet, Office, Program, Row }
+import ./listing { Listing, Product }
 import ./support { Line, Support }
 import ./survey { Survey }
 import ./version { Numbering, Version }
@@ -10,8 +11,16 @@ pub fn version_of(written: Str, numbering: Numbering) -> Version {
   Version.read(written, numbering) else panic("not a version")
 }
 
-pub fn product(publisher: Str, name: Str, oldest: Str) -> Product {
-  Product { publisher, name, support: :since(version_of(oldest, Numbering.of(name))) }
+// A row of the supported list.
+pub fn product(publisher: Str, name: Str, oldest: Str, line: Str = "") -> Product {
+  support = Support.of(Line.read(line), version_of(oldest, Numbering.of(name)))
+  Product { publisher, name, support }
+}
+
+pub fn catalog_of(rows: [Product]) -> Catalog {
+  var listed = Listing.new()
+  for next in rows { listed.add(next) }
+  Catalog.of(listed)
 }
 
 // Each row is a line, which may be blank, and its oldest supported version.
@@ -25,19 +34,25 @@ pub fn support_of(rows: [(Str, Str)], numbering: Numbering) -> Support {
 
 pub const java_lines: List<(Str, Str)> = [("21", "21.0.2"), ("8", "8u381"), ("11", "11.0.20")]
 
+pub fn java_rows(lines: [(Str, Str)]) -> List<Product> {
+  lines.map(((line, oldest)) => product("Oracle", "Java", oldest, line))
+}
+
 pub fn java_by_line(lines: [(Str, Str)] = java_lines) -> Catalog {
-  catalog_with(Product { publisher: "Oracle", name: "Java", support: support_of(lines, :java) }, [
-    "JRE",
-  ])
+  var known = catalog_of(java_rows(lines))
+  known.add_alias("JRE", "Oracle", "Java")
+  known
 }
 
 // "Reader" could be either of two products.
-pub fn small_catalog() -> Catalog {
-  var known = Catalog.new()
-  known.add_product(product("Mozilla", "Firefox", "115"))
-  known.add_product(product("MOZILLA", "Thunderbird", "102"))
-  known.add_product(product("Adobe", "Acrobat Reader", "23.6"))
-  known.add_product(product("Foxit", "PDF Reader", "12"))
+pub fn small_catalog(more_rows: [Product] = []) -> Catalog {
+  rows: List<Product> = [
+    product("Mozilla", "Firefox", "115"),
+    product("MOZILLA", "Thunderbird", "102"),
+    product("Adobe", "Acrobat Reader", "23.6"),
+    product("Foxit", "PDF Reader", "12"),
+  ]
+  var known = catalog_of(rows + more_rows)
   known.add_alias("火狐", "Mozilla", "Firefox")
   known.add_alias("Reader", "Adobe", "Acrobat Reader")
   known.add_alias("Reader", "foxit", "pdf reader")
@@ -45,8 +60,7 @@ pub fn small_catalog() -> Catalog {
 }
 
 pub fn catalog_with(listed: Product, aliases: [Str] = []) -> Catalog {
-  var known = Catalog.new()
-  known.add_product(listed)
+  var known = catalog_of([listed])
   for alias in aliases { known.add_alias(alias, listed.publisher, listed.name) }
   known
 }

@@ -1,10 +1,10 @@
-import ./fixtures { catalog_with, one_of, product, row, small_catalog, survey_of, with_invisible }
+import ./fixtures {
+  catalog_of, catalog_with, one_of, product, row, small_catalog, survey_of, with_invisible,
+}
 import ./group { Group }
 
 fn reason_for(raw: Str) -> Text {
-  var known = small_catalog()
-  known.add_product(product("Acme", "Draw Pro", "1"))
-  reason(Naming.of(raw, known))
+  reason(Naming.of(raw, small_catalog([product("Acme", "Draw Pro", "1")])))
 }
 
 test "a reason says what matched and what was ignored" {
@@ -75,8 +75,7 @@ test "invisible characters in any names change no flag, group or count of raw na
   counts = [false, true].map(is_marked => {
     listed = ["Acme", "Draw 2", "Sketch", "Acme", "Draw 2"]
     cells = marked_if(listed, picks, is_marked)
-    var known = small_catalog()
-    known.add_product(product(cells[0], cells[1], "100"))
+    var known = small_catalog([product(cells[0], cells[1], "100")])
     known.add_alias(cells[2], cells[3], cells[4])
     rows = reports.map(((computer, name, is_old, marks)) => {
       own = marked_if(["pc{computer % 3}"[..], "Le Mans", raws[name % raws.size]], marks, is_marked)
@@ -184,8 +183,7 @@ fn numbered(name: Str, numbers: TitleNumbers) -> Text {
 }
 
 test "the edition that makes a name ambiguous isn't called ignored" {
-  var known = catalog_with(product("Acme", "Draw", "1"))
-  known.add_product(product("Acme", "Draw Pro 2020", "1"))
+  known = catalog_of([product("Acme", "Draw", "1"), product("Acme", "Draw Pro 2020", "1")])
   expect Naming.of("Draw", known).product() is not none
   expect reason(Naming.of("Draw Pro Trial (x64)", known)).cut(';').1
     == ` considered edition "Pro"; ignored edition "Trial", architecture "x64"`
@@ -207,8 +205,7 @@ test "a name has the same outcome without all that its reason calls ignored" (
   aliases: Shared,
 ) {
   listed = ["First", "Second 1", "Third 2.1"]
-  var known = small_catalog()
-  for name in listed { known.add_product(product("Acme", name, "1")) }
+  var known = small_catalog(listed.map(name => product("Acme", name, "1")))
   for (owner, alias) in aliases {
     known.add_alias(Title { ..alias, core: reported.core }.raw(), "Acme", listed[Int(owner)])
   }

@@ -1,6 +1,7 @@
 // One reported program, judged against the catalog.
-import ./catalog { Catalog, Product }
+import ./catalog { Catalog }
 import ./letters { visible_part }
+import ./listing { Product }
 import ./matching { Match, is_other_release }
 import ./names { Name, key_in }
 import ./support { Line, Lines }

@@ -1,4 +1,4 @@
-import ./fixtures { catalog_with, in_script, java_by_line, product, scripts }
+import ./fixtures { catalog_of, catalog_with, in_script, java_by_line, product, scripts }
 import ./sheets
 
 fn java_install(raw: Str, written: Str, oldest: Str = "8u381") -> Install {
@@ -232,10 +232,10 @@ test "an unassigned name is read in Java's styles only for its own text" (
     is_java = java_names.has(name)
     misleading = if is_java { "Runtime" } else { "Java" }
     other_release = catalog_with(product("Acme", "{misleading} 1", "1"), [name])
-    var ambiguous = catalog_with(product("Acme", misleading, "1"), [name])
-    ambiguous.add_product(product("Zenith", misleading, "1"))
-    ambiguous.add_alias(name, "Zenith", misleading)
-    for known in [Catalog.new(), other_release, ambiguous] {
+    var ambiguous =
+      catalog_of([product("Acme", misleading, "1"), product("Zenith", misleading, "1")])
+    for publisher in ["Acme", "Zenith"] { ambiguous.add_alias(name, publisher, misleading) }
+    for known in [catalog_of([]), other_release, ambiguous] {
       naming = Frozen.of(Naming.of("{name} 2", known))
       for (written, plain) in java_styles(major, update) {
         found = Install.new(naming, written)

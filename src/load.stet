@@ -13,8 +13,7 @@ pub fn read_survey(
   inventories: [Path],
   office_name: Text? = none,
 ) -> Survey {
-  var known = Catalog.new(), machines = Fleet.new()
-  read_file(supported, contents => { known = sheets.read_supported(contents) })
+  var known = read_file(supported, sheets.read_supported), machines = Fleet.new()
   if aliases is some(path) {
     read_file(path, contents => sheets.read_aliases(contents, edit known))
   }
@@ -44,7 +43,7 @@ fn office_in(machines: Fleet, name: Str) -> Office {
   office
 }
 
-fn read_file(path: Path, parse: fn([u8]) fails sheets.Problem) {
+fn read_file<T: Owned>(path: Path, parse: fn([u8]) -> T fails sheets.Problem) -> T {
   contents = io.read(path)
   parse(contents) catch problem {
     place = if problem.line is some(line) { ":{line}" } else { "" }

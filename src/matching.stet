@@ -1,5 +1,5 @@
 // Chooses a name's product, from the spellings that differ from it only in noise.
-import ./catalog { Product }
+import ./listing { Product }
 import ./names { Name, Number, qualifiers_in }
 
 part proofs/matching

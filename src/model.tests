@@ -1,7 +1,6 @@
 // A slow model of the tree for small_catalog and a Java with lines, which is written from the
 // spec's words.
-import ./catalog { Product }
-import ./fixtures { row, small_catalog, support_of, survey_of }
+import ./fixtures { java_rows, row, small_catalog, survey_of }
 import ./fleet
 import ./group { Tally }
 import ./survey { Survey }
@@ -170,9 +169,7 @@ pub fn real_survey(reports: [Report], office: Office? = none) -> Survey {
       report.release.raw,
     )
   )
-  var known = small_catalog()
-  support = support_of([("115", "115.1"), ("23", "23.5"), ("110", "110.2")], :java)
-  known.add_product(Product { publisher: "Oracle", name: "Java", support })
+  known = small_catalog(java_rows([("115", "115.1"), ("23", "23.5"), ("110", "110.2")]))
   wanted = if office is some(one) { fleet.Office.named(one.label.upper_ascii()) } else { none }
   survey_of(rows, known, wanted)
 }

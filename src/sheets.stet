@@ -3,22 +3,23 @@
 import csv
 import time { Date }
 import unicode
-import ./catalog { Catalog, Listing, Product, Refusal }
+import ./catalog { Catalog }
 import ./fleet { Fleet, Program, Row }
 import ./letters { is_blank }
+import ./listing { Listing, Product, Refusal }
 import ./support { BadSupport, Line, Support }
 import ./version { Numbering, Version }
 
 pub data Problem { line: Size?, message: Text }
 
 pub fn read_supported(contents: [u8]) -> Catalog {
-  var listing = Listing.new()
+  var listed = Listing.new()
   each_row(contents, ["publisher", "product", "oldest_supported", "line"], cells => {
     oldest = Version.read(cells[2], Numbering.of(cells[1]))
       else fail BadRow { message: "\"{cells[2]}\" isn't a version" }
     publisher = required(cells[0], "publisher")
     line = line_in(cells[3])
-    listing.add(Product { publisher, name: cells[1], support: Support.of(line, oldest) }) catch e {
+    listed.add(Product { publisher, name: cells[1], support: Support.of(line, oldest) }) catch e {
       fail match e {
         Refusal(refusal) => BadRow { message: refusal.message }
         BadSupport(bad) => BadRow { message: bad.message() }
@@ -26,7 +27,8 @@ pub fn read_supported(contents: [u8]) -> Catalog {
     }
   })
 
-  listing.catalog() catch refusal { fail Problem { line: none, message: refusal.message } }
+  // Another row's capitals can leave a name with no words, as "(TM)" does for "(tM)".
+  Catalog.of(listed) catch refusal { fail Problem { line: none, message: refusal.message } }
 }
 
 fn line_in(cell: Str) -> Line? {

@@ -1,4 +1,4 @@
-import ./fixtures { as_utf16, fleet_of, java_lines, row, small_catalog, support_of }
+import ./fixtures { as_utf16, catalog_of, fleet_of, java_lines, row, small_catalog, support_of }
 import ./fleet { Inventory }
 import ./names { Name }
 
@@ -126,6 +126,12 @@ test "the order of the rows changes no match, even where capitals do" {
   expect product_in(read_supported(list_header + rows.join("\n")), "Draw") is not none
 }
 
+test "a product is refused if its lowest line's capitals leave its name with no words" {
+  expect problem_in("{list_header}Acme,(tM),2,2\nAcme,(TM),1,1")
+    == Problem { line: none, message: "the name has no letters or digits" }
+  expect problem_in("{list_header}Acme,(tM),1,1\nAcme,(TM),2,2") is none
+}
+
 test "a blank line is the same as no column for lines" {
   expect read_supported("{list_header}Mozilla,Firefox,{each("", " ", "\u{200e}")},115")
     == read_supported("publisher,product,oldest_supported\nMozilla,Firefox,115")
@@ -133,7 +139,7 @@ test "a blank line is the same as no column for lines" {
 
 // What the three files give, or else what's wrong with them.
 fn outcome_of(cells: [Text]) -> (Catalog, List<Inventory>, Problem?) {
-  var known = Catalog.new(), machines = Fleet.new()
+  var known = catalog_of([]), machines = Fleet.new()
   {
     known = read_supported(list_header + cells[..4].join(","))
     read_aliases("alias,publisher,product\n" + cells[4..7].join(","), edit known)

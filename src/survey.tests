@@ -1,6 +1,6 @@
 import time { Date }
 import ./fixtures {
-  catalog_with, java_by_line, product, row, small_catalog, survey_of, with_invisible,
+  catalog_of, catalog_with, java_by_line, product, row, small_catalog, survey_of, with_invisible,
 }
 import ./folding
 
@@ -67,10 +67,14 @@ test "the versions that README.md's limits give aren't flagged" {
 }
 
 test "the names that README.md's limits give go to the products that it says" {
-  var known = catalog_with(product("Microsoft", "Apps for Enterprise", "1"), ["Office 365"])
-  known.add_product(product("Sage", "Sage 50 2024", "1"))
-  known.add_product(product("Avast", "Business", "1"))
-  for name in ["Firefox", "Firefox ESR"] { known.add_product(product("Mozilla", name, "1")) }
+  var known = catalog_of([
+    product("Microsoft", "Apps for Enterprise", "1"),
+    product("Sage", "Sage 50 2024", "1"),
+    product("Avast", "Business", "1"),
+    product("Mozilla", "Firefox", "1"),
+    product("Mozilla", "Firefox ESR", "1"),
+  ])
+  known.add_alias("Office 365", "Microsoft", "Apps for Enterprise")
   for (raw, name) in [
     ("Sage 50 2019", "Sage 50 2024"),
     ("Sage 100 2024", "Sage 50 2024"),
@@ -117,14 +121,12 @@ test "capitals never make a second machine, office, publisher or product" (picks
 }
 
 fn expect_one_name(first: Str, second: Str) {
-  var known = Catalog.new()
-  known.add_product(product(first, first, "1"))
-  known.add_product(product(second, "Mail", "1"))
+  known = catalog_of([product(first, first, "1"), product(second, "Mail", "1")])
   rows = [row(first, first, 1, "Mail", "1"), row(second, second, 1, "Mail", "1")]
   machines = survey_of(rows, known).machines
   expect machines.size == 1 and machines[0].office == first
   expect machines[0].holdings[0].counted.naming.product()?.publisher == first
-  expect known.add_product(product(first, second, "1")) fails :repeated_product
+  expect catalog_of([product(first, first, "1"), product(first, second, "1")]) fails :blank_twice
 }
 
 test "an invisible character changes no verdict" {
@@ -163,8 +165,7 @@ test "a name's number is one number in Arabic digits, or with a Chinese point" {
 }
 
 test "a number in Arabic digits chooses between two releases" {
-  var known = catalog_with(product("PSF", "Python 2", "2.7.18"))
-  known.add_product(product("PSF", "Python 3", "3.12"))
+  known = catalog_of([product("PSF", "Python 2", "2.7.18"), product("PSF", "Python 3", "3.12")])
   expect verdict(known, "Python ٢.٧.٣", "2.7.3") == ("Python 2", true)
 }
 
@@ -182,9 +183,10 @@ test "an old Firefox is flagged on ARM, or with a full-width trademark sign" {
 }
 
 test "Slovak and Lithuanian programs are judged, but AutoCAD LT isn't AutoCAD" {
-  var known = Catalog.new()
-  known.add_product(product("Microsoft", "Office 2021", "16.0.14332"))
-  known.add_product(product("Autodesk", "AutoCAD", "24"))
+  known = catalog_of([
+    product("Microsoft", "Office 2021", "16.0.14332"),
+    product("Autodesk", "AutoCAD", "24"),
+  ])
   for (raw, written, expected) in [
     ("Microsoft Office Professional Plus 2021 - sk-sk", "16.0.1", "Office 2021"),
     ("AutoCAD - lt-LT", "20", "AutoCAD"),
@@ -258,8 +260,7 @@ test "Latin accents never make a second office" (picks: Picks) {
 
 test "Latin accents always make a second machine or publisher" (picks: Picks) {
   (plain, marked) = plain_and_accented(picks)
-  var known = small_catalog()
-  for publisher in [plain, marked] { known.add_product(product(publisher, "Mail", "1")) }
+  known = small_catalog([plain, marked].map(publisher => product(publisher, "Mail", "1")))
   rows = [row(marked, "Oslo", 1, "Firefox", "100"), row(plain, "Oslo", 2, "Firefox", "120")]
   expect survey_of(rows, known).machines.map(computer => computer.is_flagged()) == [true, false]
 }
@@ -348,8 +349,7 @@ test "any run of spaces in an office is one space, and nothing else is" (gaps: [
 
 test "another kind or number of spaces makes a second machine or publisher" {
   other = "Front{each("\u{a0}", "  ", "\u{3000}", "\t")}Desk"
-  var known = small_catalog()
-  for publisher in ["Front Desk", other] { known.add_product(product(publisher, "Mail", "1")) }
+  known = small_catalog(["Front Desk", other].map(publisher => product(publisher, "Mail", "1")))
   rows = [row(other, "Oslo", 1, "Firefox", "100"), row("Front Desk", "Oslo", 2, "Firefox", "120")]
   expect survey_of(rows, known).machines.map(computer => computer.is_flagged()) == [true, false]
 }
