@@ -52,9 +52,9 @@
 - A version is taken for a list when another number follows a comma, semicolon, slash, bar, & or line
   break, or another dotted one follows a space or "and". One that's in brackets, or after some other
   word ("build 14.2"), is a suffix.
-- Numbers in a suffix ("SP2", "(26186)") only break a tie. src/version.stet lists the words for
-  an alpha, a beta and a release candidate. Other words, an architecture ("x64") and a package's epoch
-  ("1:") are ignored.
+- Numbers in a suffix ("SP2", "(26186)") only break a tie. src/version_text.stet lists the words for
+  an alpha, a beta and a release candidate. Other words, an architecture ("x64") and a package's
+  epoch ("1:") are ignored.
 - A version with a patch is shown without its last zeros, like any other, so 1.1.0g is shown as 1.1g.
 
 ### Java

@@ -3,12 +3,13 @@ import time { Date }
 import ./catalog { Catalog }
 import ./fleet { Fleet, Office, Program, Row }
 import ./listing { Listing, Product }
+import ./numbering { Numbering }
 import ./support { Line, Support }
 import ./survey { Survey }
-import ./version { Numbering, Version }
+import ./version { Version }
 
 pub fn version_of(written: Str, numbering: Numbering) -> Version {
-  Version.read(written, numbering) else panic("not a version")
+  numbering.read(written) else panic("not a version")
 }
 
 // A row of the supported list.

@@ -4,8 +4,9 @@ import ./letters { visible_part }
 import ./listing { Product }
 import ./matching { Match, is_other_release }
 import ./names { Name, key_in }
+import ./numbering { Numbering }
 import ./support { Line, Lines }
-import ./version { Numbering, Version }
+import ./version { Version }
 
 // A raw name, and what became of it. Only its visible part is matched, but it's shown whole, since
 // an invisible character can shape the letters around it.
@@ -116,7 +117,7 @@ pub type Install {
 
 spec fn is_read_from(installed: Version?, written: Str, naming: Naming) -> Bool {
   opaque
-  installed == Version.read(written, naming.numbering, naming.parts.updates)
+  installed == naming.numbering.read(written, naming.parts.updates)
 }
 
 pub spec fn is_too_old(outcome: Match, installed: Version?) -> Bool {
@@ -128,7 +129,7 @@ pub spec fn is_too_old(outcome: Match, installed: Version?) -> Bool {
 pub fn Install.new(naming: Frozen<Naming>, written_version: Str) -> Install {
   claim identical(result.naming, naming) and result.written_version == written_version
 
-  installed = Version.read(written_version, naming.numbering, naming.parts.updates)
+  installed = naming.numbering.read(written_version, naming.parts.updates)
   Install {
     naming,
     written_version,

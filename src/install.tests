@@ -26,7 +26,7 @@ test "however a Java update is reported, its own number gives its version and ve
     ("Oracle Java v{major} (Update {update})", "{major}.0.{update}0-ea-b{build}"),
   ] {
     found = java_install(raw, written, "{major}u{needed}")
-    expect found.version == Version.read("{major}.0.{update}", :java)
+    expect found.version == Numbering.java.read("{major}.0.{update}")
     expect found.standing == if update < needed { :behind } else { :supported }
   }
 }
@@ -54,8 +54,8 @@ test "no build or package release changes a Java update's version" (
   for style in with_build(major, update, build) {
     for release in package_releases {
       for written in ["{style}{release}", "1:{style}{release}", "V{style.upper_ascii()}{release}"] {
-        expect (written, Version.read(written, :java))
-          == (written, Version.read("{major}.0.{update}", :java))
+        expect (written, Numbering.java.read(written))
+          == (written, Numbering.java.read("{major}.0.{update}"))
       }
     }
   }
@@ -88,7 +88,7 @@ test "early access is one version, between its release and the update before" (
   styles = with_build(major, update, build).map(style => "{style}-0.1.ea.el9")
   for written in styles + ["1.{major}.0_{update}-ea-b{build}", "{major}u{update}-ea-b{build}"] {
     found = java_install("Java", written, "{major}u{update}")
-    expect (written, found.version) == (written, Version.read("{major}u{update}-ea", :java))
+    expect (written, found.version) == (written, Numbering.java.read("{major}u{update}-ea"))
     expect found.standing == :behind
     expect java_install("Java", written, "{major}u{before}").standing == :supported
   }
@@ -100,7 +100,7 @@ test "a build never hides the next Java in a list" {
     for release in package_releases {
       for second in ["8u202", "1.8.0_202-b08", "1.8.0.362.b09-4.el9"] {
         written = "{epoch}{first}{release}{between}{epoch}{second}"
-        expect (written, Version.read(written, :java)) is (_, none)
+        expect (written, Numbering.java.read(written)) is (_, none)
       }
     }
   }
@@ -118,6 +118,10 @@ test "an update in a name changes only the version that's ten times it" {
 
 test "Java's other styles aren't taken for Windows'" {
   expect java_install("Java 8 Update 40", each("8u400", "1.8.0_400")).version_label() == "8.0.400"
+}
+
+test "a version with an epoch isn't in Windows' style" {
+  expect java_install("Java 8 Update 202", "1:8.0.2020").version_label() == "8.0.2020"
 }
 
 test "a name doesn't make a list of versions readable" {

@@ -3,7 +3,7 @@ import text_search
 import unicode
 import ./letters { plain_numeral, with_plain_numbers, without_invisible }
 import ./noise { Kind }
-import ./version { Update, words_for_version }
+import ./version_text { words_for_version }
 
 // Two names have the same `key` if they differ only in noise, case, accents, spacing or
 // punctuation. `core` is the same part of the name as it was written.
@@ -47,6 +47,9 @@ fn start_alike(a: [Text], b: [Text]) -> Bool {
   shorter = min(a.size, b.size)
   a[..shorter] == b[..shorter]
 }
+
+// What a program's name means by "8 Update 202".
+pub data Update { major: Int, number: Int }
 
 pub fn Name.numbers(self) -> List<Number> { @noise.filter_map(piece => piece.number) }
 

@@ -7,15 +7,15 @@ import ./catalog { Catalog }
 import ./fleet { Fleet, Program, Row }
 import ./letters { is_blank }
 import ./listing { Listing, Product, Refusal }
+import ./numbering { Numbering }
 import ./support { BadSupport, Line, Support }
-import ./version { Numbering, Version }
 
 pub data Problem { line: Size?, message: Text }
 
 pub fn read_supported(contents: [u8]) -> Catalog {
   var listed = Listing.new()
   each_row(contents, ["publisher", "product", "oldest_supported", "line"], cells => {
-    oldest = Version.read(cells[2], Numbering.of(cells[1]))
+    oldest = Numbering.of(cells[1]).read(cells[2])
       else fail BadRow { message: "\"{cells[2]}\" isn't a version" }
     publisher = required(cells[0], "publisher")
     line = line_in(cells[3])

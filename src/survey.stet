@@ -5,7 +5,6 @@ import ./install { Install, Naming, is_too_old, numbering_for }
 import ./letters
 import ./machine { Machine }
 import ./names { Name }
-import ./version { Version }
 
 part proofs/survey
 
@@ -105,7 +104,7 @@ spec fn is_old(program: Program, known: Catalog) -> Bool {
   name = Name.of(visible)
   outcome = known.resolve(name)
   numbering = numbering_for(outcome, visible)
-  is_too_old(outcome, Version.read(program.version, numbering, name.updates))
+  is_too_old(outcome, numbering.read(program.version, name.updates))
 }
 
 spec fn is_judged_from(one: Install, program: Program, known: Catalog) -> Bool {

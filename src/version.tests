@@ -1,9 +1,11 @@
 import ./fixtures { architecture_suffixes, in_script, scripts, version_of, with_invisible }
+import ./noise
+import ./numbering { Numbering }
 
 // What isn't in one of Java's styles has to be read alike for every product.
 fn read_alike(text: Str) -> Version? {
-  found = Version.read(text, :plain)
-  expect (text, Version.read(text, :java)) == (text, found)
+  found = Numbering.plain.read(text)
+  expect (text, Numbering.java.read(text)) == (text, found)
   found
 }
 
@@ -198,7 +200,7 @@ test "a label reads back as its version, so two versions never share one" (
 }
 
 test "any text can be tried" (text: Text) {
-  if Version.read("{each("", "1.2")}{text}", each(Numbering.all)) is some(found) {
+  if each(Numbering.all).read("{each("", "1.2")}{text}") is some(found) {
     expect version(found.label()) == found
   }
 }
@@ -261,7 +263,7 @@ test "an invisible character changes no version" {
   plain = styles[each(0..styles.size)]
   marked = each(with_invisible(plain))
   for numbering in Numbering.all {
-    expect Version.read(marked, numbering) == version_of(plain, numbering)
+    expect numbering.read(marked) == version_of(plain, numbering)
   }
 }
 
