@@ -1,7 +1,7 @@
 // Reads Java's versions, in which 8u381, 1.8.0_381-b09 and Windows' 8.0.3810 all mean 8.0.381. Any
 // other style is read as it is for every product.
 import unicode
-import ./names { Update }
+import ./name_numbers { Update }
 import ./version { Version }
 import ./version_text {
   Part, Pieces, from_first_number, in_one_spelling, split_parts, without_epoch,

@@ -1,6 +1,7 @@
 // The supported list, whose rows are gathered into products.
 import ./letters
-import ./names { Name, Number }
+import ./name_numbers { Number }
+import ./names { Name }
 import ./support { Support }
 
 pub data Product { publisher: Text, name: Text, support: Support }

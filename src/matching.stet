@@ -1,6 +1,7 @@
 // Chooses a name's product, from the spellings that differ from it only in noise.
 import ./listing { Product }
-import ./names { Name, Number, qualifiers_in }
+import ./name_numbers { Number }
+import ./names { Name, qualifiers_in }
 
 part proofs/matching
 

@@ -1,7 +1,8 @@
 // Splits a program's name into its core, which says what product it is, and the noise around that.
-import text_search
 import unicode
-import ./letters { plain_numeral, with_plain_numbers, without_invisible }
+import ./letters { with_plain_numbers, without_invisible }
+import ./name_numbers { Number, Update, number_at, updates_in }
+import ./name_words { Word, gap_before, phrase_key, split_words }
 import ./noise { Kind }
 import ./version_text { words_for_version }
 
@@ -20,36 +21,6 @@ pub data Noise {
 }
 
 fn Noise.in_plain_numbers(self) -> Noise { Noise { ..self, written: with_plain_numbers(@written) } }
-
-// A number that's version noise. Each part is digits without leading zeros, kept as text since it
-// can be any length. In "8 Update 202" the number is 8, and `update` holds the 202.
-pub data Number { parts: List<Text>, update: List<Text> }
-
-pub fn Number.agrees_with(self, other: Number) -> Bool {
-  claim result
-    == every at in 0..min(@parts.size, other.parts.size) { @parts[at] == other.parts[at] }
-
-  start_alike(@parts, other.parts)
-}
-
-// A reason quotes all of "8 Update 202", so it mustn't say that that agrees with "8 Update 381".
-pub fn Number.agrees_in_full(self, other: Number) -> Bool {
-  claim if result { @agrees_with(other) }
-  claim if @update.is_empty() and other.update.is_empty() { result == @agrees_with(other) }
-  claim if @parts == other.parts and @update.size == other.update.size {
-    result == (@update == other.update)
-  }
-
-  start_alike(@parts + @update, other.parts + other.update)
-}
-
-fn start_alike(a: [Text], b: [Text]) -> Bool {
-  shorter = min(a.size, b.size)
-  a[..shorter] == b[..shorter]
-}
-
-// What a program's name means by "8 Update 202".
-pub data Update { major: Int, number: Int }
 
 pub fn Name.numbers(self) -> List<Number> { @noise.filter_map(piece => piece.number) }
 
@@ -122,59 +93,6 @@ fn without_decoration(raw: Str) -> Text {
   noise.with_one_width(text)
 }
 
-// `start` and `end` are byte offsets in the name.
-data Word { folded: Text, start: Size, end: Size }
-
-// Chinese, Japanese and Korean don't need spaces, so each wide character is a word of its own.
-fn split_words(text: Str) -> List<Word> {
-  var ranges = List<(Size, Size)>(), is_open = false
-  for (at, char) in unicode.char_indices(text) {
-    end = at + char.utf8_size()
-    if not is_in_word(char) and not is_inside_number(text[..at], char, text[end..]) {
-      is_open = false
-      continue
-    }
-
-    is_wide = unicode.char_width(plain_numeral(char)) == 2
-    if is_open and not is_wide { ranges[ranges.size - 1].1 = end } else { ranges.push((at, end)) }
-    is_open = not is_wide
-  }
-
-  ranges.map(((start, end)) => Word {
-    folded: text_search.fold(with_plain_numbers(text[start..end])),
-    start,
-    end,
-  })
-}
-
-// The signs tell Notepad from Notepad++, and C++ from C#.
-fn is_in_word(char: Char) -> Bool {
-  unicode.is_letter(char)
-    or unicode.is_digit(char)
-    or char is '+' | '#'
-    or unicode.category(char) is :nonspacing_mark | :spacing_mark
-}
-
-fn is_inside_number(before: Str, char: Char, after: Str) -> Bool {
-  plain_numeral(char) is '.' | ',' | '_'
-    and not unicode.split_suffix_where(before, unicode.is_digit).1.is_empty()
-    and not unicode.split_prefix_where(after, unicode.is_digit).0.is_empty()
-}
-
-fn updates_in(words: [Word]) -> List<Update> {
-  var updates = List<Update>()
-  for at in 0..words.size {
-    if words[at..] is [before, word, after, ..]
-        and word.folded == "update"
-        and before.folded.trim_prefix("v").to_int() is some(major)
-        and after.folded.to_int() is some(number) {
-      updates.push(Update { major, number })
-    }
-  }
-
-  updates
-}
-
 data Meaning { kind: Kind, qualifiers: List<Text> = [], number: Number? = none }
 
 // One word of the core, which has no `meaning`, or one phrase of noise. It's a range of words.
@@ -235,11 +153,6 @@ fn paired_locale_at(text: Str, words: [Word], start: Size) -> Span? {
   none
 }
 
-// What's between a word and the one before it. `at` can be one past the last word.
-fn gap_before(text: Str, words: [Word], at: Size) -> Str {
-  text[words[at - 1].end..(words.get(at)?.start else text.size)]
-}
-
 fn is_hyphen(gap: Str) -> Bool {
   gap.char_list() is [only] and unicode.category(only) is :dash_punctuation
 }
@@ -262,60 +175,11 @@ fn listed_phrase_at(words: [Word], start: Size) -> Span? {
   none
 }
 
-fn version_at(words: [Word], at: Size) -> Span? {
-  if not has_number_at(words, at) { return none }
-
-  // "Java 8 Update 381" is Java, but "Edge Update 1.3" isn't Edge.
-  has_update = words.get(at + 1)?.folded == "update" and has_number_at(words, at + 2)
-  number = Number {
-    parts: numeric_parts(words[at].folded),
-    update: if has_update { numeric_parts(words[at + 2].folded) } else { [] },
-  }
-
-  meaning = Meaning { kind: :version, qualifiers: leading_parts(words[at].folded), number }
-  Span { start: at, end: at + if has_update { 3 } else { 1 }, meaning }
+fn version_at(words: [Word], start: Size) -> Span? {
+  found = try number_at(words, start)
+  meaning = Meaning { kind: :version, qualifiers: found.qualifiers(), number: found.number() }
+  Span { start, end: start + found.count(), meaning }
 }
-
-// Accepts 2019, v3, 8u381 and 115.3esr, but not 3D.
-fn has_number_at(words: [Word], at: Int) -> Bool {
-  word = words.get(at) else return false
-  (major, rest) = unicode.split_prefix_where(word.folded.trim_prefix("v"), char => char.is_digit())
-  not major.is_empty()
-    and rest.bytes is [] | ['.' | ',' | '_' | 'u', '0'..='9', ..]
-    and split_parts(word.folded).size <= max_parts
-}
-
-// leading_parts takes memory by the square of this. Real versions have five or six parts at most.
-const max_parts = 16
-
-// Gives 3, 3.12 and 3.12.1 for 3.12.1, so that an alias such as "Python 3" covers its releases.
-// 115.3esr has 115.3 as well as 115.3esr.
-fn leading_parts(word: Str) -> List<Text> {
-  [numeric_parts(word), split_parts(word.trim_prefix("v"))].flat_map(
-    parts => List.filled_by(parts.size, last => parts[..=last].join("."))
-  )
-}
-
-// Gives 22 and 4 for v22.04lts.
-fn numeric_parts(word: Str) -> List<Text> {
-  (number, _) = unicode.split_prefix_where(
-    word.trim_prefix("v"),
-    char => char.is_digit() or is_between_parts(char),
-  )
-  split_parts(number)
-}
-
-fn split_parts(number: Str) -> List<Text> {
-  unicode.split_where(number, is_between_parts)
-    .filter(part => not part.is_empty())
-    .map(part => without_leading_zeros(part))
-}
-
-fn without_leading_zeros(part: Str) -> Text { part[min(part.skip(0, "0"), part.size - 1)..] }
-
-fn is_between_parts(char: Char) -> Bool { char is '.' | ',' | '_' | 'u' }
-
-fn phrase_key(words: [Word]) -> List<Text> { words.map(word => word.folded) }
 
 const phrases = index_phrases()
 const longest_phrase = phrases.keys().map(key => key.size).max() else 0

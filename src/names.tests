@@ -86,6 +86,23 @@ test "a name's numbers are those that are version noise" {
     == ["8", "22.4"]
 }
 
+test "an update needs whole numbers and can be anywhere, while a number has to be noise" {
+  for (raw, numbers, updates) in [
+    ("Java 8 Update 202", "8/202", "8/202"),
+    ("Java 8.1 Update 2", "8.1/2", ""),
+    ("Java 8 Update v202", "8/202", ""),
+    ("Java 8 Update 99999999999999999999", "8/99999999999999999999", ""),
+    ("Java 8 Update Helper", "8/", ""),
+    ("8 Update 202 Runtime", "202/", "8/202"),
+    ("Java 7 Update 8 Update 202", "7/8 202/", "7/8 8/202"),
+  ] {
+    name = Name.of(raw)
+    as_numbers = name.numbers().map(one => "{one.parts.join(".")}/{one.update.join(".")}")
+    as_updates = name.updates.map(one => "{one.major}/{one.number}")
+    expect (raw, as_numbers.join(" "), as_updates.join(" ")) == (raw, numbers, updates)
+  }
+}
+
 test "a name is split alike in each script's digits and point" (picks: List<u8>) {
   pieces = [
     " ", ".", ",", "_", "u", " v", "0", "7", " 3.12", " 2021", "esr", " Update ", " 8 Update 202",

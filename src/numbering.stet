@@ -1,6 +1,6 @@
 // Which reader a product's versions go to.
 import ./java
-import ./names { Update }
+import ./name_numbers { Update }
 import ./version { Version }
 import ./version_text
 
