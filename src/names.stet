@@ -1,8 +1,9 @@
 // Splits a program's name into its core, which says what product it is, and the noise around that.
 import unicode
+import ./languages
 import ./letters { with_plain_numbers, without_invisible }
 import ./name_numbers { Number, Update, number_at, updates_in }
-import ./name_words { Word, gap_before, phrase_key, split_words }
+import ./name_words { Word, phrase_key, split_words }
 import ./noise { Kind }
 import ./version_text { words_for_version }
 
@@ -108,61 +109,28 @@ fn split_spans(text: Str, words: [Word]) -> List<Span> {
     spans.push(span)
   }
 
-  for i in reverse 1..spans.size {
-    if spans[i].meaning is not none { continue }
-    if not language_codes.has(words[spans[i].start].folded) { break }
-    spans[i].meaning = Meaning { kind: :language }
-  }
-
+  mark_last_language_codes(edit spans, words)
   spans
 }
 
+// A code such as "de" is a language only at the end of the core. That isn't known until the noise
+// after it has been found, so this goes back over the spans.
+fn mark_last_language_codes(edit spans: List<Span>, words: [Word]) {
+  for at in reverse 1..spans.size {
+    if spans[at].meaning is not none { continue }
+    if not languages.is_code(words[spans[at].start]) { return }
+    spans[at].meaning = Meaning { kind: :language }
+  }
+}
+
 fn noise_after(previous: Span, text: Str, words: [Word]) -> Span? {
-  at = previous.end
+  start = previous.end
   follows_architecture = previous.meaning?.kind == :architecture
-  unlisted = if follows_architecture { bracketed_language_at(text, words, at) } else { none }
-  unlisted
-    else paired_locale_at(text, words, at)
-    else listed_phrase_at(words, at)
-    else version_at(words, at)
-}
-
-// Accepts the end of "(x64 sk)" or "(x86 es-CL)", but not of "(x64) (LT)".
-fn bracketed_language_at(text: Str, words: [Word], start: Size) -> Span? {
-  if gap_before(text, words, start).char_list().any(is_bracket) { return none }
-  end = start + if is_hyphen(gap_before(text, words, start + 1)) { 2 } else { 1 }
-  codes = try words.slice(start, end)
-  is_closed = gap_before(text, words, end).trim().char_list() is [next, ..]
-    and unicode.category(next) is :close_punctuation
-  if not is_closed or not codes.all(code => is_two_latin_letters(text[code.start..code.end])) {
-    return none
+  if languages.end_of_punctuated(text, words, start, follows_architecture) is some(end) {
+    return Span { start, end, meaning: Meaning { kind: :language } }
   }
 
-  Span { start, end, meaning: Meaning { kind: :language } }
-}
-
-// The halves have to be written as a pair, or "AutoCAD LT (lt)" would lose its LT.
-fn paired_locale_at(text: Str, words: [Word], start: Size) -> Span? {
-  [first, second, ..] = words[start..] else return none
-  listed = try paired_locales.get(phrase_key(words[start..start + 2]))
-  gap = gap_before(text, words, start + 1)
-  if is_hyphen(gap) or gap == "_" or text[first.start..second.end] == listed.replace("-", " ") {
-    return Span { start, end: start + 2, meaning: Meaning { kind: :language } }
-  }
-
-  none
-}
-
-fn is_hyphen(gap: Str) -> Bool {
-  gap.char_list() is [only] and unicode.category(only) is :dash_punctuation
-}
-
-fn is_bracket(char: Char) -> Bool {
-  unicode.category(char) is :open_punctuation | :close_punctuation
-}
-
-fn is_two_latin_letters(word: Str) -> Bool {
-  word.char_count() == 2 and word.char_list().all(char => unicode.script(char) is :latin)
+  listed_phrase_at(words, start) else version_at(words, start)
 }
 
 fn listed_phrase_at(words: [Word], start: Size) -> Span? {
@@ -183,14 +151,10 @@ fn version_at(words: [Word], start: Size) -> Span? {
 
 const phrases = index_phrases()
 const longest_phrase = phrases.keys().map(key => key.size).max() else 0
-const language_codes = Set.of(noise.locales.map(locale => split_words(locale)[0].folded))
-
-const paired_locales =
-  Map.of(noise.paired_locales, locale => (phrase_key(split_words(locale)), locale))
 
 fn index_phrases() -> Map<List<Text>, Meaning> {
   var index = Map<List<Text>, Meaning>()
-  add_phrases(edit index, noise.languages + noise.locales, Meaning { kind: :language })
+  add_phrases(edit index, languages.listed, Meaning { kind: :language })
   add_phrases(edit index, noise.words_for_edition, Meaning { kind: :edition })
   add_phrases(edit index, words_for_version, Meaning { kind: :version })
   for spellings in noise.editions {

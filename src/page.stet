@@ -28,7 +28,7 @@ fn Rows.at(self, places: [Size]) -> Rows {
 // `all_rows` that pass the filters. Two can look alike, so `places` has their positions in it.
 pub type Page {
   pub readonly title: Text,
-  pub readonly caption: Text?,
+  pub readonly caption: List<Text>,  // These phrases are shown with commas between.
   pub readonly all_rows: Frozen<Rows>,
   pub readonly rows: Frozen<Rows>,
   places: Frozen<List<Size>>,
@@ -46,7 +46,7 @@ spec fn are_picked<T: Exact>(shown: [T], all: [T], places: [Size]) -> Bool {
     and every at, place in places { place < all.size and identical(shown[at], all[place]) }
 }
 
-fn Page.new(title: Str, take rows: Rows, caption: Text? = none) -> Page {
+fn Page.new(title: Str, take rows: Rows, caption: List<Text> = []) -> Page {
   places: List<Size> = List.filled_by(rows.count(), place => place)
   all_rows = Frozen.of(rows)
   Page { title, caption, all_rows, rows: all_rows, places: Frozen.of(places) }
@@ -68,11 +68,13 @@ pub fn Page.below(parent: Group) -> Page {
   Page.new(parent.label, :groups(children), lines_caption(parent))
 }
 
-fn lines_caption(parent: Group) -> Text? {
-  if parent.level is not :product { return none }
+fn lines_caption(parent: Group) -> List<Text> {
+  if parent.level is not :product { return [] }
   example = parent.example()
-  lines = try example.naming.lines()
-  "Lines: {lines.all.map(one => "{one.line.label()} from {one.oldest.label()}").join(", ")}"
+  lines = example.naming.lines() else return []
+  var phrases = lines.all.map(one => "{one.line.label()} from {one.oldest.label()}")
+  phrases[0].insert(0, "Lines: ")
+  phrases
 }
 
 pub fn Page.of_names(title: Str, take names: List<Folded>) -> Page {
@@ -100,7 +102,7 @@ pub fn Page.of_machine(computer: Machine) -> Page {
   installs.sort_by(one => (Int(one.standing), text_search.fold(one.naming.subject_label())))
   flag = if computer.is_flagged() { "flagged" } else { "not flagged" }
   caption = "Latest inventory {computer.date}: {flag}"
-  Page.new(computer.name, :installs(installs), caption)
+  Page.new(computer.name, :installs(installs), [caption])
 }
 
 pub fn Page.selected_group(self) -> Frozen<Group>? {

@@ -45,18 +45,52 @@ fn count_cell(count: Int, style: Style = Style {}) {
   )
 }
 
+// What becomes of a text that's too long for its cell.
+type Overflow = cut | wrapped
+
+fn text_cell(text: Str, overflow: Overflow) {
+  match overflow {
+    :cut => ui.label(text)
+    :wrapped => ui.text(text)
+  }
+}
+
+// All that release lines change in the shape of a table of groups or machines.
+data Layout { has_narrow_labels: Bool, has_line_column: Bool, last_column: Overflow }
+
+// With lines the last column is long, since it can list them all, or a machine's copy of each. So
+// it wraps, and in a table of groups it gets the room that the labels don't need.
+fn Layout.of(groups: [Frozen<Group>]) -> Layout {
+  if has_lines(groups) {
+    Layout {
+      has_narrow_labels: true,
+      has_line_column: groups[0].level is :version,
+      last_column: :wrapped,
+    }
+  } else {
+    Layout { has_narrow_labels: false, has_line_column: false, last_column: :cut }
+  }
+}
+
+fn has_lines(groups: [Frozen<Group>]) -> Bool {
+  if groups[0].section is not :assigned { return false }
+  one_per_product = match groups[0].level {
+    :company | :publisher => return false
+    :product => groups
+    :version | :office | :machine => groups[..1]
+  }
+
+  one_per_product.any(child => child.example().naming.lines() is not none)
+}
+
 type GroupColumn = label | line | machines | behind | unreadable | remark
 
-// Remarks about lines are long, so they get the room that the labels don't need, and they wrap.
 fn group_table(groups: [Frozen<Group>], selected: Size, width: Size) -> Size {
-  level = groups[0].level
-  has_lines = level is not :publisher
-    and groups[0].section is :assigned
-    and groups.any(child => child.example().naming.lines() is not none)
-  shown = GroupColumn.all.filter(column => column is not :line or (has_lines and level is :version))
+  layout = Layout.of(groups)
+  label_width: ui.Length = if layout.has_narrow_labels { :at_most(width / 3) } else { :fill }
+  shown = GroupColumn.all.filter(column => column is not :line or layout.has_line_column)
   columns = shown.map(column => match column {
-    :label if has_lines => ui.TableColumn { title: level.title, width: :at_most(width / 3) }
-    :label => ui.TableColumn { title: level.title }
+    :label => ui.TableColumn { title: groups[0].level.title, width: label_width }
     :line => ui.TableColumn { title: "Line", width: :fit }
     :machines => count_column("Machines")
     :behind => count_column("Behind")
@@ -75,8 +109,7 @@ fn group_table(groups: [Frozen<Group>], selected: Size, width: Size) -> Size {
       :behind | :unreadable if not is_assigned => ui.label("")
       :behind => count_cell(child.tally.behind, style_for(:behind))
       :unreadable => count_cell(child.tally.unreadable, style_for(:unreadable))
-      :remark if has_lines => ui.text(remark(child.value))
-      :remark => ui.label(remark(child.value))
+      :remark => text_cell(remark(child.value), layout.last_column)
     }
   })
 }
@@ -107,24 +140,25 @@ fn share_bar(tally: Tally) -> Text {
 
 const bar_width = 10
 
+type MachineColumn = machine | scanned | status | versions
+
 fn machine_table(groups: [Frozen<Group>], selected: Size) -> Size {
-  columns = [
-    ui.TableColumn { title: "Machine" },
-    ui.TableColumn { title: "Scanned", width: :fixed(11) },
-    ui.TableColumn { title: "Status", width: :fixed(11) },
-    ui.TableColumn { title: "Versions installed" },
-  ]
+  layout = Layout.of(groups)
+  columns = MachineColumn.all.map(column => match column {
+    :machine => ui.TableColumn { title: "Machine" }
+    :scanned => ui.TableColumn { title: "Scanned", width: :fixed(11) }
+    :status => ui.TableColumn { title: "Status", width: :fixed(11) }
+    :versions => ui.TableColumn { title: "Versions installed" }
+  })
+
   ui.table_list("machines", columns, groups.size, selected, takes_focus: false, (row, column) => {
     member = groups[row].members[0]
     standing = member.holding().standing()
-    match column {
-      0 => ui.label(member.machine.name)
-      1 => ui.label("{member.machine.date}")
-      2 => ui.label(standing.name, style: style_for(standing))
-      // With lines, a machine can well have a copy of each.
-      _ if member.holding().counted.naming.lines() is not none =>
-        ui.text(installed_versions(member.holding()))
-      else => ui.label(installed_versions(member.holding()))
+    match MachineColumn.all[column] {
+      :machine => ui.label(member.machine.name)
+      :scanned => ui.label("{member.machine.date}")
+      :status => ui.label(standing.name, style: style_for(standing))
+      :versions => text_cell(installed_versions(member.holding()), layout.last_column)
     }
   })
 }
@@ -136,12 +170,15 @@ fn installed_versions(holding: Holding) -> Text {
   labels.join(", ")
 }
 
+type NameColumn = raw_name | machines | reason
+
 fn name_table(names: [Folded], selected: Size) -> Size {
-  columns = [
-    ui.TableColumn { title: "Raw name", width: :at_most(48) },
-    count_column("Machines"),
-    ui.TableColumn { title: "Reason" },
-  ]
+  columns = NameColumn.all.map(column => match column {
+    :raw_name => ui.TableColumn { title: "Raw name", width: :at_most(48) }
+    :machines => count_column("Machines")
+    :reason => ui.TableColumn { title: "Reason" }
+  })
+
   chosen = ui.table_list(
     "names",
     columns,
@@ -150,10 +187,10 @@ fn name_table(names: [Folded], selected: Size) -> Size {
     takes_focus: false,
     (row, column) => {
       folded = names[row]
-      match column {
-        0 => ui.label(folded.naming.raw)
-        1 => count_cell(folded.machines)
-        else => ui.label(folding.reason(folded.naming.value))
+      match NameColumn.all[column] {
+        :raw_name => ui.label(folded.naming.raw)
+        :machines => count_cell(folded.machines)
+        :reason => ui.label(folding.reason(folded.naming.value))
       }
     },
   )
@@ -164,14 +201,17 @@ fn name_table(names: [Folded], selected: Size) -> Size {
   chosen
 }
 
+type InstallColumn = raw_name | product | version | needs | status
+
 fn install_table(installs: [Frozen<Install>], selected: Size) -> Size {
-  columns = [
-    ui.TableColumn { title: "Raw name", width: :weighted(2) },
-    ui.TableColumn { title: "Product" },
-    ui.TableColumn { title: "Version", width: :at_most(26) },
-    ui.TableColumn { title: "Needs", width: :at_most(18) },
-    ui.TableColumn { title: "Status", width: :fit },
-  ]
+  columns = InstallColumn.all.map(column => match column {
+    :raw_name => ui.TableColumn { title: "Raw name", width: :weighted(2) }
+    :product => ui.TableColumn { title: "Product" }
+    :version => ui.TableColumn { title: "Version", width: :at_most(26) }
+    :needs => ui.TableColumn { title: "Needs", width: :at_most(18) }
+    :status => ui.TableColumn { title: "Status", width: :fit }
+  })
+
   chosen = ui.table_list(
     "installs",
     columns,
@@ -180,12 +220,12 @@ fn install_table(installs: [Frozen<Install>], selected: Size) -> Size {
     takes_focus: false,
     (row, column) => {
       one = installs[row]
-      match column {
-        0 => ui.label(one.naming.raw)
-        1 => ui.label(one.naming.product()?.name else "")
-        2 => ui.label(one.written_version)
-        3 => ui.label(needed(one.value))
-        else => ui.label(one.standing.name, style: style_for(one.standing))
+      match InstallColumn.all[column] {
+        :raw_name => ui.label(one.naming.raw)
+        :product => ui.label(one.naming.product()?.name else "")
+        :version => ui.label(one.written_version)
+        :needs => ui.label(needed(one.value))
+        :status => ui.label(one.standing.name, style: style_for(one.standing))
       }
     },
   )

@@ -9,7 +9,7 @@ pub fn show(edit state: Browser) {
     show_summary(state.summary)
     ui.separator()
     ui.text(trail(state), style: Style { bold: true })
-    if state.current.caption is some(caption) { show_caption(caption) }
+    if not state.current.caption.is_empty() { show_caption(state.current.caption) }
     ui.separator()
 
     // Each page gets its own scroll position and column widths.
@@ -46,15 +46,16 @@ fn show_summary(summary: Summary) {
   ])
 }
 
-// It only wraps after a comma, so that a line stays beside its oldest supported version.
-fn show_caption(caption: Str) {
+// It wraps between phrases, so that a line stays beside its oldest supported version.
+fn show_caption(phrases: [Text]) {
   ui.with_size(height: :fit, (width, _) => {
     var rows = List<Text>()
-    for piece in caption.split_text(", ") {
-      if edit rows.last() is some(row) and row.size + piece.size + 3 <= width {
-        row.add(", {piece}")
+    for phrase in phrases {
+      // A row keeps room for the comma that may end it.
+      if edit rows.last() is some(row) and "{row}, {phrase},".size <= width {
+        row.add(", {phrase}")
       } else {
-        rows.push(piece)
+        rows.push(phrase)
       }
     }
 
