@@ -2,7 +2,7 @@
 import ./catalog { Catalog }
 import ./letters { visible_part }
 import ./listing { Product }
-import ./matching { Match, is_other_release }
+import ./matching { Match }
 import ./names { Name, key_in }
 import ./numbering { Numbering }
 import ./support { Line, Lines }
@@ -21,12 +21,10 @@ pub type Naming {
   claim @visible == visible_part(@raw)
   claim is_split_from(@parts, @visible)
   claim @numbering == numbering_for(@outcome, @visible)
-  // A name is never counted as a numbered product when it has numbers and none of them agrees.
-  claim if @outcome is :assigned(spelling) {
-    not is_other_release(spelling.product.numbers_of(@parts), spelling)
-  }
-  // The same, from the texts alone. An alias only lends its numbers to a name that matches it.
+  // An assigned name differs only in noise from the spelling that it matched.
   claim if @outcome is :assigned(spelling) { key_in(spelling.text) == key_in(@visible) }
+  // A name that has numbers is counted as a numbered product only if one of them agrees, with the
+  // product's or with that of the alias that it matched.
   claim if @outcome is :assigned(spelling) {
     spelling.product.numbers_in(@visible).is_empty()
       or spelling.product.numbers_in(spelling.product.name).is_empty()

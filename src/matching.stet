@@ -38,7 +38,7 @@ pub fn Spelling.repeats(self, earlier: Spelling) -> Bool {
     and @releases.all(release => earlier.releases.any(other => other.parts == release.parts))
 }
 
-pub spec fn is_other_release(numbers: [Number], spelling: Spelling) -> Bool {
+spec fn is_other_release(numbers: [Number], spelling: Spelling) -> Bool {
   numbers.size > 0 and spelling.releases.size > 0 and every number in numbers {
     every release in spelling.releases { not number.agrees_with(release) }
   }

@@ -16,36 +16,30 @@ pub type Survey { pub readonly machines: List<Frozen<Machine>>, pub readonly off
 // An office chooses among whole latest inventories, and not among rows. Otherwise a machine that
 // has moved would be judged by an old inventory, and one in two offices by half of its latest.
 pub fn Survey.of(reported: Fleet, known: Catalog, office: Office? = none) -> Survey {
-  claim if office is none { result.machines.size == reported.latest.size }
-  claim office is not none or every at, computer in result.machines {
-    shows(computer.value, reported.latest.entry_list()[at].value, known)
-  }
-
-  // Without an office, each machine that reported is listed.
-  claim office is not none or every row in reported.rows {
-    any computer in result.machines { row.is_from(computer.name) }
+  // Without an office, the machines are those that reported, in the fleet's order.
+  claim if office is none {
+    result.machines.size == reported.latest.size and every at, computer in result.machines {
+      computer.name == reported.latest.entry_list()[at].value.machine
+    }
   }
 
   // With one, a machine is listed exactly if one of its latest rows has that office.
   claim if office is some(wanted) {
-    every row in reported.rows {
-      if row.is_latest_of(row.machine, reported.rows) and wanted.is_spelled(row.office) {
-        any computer in result.machines { row.is_from(computer.name) }
+    (every computer in result.machines { is_now_in(wanted, computer.name, reported.rows) })
+      and every row in reported.rows {
+        if row.is_latest_of(row.machine, reported.rows) and wanted.is_spelled(row.office) {
+          any computer in result.machines { row.is_from(computer.name) }
+        }
       }
-    }
   }
 
-  claim if office is some(wanted) {
-    every computer in result.machines { is_now_in(wanted, computer.name, reported.rows) }
-  }
-
-  // An office never brings back an old inventory, or hides part of the latest.
+  // Either way, a machine has the whole of its latest inventory, and nothing from an older one.
   claim every computer in result.machines {
     any _, inventory in reported.latest { shows(computer.value, inventory, known) }
   }
 
-  // A machine is flagged exactly if one of its latest rows, from whichever office, has a version
-  // below what it needs.
+  // It's flagged exactly if one of its latest rows, from whichever office, has a version below
+  // what it needs.
   claim every computer in result.machines {
     computer.is_flagged() == reports_old_version(computer.name, reported.rows, known)
   }
