@@ -151,6 +151,14 @@ pub fn Page.filter(edit self, query: Str, is_behind_only: Bool) {
 
   chosen = @places.value.get(@selected)
   @selected = places.find_where(place => place == chosen) else 0
+
+  // Without this step, the proof of the last claim is at the edge of the search.
+  prove if chosen is some(place) and places.has(place) {
+    places.get(@selected) == place
+  } else {
+    @selected == 0
+  }
+
   @query = query
   @rows = Frozen.of(@all_rows.value.at(places))
   @places = Frozen.of(places)
