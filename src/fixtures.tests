@@ -3,6 +3,7 @@ import time { Date }
 import ./catalog { Catalog }
 import ./fleet { Fleet, Office, Program, Row }
 import ./listing { Listing, Product }
+import ./machine { Machine }
 import ./numbering { Numbering }
 import ./support { Line, Support }
 import ./survey { Survey }
@@ -72,6 +73,11 @@ pub fn row(machine: Str, office: Str, day: Int, name: Str, written_version: Str)
   Row { machine, office, date, program: Program { name, version: written_version } }
 }
 
+// Each report is a name and a version, from a machine of its own.
+pub fn one_machine_each(reports: [(Str, Str)]) -> List<Row> {
+  List.filled_by(reports.size, at => row("pc{at}", "Oslo", 1, reports[at].0, reports[at].1))
+}
+
 pub fn fleet_of(rows: [Row]) -> Fleet {
   var machines = Fleet.new()
   for next in rows { machines.record(next) }
@@ -80,6 +86,17 @@ pub fn fleet_of(rows: [Row]) -> Fleet {
 
 pub fn survey_of(rows: [Row], known: Catalog = small_catalog(), office: Office? = none) -> Survey {
   Survey.of(fleet_of(rows), known, office)
+}
+
+pub fn machine_with(programs: [(Str, Str)]) -> Frozen<Machine> {
+  rows = programs.map(((name, written)) => row("pc1", "Oslo", 1, name, written))
+  survey_of(rows).machines[0]
+}
+
+// The product that one report is given to, and whether its machine is flagged.
+pub fn verdict(known: Catalog, raw: Str, written: Str) -> (Text?, Bool) {
+  computer = survey_of([row("pc1", "Oslo", 1, raw, written)], known).machines[0]
+  (computer.holdings[0].counted.naming.product()?.name, computer.is_flagged())
 }
 
 pub const offices_supported = """
@@ -108,6 +125,39 @@ pub fn as_utf16(text: Str) -> List<u8> {
   var wide: List<u8> = [0xff, 0xfe]
   for char in text.chars { wide.put_le16(u16(Int(char))) }
   wide
+}
+
+// Each letter, and then its accented forms. Some have a stroke, which Unicode doesn't split off,
+// and the last of each is typed as a letter and a mark.
+const accented: List<Text> = [
+  "a á à â ä ã å ą ă ặ Å a\u{30a}",
+  "c ç č ć Č c\u{327}",
+  "d đ ď Đ d\u{30c}",
+  "e é è ě ę ė ệ É e\u{323}\u{302}",
+  "g ğ ģ Ğ g\u{306}",
+  "h ħ Ħ h\u{323}",
+  "i í î ï ī į Í i\u{301}",
+  "l ł ľ ļ Ł l\u{30c}",
+  "n ñ ń ņ Ñ n\u{303}",
+  "o ó ö ő ø ǿ ơ ồ Ø o\u{308}",
+  "s š ş ș Ś s\u{326}",
+  "t ť ț ŧ Ț t\u{326}",
+  "u ü ů ű ư Ü u\u{308}",
+  "z ž ź ż Ż z\u{307}",
+]
+
+pub type AccentPicks = List<(u8, u8)> where it.size > 0
+
+// The same name, without accents and with them.
+pub fn plain_and_accented(picks: [(u8, u8)]) -> (Text, Text) {
+  var plain = "", marked = ""
+  for (letter, accent) in picks {
+    forms = accented[letter % accented.size].words().list()
+    plain.add(forms[0])
+    marked.add(forms[1 + accent % (forms.size - 1)])
+  }
+
+  (plain, marked)
 }
 
 const invisible: List<Text> = [

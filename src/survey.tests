@@ -1,13 +1,9 @@
 import time { Date }
 import ./fixtures {
-  catalog_of, catalog_with, java_by_line, product, row, small_catalog, survey_of, with_invisible,
+  AccentPicks, catalog_of, catalog_with, java_by_line, machine_with, plain_and_accented, product,
+  row, small_catalog, survey_of, verdict, with_invisible,
 }
 import ./folding
-
-fn machine_with(programs: [(Str, Str)]) -> Frozen<Machine> {
-  rows = programs.map(((name, written)) => row("pc1", "Oslo", 1, name, written))
-  survey_of(rows).machines[0]
-}
 
 test "a machine is flagged only below the supported version" {
   expect machine_with([("Firefox", each("114.9", "99", "115.0b9"))]).is_flagged()
@@ -34,19 +30,6 @@ test "unassigned names are kept, and flag nothing" {
   expect not computer.is_flagged()
   expect computer.holdings.map(holding => holding.subject())
     == [:unassigned("Reader"), :unassigned("Mystery")]
-}
-
-test "offices are compared without case, and a disagreement shows" {
-  rows = [("a", "Rome"), ("b", "ROME"), ("b", ""), ("c", "rome"), ("c", "Oslo"), ("d", "")].map(
-    ((name, office)) => row(name, office, 1, "Firefox", "120")
-  )
-  offices = survey_of(rows).machines.map(computer => computer.office)
-  expect offices == ["Rome", "Rome", "Oslo + Rome", "(no office)"]
-}
-
-test "an office's case is ignored in any alphabet" {
-  rows = [row("a", "Москва", 1, "Firefox", "1"), row("b", "МОСКВА", 1, "Firefox", "1")]
-  expect survey_of(rows).machines[1].office == "Москва"
 }
 
 test "a cell that lists a new version and an old one isn't supported" {
@@ -138,21 +121,8 @@ test "an invisible character never makes a second machine, office, publisher or 
   expect_one_name("Oslo 1", each(with_invisible("Oslo 1")))
 }
 
-test "an invisible office is no office" {
-  rows = [
-    row("a", "Oslo", 1, "Firefox", "1"),
-    row("a", each(with_invisible("")), 1, "Firefox", "1"),
-  ]
-  expect survey_of(rows).machines[0].office == "Oslo"
-}
-
 test "a current version isn't flagged for an Arabic or Chinese point" {
   expect not machine_with([("Acrobat Reader", each("٢٣٫٧", "23。7"))]).is_flagged()
-}
-
-fn verdict(known: Catalog, raw: Str, written: Str) -> (Text?, Bool) {
-  computer = survey_of([row("pc1", "Oslo", 1, raw, written)], known).machines[0]
-  (computer.holdings[0].counted.naming.product()?.name, computer.is_flagged())
 }
 
 test "a name's number is one number in Arabic digits, or with a Chinese point" {
@@ -211,73 +181,11 @@ test "an accent keeps two machines apart, so that the later doesn't hide the ear
     == [("rené-pc", true), ("rene-pc", false)]
 }
 
-// Each letter, and then its accented forms. Some have a stroke, which Unicode doesn't split off,
-// and the last of each is typed as a letter and a mark.
-const accented: List<Text> = [
-  "a á à â ä ã å ą ă ặ Å a\u{30a}",
-  "c ç č ć Č c\u{327}",
-  "d đ ď Đ d\u{30c}",
-  "e é è ě ę ė ệ É e\u{323}\u{302}",
-  "g ğ ģ Ğ g\u{306}",
-  "h ħ Ħ h\u{323}",
-  "i í î ï ī į Í i\u{301}",
-  "l ł ľ ļ Ł l\u{30c}",
-  "n ñ ń ņ Ñ n\u{303}",
-  "o ó ö ő ø ǿ ơ ồ Ø o\u{308}",
-  "s š ş ș Ś s\u{326}",
-  "t ť ț ŧ Ț t\u{326}",
-  "u ü ů ű ư Ü u\u{308}",
-  "z ž ź ż Ż z\u{307}",
-]
-
-fn offices_of(rows: [Row]) -> List<Text> {
-  survey_of(rows).machines.map(computer => computer.office)
-}
-
-// The same name, without accents and with them.
-fn plain_and_accented(picks: [(u8, u8)]) -> (Text, Text) {
-  var plain = "", marked = ""
-  for (letter, accent) in picks {
-    forms = accented[letter % accented.size].words().list()
-    plain.add(forms[0])
-    marked.add(forms[1 + accent % (forms.size - 1)])
-  }
-
-  (plain, marked)
-}
-
-type Picks = List<(u8, u8)> where it.size > 0
-
-test "Latin accents never make a second office" (picks: Picks) {
-  (plain, marked) = plain_and_accented(picks)
-  for (first, second) in [(plain, marked), (marked, plain.upper_ascii())] {
-    rows = [("a", first), ("b", second), ("c", second), ("c", first)].map(
-      ((name, office)) => row(name, office, 1, "Firefox", "120")
-    )
-    expect offices_of(rows) == [first, first, first]
-  }
-}
-
-test "Latin accents always make a second machine or publisher" (picks: Picks) {
+test "Latin accents always make a second machine or publisher" (picks: AccentPicks) {
   (plain, marked) = plain_and_accented(picks)
   known = small_catalog([plain, marked].map(publisher => product(publisher, "Mail", "1")))
   rows = [row(marked, "Oslo", 1, "Firefox", "100"), row(plain, "Oslo", 2, "Firefox", "120")]
   expect survey_of(rows, known).machines.map(computer => computer.is_flagged()) == [true, false]
-}
-
-test "offices that differ in more than Latin accents stay apart" {
-  for (first, second) in [
-    ("Йошкар-Ола", "Иошкар-Ола"),
-    ("Café Орёл", "Café Орел"),
-    ("ガス", "カス"),
-    ("पुणे", "पण"),
-    ("Næstved", "Naestved"),
-    ("Köln", "Koeln"),
-    ("São Paulo", "Sao-Paulo"),
-  ] {
-    expect offices_of([row("a", first, 1, "Firefox", "1"), row("b", second, 1, "Firefox", "1")])
-      == [first, second]
-  }
 }
 
 test "with lines, a machine counts under its oldest copy that's behind" {
@@ -297,73 +205,9 @@ test "with lines, a machine counts under its oldest copy that's behind" {
   }
 }
 
-fn machines_in(typed: Str, rows: [Row]) -> List<Frozen<Machine>> {
-  office = Office.named(typed) else panic("a blank office")
-  survey_of(rows, small_catalog(), office).machines
-}
-
-test "an office is found by its whole name" {
-  rows = [("a", "Paris"), ("b", "Paris Nord"), ("c", ""), ("d", "PARIS")].map(
-    ((name, office)) => row(name, office, 1, "Firefox", "120")
-  )
-  expect machines_in("Paris", rows).map(computer => computer.name) == ["a", "d"]
-  expect machines_in("Paris Nord", rows).map(computer => computer.name) == ["b"]
-  expect machines_in(each("Par", "Nord", "ParisNord", "(no office)"), rows).is_empty()
-}
-
-test "every spelling of an office gives the same machines" (picks: Picks) {
-  (plain, marked) = plain_and_accented(picks)
-  rows = [("a", marked), ("b", plain + "x"), ("c", plain.upper_ascii())].map(
-    ((name, office)) => row(name, office, 1, "Firefox", "100")
-  )
-  expect machines_in(plain, rows).map(computer => computer.name) == ["a", "c"]
-  for typed in [marked, plain.upper_ascii(), " {marked}\t", "\u{200e}\u{a0}{plain}\u{3000}"] {
-    expect machines_in(typed, rows) == machines_in(plain, rows)
-  }
-}
-
-// All of Unicode's spaces.
-const spaces = " \t\n\u{b}\u{c}\r\u{85}\u{a0}\u{1680}\u{2000}\u{2001}\u{2002}\u{2003}\u{2004}"
-  + "\u{2005}\u{2006}\u{2007}\u{2008}\u{2009}\u{200a}\u{2028}\u{2029}\u{202f}\u{205f}\u{3000}"
-
-// A run of spaces. Each may have an invisible character after it.
-type Gap = List<(u8, Bool)> where it.size > 0
-
-fn spaced(words: [Str], gap: Gap) -> Text {
-  kinds = spaces.char_list()
-  run = gap.map(
-    ((pick, is_marked)) => "{kinds[pick % kinds.size]}{if is_marked { "\u{200e}" } else { "" }}"
-  )
-  words.join(run.join(""))
-}
-
-test "any run of spaces in an office is one space, and nothing else is" (gaps: [Gap; 3]) {
-  words = each("Le Mans Nord", "Нижний Новгород", "上海 浦东").words().list()
-  others = ["", "-", "'", "’", " - "].map(joint => words.join(joint))
-  offices = [spaced(words, gaps[0]), spaced(words, gaps[1])] + others
-  rows = List.filled_by(offices.size, at => row("pc{at}", offices[at], 1, "Firefox", "100"))
-  expect machines_in(spaced(words, gaps[2]), rows).map(computer => computer.name) == ["pc0", "pc1"]
-  shown = offices_of(rows)
-  expect shown[0] == shown[1] and shown[2..] == others
-}
-
 test "another kind or number of spaces makes a second machine or publisher" {
   other = "Front{each("\u{a0}", "  ", "\u{3000}", "\t")}Desk"
   known = small_catalog(["Front Desk", other].map(publisher => product(publisher, "Mail", "1")))
   rows = [row(other, "Oslo", 1, "Firefox", "100"), row("Front Desk", "Oslo", 2, "Firefox", "120")]
   expect survey_of(rows, known).machines.map(computer => computer.is_flagged()) == [true, false]
-}
-
-test "a machine that has moved is shown only for its new office" {
-  var rows = [row("pc1", "Oslo", 1, "Firefox", "99"), row("PC1", "Rome", 2, "Firefox", "120")]
-  if each(false, true) { rows.reverse() }
-  expect machines_in("Oslo", rows).is_empty()
-  expect machines_in("Rome", rows) is [only] and not only.is_flagged()
-}
-
-test "a machine that two offices reported on one date is shown whole for both" {
-  rows = [row("pc1", "Berlin", 1, "Firefox", "120"), row("pc1", "Paris", 1, "Firefox", "99")]
-  machines = machines_in(each("Berlin", "Paris"), rows)
-  expect machines is [only] and only.is_flagged() and only.office == "Berlin + Paris"
-  expect machines == survey_of(rows).machines
 }

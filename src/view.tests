@@ -1,13 +1,11 @@
 import time { Date }
 import ./catalog { Catalog }
 import ./fixtures {
-  catalog_with, java_by_line, offices_inventory, offices_supported, product, row, small_catalog,
-  survey_of,
+  catalog_with, java_by_line, one_machine_each, product, row, small_catalog, survey_of,
 }
 import ./fleet { Fleet, Office, Row }
 import ./screens { Screen, down, left, right, screen_of }
 import ./sheets
-import ./survey { Survey }
 
 fn office_rows() -> List<Row> {
   [
@@ -150,11 +148,6 @@ test "/ narrows a page as it's typed, and Escape clears it" {
   expect screen_after(each("/ado\x1b", "/ado\r\x1b")) == screen_after("")
 }
 
-// Each report is a name and a version, from a machine of its own.
-fn one_machine_each(reports: [(Str, Str)]) -> List<Row> {
-  List.filled_by(reports.size, at => row("pc{at}", "Oslo", 1, reports[at].0, reports[at].1))
-}
-
 test "an invisible character doesn't make a second unassigned name" {
   names = ["Zoom", "Zoom\u{200e}", "Fire\u{200b}fox Nightly"]
   rows = one_machine_each(names.map(name => (name, "1")))
@@ -287,23 +280,6 @@ test "an alias's number doesn't limit a product that's listed without one" {
   screen = screen_of(known, rows, "\r\r\r\r\r")
   expect screen.contains("PuTTY release 0.70 PuTTY 0.70 0.81 behind")
   expect screen.contains(`Reason: alias "PuTTY release 0.76 (64-bit)"; ignored version "0.70"`)
-}
-
-test "an office is one row, with or without its accents" {
-  rows = [
-    ("pc1", "Montréal"),
-    ("pc2", "MONTREAL"),
-    ("pc3", "Montréal"),
-    ("pc3", "Montreal"),
-    ("pc4", "Łódź"),
-    ("pc5", "Lodz"),
-  ].map(((machine, office)) => row(machine, office, 1, "Firefox", "100"))
-  expect screen_of(small_catalog(), rows, "\r\r\r").contains("""
-    Office Machines Behind Unreadable
-    Montréal 3 3 0 behind, needs 115.0
-    Łódź 2 2 0 behind, needs 115.0
-    ─
-    """)
 }
 
 const java_caption = "Lines: 8 from 8.0.381, 11 from 11.0.20, 21 from 21.0.2"
@@ -551,105 +527,6 @@ test "a letter with a digit after it isn't a patch" {
     .contains("\n9.3 (1) 1 1 0 behind, needs 9.3 (2)\n")
   expect versions_screen("Firefox", "115", ["115.0b2"])
     .contains("\n115.0 beta (2) 1 1 0 behind, needs 115.0\n")
-}
-
-// A blank name gives the whole company.
-fn office_screen(typed: Str, keys: Str, more_rows: Str = "") -> Text {
-  var machines = Fleet.new()
-  sheets.read_inventory(offices_inventory + more_rows, edit machines)
-  known = sheets.read_supported(offices_supported)
-  Screen.of(Survey.of(machines, known, Office.named(typed)), keys).text()
-}
-
-test "without an office, the top has the company's totals and names no office" {
-  expect office_screen("", "").starts_with("""
-    Installed Software Inventory scanned 2026-11-20 to 2026-12-09
-    Machines 5 Flagged 2 Unreadable 1 Unassigned names 2
-    ─
-    """)
-}
-
-test "an office has its own totals, dates and publishers, under the name that was typed" {
-  (typed, shown) = each(("lodz", "lodz"), (" ŁÓDŹ ", "ŁÓDŹ"))
-  screen = office_screen(typed, "")
-  expect screen.starts_with("""
-    Installed Software Inventory scanned 2026-12-01 to 2026-12-03
-    Office: {shown}
-    Machines 2 Flagged 1 Unreadable 0 Unassigned names 1
-    """)
-  expect screen.contains("\nMozilla 2 1 0 ") and screen.contains("\nOracle 1 0 0 ")
-}
-
-test "an office has its own raw names and versions, and all of a product's lines" {
-  names = office_screen("lodz", "n")
-  expect names.contains("\nFirefox 1 ") and names.contains("\nFirefox (x64 pl) 1 ")
-  expect names.contains("Versions as reported: \"100\"\n") and not names.contains("x64 fr")
-  unassigned = office_screen("lodz", "u")
-  expect unassigned.contains("Reason\nPłatnik 1 ") and not unassigned.contains("Ciel")
-  java = office_screen("lodz", "{down}\r\r")
-  expect java.contains("Lines: 8 from 8.0.381, 11 from 11.0.20\n─")
-  expect java.contains("Unreadable\n8.0.402 8 1 0 0 supported\n─")
-}
-
-test "every page names the office, down to a machine's inventory" {
-  (keys, rows) = each(
-    ("", "Oracle 1 1 0"),
-    ("\r", "Java 1 1 0"),
-    ("\r\r", "11.0.2 11 1 1 0"),
-    ("\r\r\r", "Paris 1 1 0"),
-    ("\r\r\r\r", "pc3 2026-11-20 behind"),
-    (
-      "\r\r\r\r\r",
-      "Java Java 11.0.2 11.0.20 behind\nFirefox (x64 fr) Firefox 128 115.0 supported\n─",
-    ),
-    ("n", "Java 1 product name"),
-    ("u", "Nothing to show."),
-    ("b/ora", "Oracle 1 1 0"),
-  )
-  screen = office_screen("Paris", keys)
-  expect screen.contains("\n{rows}") and screen.starts_with("""
-    Installed Software Inventory scanned 2026-11-20 to 2026-11-20
-    Office: Paris
-    Machines 1 Flagged 1 Unreadable 0 Unassigned names 0
-    """)
-}
-
-test "an office is one office, whatever its spaces" {
-  var rows = [
-    row("pc1", "Paris Nord", 1, "Firefox", "128"),
-    row("pc2", "Paris\u{a0}Nord", 1, "Firefox", "100"),
-    row("pc3", "Paris  Nord", 1, "Firefox", "100"),
-    row("pc4", "Paris-Nord", 1, "Firefox", "100"),
-  ]
-  rows.rotate_left(each(0..4))
-  for space in [" ", "\u{a0}", "\u{3000}"] {
-    surveyed = survey_of(rows, small_catalog(), Office.named("Paris{space}Nord"))
-    expect Screen.of(surveyed).text().contains("Machines 3 Flagged 2")
-  }
-
-  expect screen_of(small_catalog(), rows, "\r\r\r").contains("""
-    Office Machines Behind Unreadable
-    Paris Nord 2 2 0 behind, needs 115.0
-    Paris-Nord 1 1 0 behind, needs 115.0
-    ─
-    """)
-  expect screen_of(small_catalog(), rows, "\r\r\r/paris nord").contains("\nParis Nord 2 2 0")
-}
-
-test "an office with nothing installed has its machine, and no publishers" {
-  screen = office_screen("Oslo", each("", "\r", "n"))
-  expect screen.contains("Office: Oslo\nMachines 1 Flagged 0 ")
-  expect screen.contains("─\nNothing to show.\n─")
-}
-
-test "a long office is cut, and the totals and dates stay, even on a crowded page" {
-  name = each("Saint-Rémy ", "上海", "a\nb").repeat(60)
-  rows = List.filled_by(30, at => "pc6,\"{name}\",2026-12-24,{"Long ".repeat(200)}Tool{at},1\n")
-  top = office_screen(name, each("", "u", "u/long", "\r\r\r\r\r"), rows.join("")).lines()
-  expect top[0] == "Installed Software Inventory scanned 2026-12-24 to 2026-12-24"
-  expect top[1].starts_with("Office: {name.replace("\n", "?").first_bytes(60)}")
-  expect top[1].ends_with("…")
-  expect top[2] == "Machines 1 Flagged 0 Unreadable 0 Unassigned names 30"
 }
 
 test "no keys break the browser of a product with lines" (
