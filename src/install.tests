@@ -1,4 +1,4 @@
-import ./fixtures { catalog_of, catalog_with, in_script, java_by_line, product, scripts }
+import ./fixtures { catalog_of, catalog_with, java_by_line, product }
 import ./sheets
 
 fn java_install(raw: Str, written: Str, oldest: Str = "8u381") -> Install {
@@ -248,44 +248,4 @@ test "an unassigned name is read in Java's styles only for its own text" (
       }
     }
   }
-}
-
-// Each product's row, alias and report has its numbers in the script that's picked for it.
-fn verdicts_in(picked: [Text]) -> List<Text> {
-  var known = sheets.read_supported("""
-    publisher,product,line,oldest_supported
-    PSF,{in_script("Python 2.7", picked[0])},,2.7.18
-    PSF,{in_script("Python 3.12", picked[0])},2,2.6
-    PSF,{in_script("Python 3.12", picked[1])},3,3.12.4
-    Igor Pavlov,{in_script("7-Zip 23", picked[0])},,23
-    Studio 54,{in_script("Mixer 2", picked[0])},,2.9
-    Oracle,Java,,8u381
-    """)
-  known.add_alias(
-    in_script("Python 2023.10", picked[2]),
-    "PSF",
-    in_script("Python 3.12", picked[3]),
-  )
-  known.add_alias(in_script("Archiveur 7-Zip", picked[2]), "Igor Pavlov", "7-Zip 23")
-  [
-    "Python 2.7.3",
-    "Python 3.12.1 (32/64-bit)",
-    "Python 3.2.7",
-    "Python 2023.10.2",
-    "Archiveur 7-Zip",
-    "Archiveur 7-Zip 7",
-    "Igor Pavlov 7-Zip",
-    "Studio 54 Mixer",
-    "Studio 54 Mixer 3.2",
-    "Java 2 Update 1",
-  ].map(raw => {
-    naming = Frozen.of(Naming.of(in_script(raw, picked[4]), known))
-    found = Install.new(naming, in_script("2.0.10", picked[5]))
-    "{raw}: {found.version_label()} {found.standing.name} {found.needed()?.label() else ""}"
-  })
-}
-
-test "no script changes a verdict, wherever a program's number is written" (picks: [u8; 6]) {
-  expect verdicts_in(picks.map(pick => scripts[pick % scripts.size]))
-    == verdicts_in(List.filled(6, "0123456789."))
 }

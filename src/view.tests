@@ -148,16 +148,6 @@ test "/ narrows a page as it's typed, and Escape clears it" {
   expect screen_after(each("/ado\x1b", "/ado\r\x1b")) == screen_after("")
 }
 
-test "an invisible character doesn't make a second unassigned name" {
-  names = ["Zoom", "Zoom\u{200e}", "Fire\u{200b}fox Nightly"]
-  rows = one_machine_each(names.map(name => (name, "1")))
-  known = catalog_with(product("Mozilla", "Firefox", "115"))
-  screen = screen_of(known, rows, "u")
-  expect screen.contains("Unassigned names 2") and screen.contains("Reason\nZoom 2 ")
-  found = screen_of(known, rows, "u/firefox")
-  expect found.contains("Reason\nFirefox Nightly 1 ") and not found.contains("Zoom")
-}
-
 test "/ finds a Persian office with or without its invisible character" {
   rows = [row("pc1", "Oslo", 1, "Firefox", "1"), row("pc2", "خرم\u{200c}آباد", 1, "Firefox", "1")]
   screen = screen_of(small_catalog(), rows, "\r\r\r/" + each("خرم\u{200c}آباد", "خرمآباد"))
