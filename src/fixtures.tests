@@ -5,6 +5,7 @@ import ./fleet { Fleet, Office, Program, Row }
 import ./listing { Listing, Product }
 import ./machine { Machine }
 import ./numbering { Numbering }
+import ./sheets
 import ./support { Line, Support }
 import ./survey { Survey }
 import ./version { Version }
@@ -12,6 +13,15 @@ import ./version { Version }
 pub fn version_of(written: Str, numbering: Numbering) -> Version {
   numbering.read(written) else panic("not a version")
 }
+
+// What isn't in one of Java's styles has to be read alike for every product.
+pub fn read_alike(text: Str) -> Version? {
+  found = Numbering.plain.read(text)
+  expect (text, Numbering.java.read(text)) == (text, found)
+  found
+}
+
+pub fn version_alike(text: Str) -> Version { read_alike(text) else panic("{text} can't be read") }
 
 // A row of the supported list.
 pub fn product(publisher: Str, name: Str, oldest: Str, line: Str = "") -> Product {
@@ -23,6 +33,10 @@ pub fn catalog_of(rows: [Product]) -> Catalog {
   var listed = Listing.new()
   for next in rows { listed.add(next) }
   Catalog.of(listed)
+}
+
+pub fn catalog_from_csv(list: [Text]) -> Catalog {
+  sheets.read_supported("publisher,product,line,oldest_supported\n{list.join("\n")}")
 }
 
 // Each row is a line, which may be blank, and its oldest supported version.

@@ -2,7 +2,7 @@
 import extra/term_ui as ui
 import ./browser { Browser }
 import ./catalog { Catalog }
-import ./fixtures { survey_of }
+import ./fixtures { catalog_from_csv, one_machine_each, survey_of }
 import ./fleet { Row }
 import ./survey { Survey }
 import ./view
@@ -44,4 +44,10 @@ pub fn Screen.sections(self) -> List<List<Text>> {
 
 pub fn screen_of(known: Catalog, rows: [Row], keys: Str) -> Text {
   Screen.of(survey_of(rows, known), keys).text()
+}
+
+// The page of versions of the one product that's listed.
+pub fn versions_screen(name: Str, oldest: Str, reported: [Str]) -> Text {
+  rows = one_machine_each(reported.map(written => (name, written)))
+  screen_of(catalog_from_csv(["Acme,{name},,{oldest}"]), rows, "\r\r")
 }

@@ -1,6 +1,4 @@
-import ./fixtures {
-  catalog_of, catalog_with, java_by_line, machine_with, product, row, survey_of, verdict,
-}
+import ./fixtures { catalog_of, java_by_line, machine_with, product, row, survey_of, verdict }
 
 test "a machine is flagged only below the supported version" {
   expect machine_with([("Firefox", each("114.9", "99", "115.0b9"))]).is_flagged()
@@ -29,23 +27,6 @@ test "unassigned names are kept, and flag nothing" {
     == [:unassigned("Reader"), :unassigned("Mystery")]
 }
 
-test "a cell that lists a new version and an old one isn't supported" {
-  expect machine_with([("Firefox", "120.0; 99.0")]).holdings[0].standing() == :unreadable
-}
-
-test "the versions that README.md's limits give aren't flagged" {
-  (name, oldest, reported) = each(
-    ("Firefox", "115", "115.0~b2|115.0-M1|115.0.CR1|115.0-prerelease|115.0-canary.3"),
-    ("Firefox", "115", "115.0 Early Access|120.0\t99.0|120.0\r99.0|99.0 - 2022/04/05"),
-    ("Server", "2019 SP2", "2019 Build 1500"),
-    ("Zoom", "5.17.1 (28914)", "5.17.1.100"),
-    ("OpenSSL", "1.1.1g", "1.1.1_1"),
-    ("Corretto", "8u381", "8.0.2020.8|8.202.08.1"),
-  )
-  known = catalog_with(product("Acme", name, oldest))
-  for written in reported.split('|') { expect verdict(known, name, written) == (name, false) }
-}
-
 test "the names that README.md's limits give go to the products that it says" {
   var known = catalog_of([
     product("Microsoft", "Apps for Enterprise", "1"),
@@ -64,14 +45,6 @@ test "the names that README.md's limits give go to the products that it says" {
   ] {
     expect verdict(known, raw, "1").0 == name
   }
-}
-
-test "a beta of the supported version is behind in Russian and Japanese too" {
-  expect machine_with([("Firefox", each("115.0 бета 2", "115.0 ベータ版"))]).is_flagged()
-}
-
-test "a commit's hash doesn't put the supported version behind" {
-  expect not machine_with([("Firefox", "115.0+3ea45f1")]).is_flagged()
 }
 
 test "an old Firefox is flagged on ARM, or with a full-width trademark sign" {

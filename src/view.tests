@@ -1,11 +1,11 @@
 import time { Date }
 import ./catalog { Catalog }
 import ./fixtures {
-  catalog_with, java_by_line, one_machine_each, product, row, small_catalog, survey_of,
+  catalog_from_csv, catalog_with, java_by_line, one_machine_each, product, row, small_catalog,
+  survey_of,
 }
 import ./fleet { Fleet, Office, Row }
-import ./screens { Screen, down, left, right, screen_of }
-import ./sheets
+import ./screens { Screen, down, left, right, screen_of, versions_screen }
 
 fn office_rows() -> List<Row> {
   [
@@ -335,10 +335,6 @@ test "a machine counts once across the lines, and its inventory has what each co
     """)
 }
 
-fn catalog_from_csv(list: [Text]) -> Catalog {
-  sheets.read_supported("publisher,product,line,oldest_supported\n{list.join("\n")}")
-}
-
 test "3.10 isn't in line 3.1" {
   known = catalog_from_csv(["PSF,Python,3.1,3.1.4", "PSF,Python,3.12,3.12.0"])
   rows = one_machine_each("3.1.5 3.12 3 3.10.2 3.13".words().map(written => ("Python", written)))
@@ -435,12 +431,6 @@ test "the last product can be reached when the rows above it wrap" {
   expect screen_of(known, rows, "\r{down.repeat(11)}\r").contains("Acme › Rather Long Product21")
 }
 
-// The page of versions of the one product that's listed.
-fn versions_screen(name: Str, oldest: Str, reported: [Str]) -> Text {
-  rows = one_machine_each(reported.map(written => (name, written)))
-  screen_of(catalog_from_csv(["Acme,{name},,{oldest}"]), rows, "\r\r")
-}
-
 test "underscores separate the numbers of a product that isn't Java" {
   expect versions_screen("Terraform", "1.9", ["1.5.0_1", "1.8.0_12"]).contains("""
     1.5.0.1 1 1 0 behind, needs 1.9
@@ -477,46 +467,6 @@ test "an unassigned name's own text says whether it's a Java" {
   (raw, label) = each(("Acme JRE", "8.0.202"), ("Acme", "1.8.0.202"))
   expect screen_of(java_catalog(), one_machine_each([(raw, "1.8.0_202")]), "\r\r")
     .contains("\n{label} 1 unassigned\n")
-}
-
-test "patches go from a to z and then za to zz, and are shown by their letters" {
-  reported = ["1.0.2zh", "1.0.2za", "1.0.2z", "1.0.2u", "1.0.2a", "1.0.2"]
-  expect versions_screen("OpenSSL", "1.0.2u", reported).contains("""
-    1.0.2 1 1 0 behind, needs 1.0.2u
-    1.0.2a 1 1 0 behind, needs 1.0.2u
-    1.0.2u 1 0 0 supported
-    1.0.2z 1 0 0 supported
-    1.0.2za 1 0 0 supported
-    1.0.2zh 1 0 0 supported
-    """)
-  expect versions_screen("OpenSSL", "1.0.2zh", reported).contains("Machines 6 Flagged 5")
-}
-
-test "a patch decides before a package's release does" {
-  reported = ["1.1.1k-4.el8", "1.1.1g-15.el8_3", "1.1.1g", "1.1.1c-2.el8", "1.1.1-8.el8"]
-  expect versions_screen("OpenSSL", "1.1.1g", reported).contains("""
-    1.1.1 (8.8) 1 1 0 behind, needs 1.1.1g
-    1.1.1c (2.8) 1 1 0 behind, needs 1.1.1g
-    1.1.1g 1 0 0 supported
-    1.1.1g (15.8.3) 1 0 0 supported
-    1.1.1k (4.8) 1 0 0 supported
-    """)
-}
-
-test "a last zero before a patch doesn't make a second version" {
-  expect versions_screen("OpenSSL", "1.1.0h", ["1.1.0g", "1.1g", "1.1.0h"]).contains("""
-    Version Machines Behind Unreadable
-    1.1g 2 2 0 behind, needs 1.1h
-    1.1h 1 0 0 supported
-    ─
-    """)
-}
-
-test "a letter with a digit after it isn't a patch" {
-  expect versions_screen("OpenSSH", "9.3p2", ["9.3p1"])
-    .contains("\n9.3 (1) 1 1 0 behind, needs 9.3 (2)\n")
-  expect versions_screen("Firefox", "115", ["115.0b2"])
-    .contains("\n115.0 beta (2) 1 1 0 behind, needs 115.0\n")
 }
 
 test "no keys break the browser of a product with lines" (
