@@ -60,6 +60,11 @@ pub fn java_by_line(lines: [(Str, Str)] = java_lines) -> Catalog {
   known
 }
 
+pub fn java_catalog() -> Catalog { catalog_with(product("Oracle", "Java", "8u381")) }
+
+// These are the releases of Java that are also written like 1.8.0_202.
+pub type JavaMajor = Int where 5 <= it <= 8
+
 // "Reader" could be either of two products.
 pub fn small_catalog(more_rows: [Product] = []) -> Catalog {
   rows: List<Product> = [

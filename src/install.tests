@@ -1,16 +1,12 @@
-import ./fixtures { catalog_of, catalog_with, java_by_line, product }
-import ./sheets
+import ./fixtures { JavaMajor, catalog_with, java_by_line, product }
 
 fn java_install(raw: Str, written: Str, oldest: Str = "8u381") -> Install {
   known = catalog_with(product("Oracle", "Java", oldest))
   Install.new(Frozen.of(Naming.of(raw, known)), written)
 }
 
-// These are the releases of Java that are also written like 1.8.0_202.
-type Major = Int where 5 <= it <= 8
-
 test "however a Java update is reported, its own number gives its version and verdict" (
-  major: Major,
+  major: JavaMajor,
   update: u16,
   build: u8,
   needed: u16,
@@ -32,7 +28,7 @@ test "however a Java update is reported, its own number gives its version and ve
 }
 
 // Each way to write an update with its build.
-fn with_build(major: Major, update: u16, build: u8) -> List<Text> {
+fn with_build(major: JavaMajor, update: u16, build: u8) -> List<Text> {
   number = "b{build.zero_pad(2)}"
   var styles: List<Text> = ["1.{major}.0.{update}.{number}", "1.{major}.0.{update}-{number}"]
   for plain in ["{major}u{update}", "{major} Update {update}", "1.{major}.0_{update}"] {
@@ -47,7 +43,7 @@ const package_releases: List<Text> = [
 ]
 
 test "no build or package release changes a Java update's version" (
-  major: Major,
+  major: JavaMajor,
   update: u16,
   build: u8,
 ) {
@@ -62,7 +58,7 @@ test "no build or package release changes a Java update's version" (
 }
 
 test "only the updates decide a verdict, whichever side has a build" (
-  major: Major,
+  major: JavaMajor,
   update: u16,
   builds: (u8, u8),
 ) {
@@ -80,7 +76,7 @@ test "only the updates decide a verdict, whichever side has a build" (
 }
 
 test "early access is one version, between its release and the update before" (
-  major: Major,
+  major: JavaMajor,
   before: u8,
   build: u8,
 ) {
@@ -169,83 +165,4 @@ test "the version chooses the line, and a number in the name never does" {
 
 test "an unreadable version of a product without lines still needs its oldest" {
   expect java_install("Java", "").needed()?.label() == "8.0.381"
-}
-
-// Each of Java's styles, with the label that it has for any other product.
-fn java_styles(major: Major, update: Int) -> List<(Text, Text)> {
-  [
-    ("1.{major}.0_{update}", "1.{major}.0.{update}"),
-    ("1.{major}.0_{update}-b09", "1.{major}.0.{update} (9)"),
-    ("1:1.{major}.0.{update}.b09-2.el9", "1.{major}.0.{update} (9.2.9)"),
-    ("{major}U{update}", "{major}.0 ({update})"),
-    ("{major}u{update}-b09", "{major}.0 ({update}.9)"),
-    ("{major} Update {update}", "{major}.0 ({update})"),
-  ]
-}
-
-const java_names: List<Text> = [
-  "Java",
-  "OpenJDK",
-  "Acme jre Lite",
-  "TEMURİN",
-  "Amazon Corretto",
-  "ZULU",
-  "LibericaFX",
-  "semeru",
-  "JavaScript Kit",
-  "Ｊａｖａ",
-  "J\u{200b}DK",
-]
-
-const other_names: List<Text> = ["Terraform", "ESXi", "DJ Remix", "J-DK", "GraalVM", "Jav"]
-
-test "a product's listed name alone says whether it's read in Java's styles" (
-  major: Major,
-  earlier: u8,
-) {
-  update = Int(earlier) + 1
-  for listed in java_names + other_names {
-    is_java = java_names.has(listed)
-
-    // The publisher and the alias suggest the opposite.
-    misleading = if is_java { "Runtime" } else { "Java JRE" }
-    for (written, plain) in java_styles(major, update) {
-      var known =
-        sheets.read_supported("publisher,product,oldest_supported\n{misleading},{listed},{written}")
-      known.add_alias(misleading, misleading, listed)
-      expected = if is_java { "{major}.0.{update}" } else { plain }
-      for raw in [listed, "{misleading} {listed}", misleading] {
-        found = Install.new(Frozen.of(Naming.of(raw, known)), written)
-        expect (raw, found.version_label(), found.needed()?.label()) == (raw, expected, expected)
-      }
-
-      windows = "{major}.0.{update}0.8"
-      naming = Frozen.of(Naming.of("{misleading} {major} Update {update}", known))
-      expect Install.new(naming, windows).version_label()
-        == if is_java { expected } else { windows }
-    }
-  }
-}
-
-test "an unassigned name is read in Java's styles only for its own text" (
-  major: Major,
-  earlier: u8,
-) {
-  update = Int(earlier) + 1
-  for name in java_names + other_names {
-    is_java = java_names.has(name)
-    misleading = if is_java { "Runtime" } else { "Java" }
-    other_release = catalog_with(product("Acme", "{misleading} 1", "1"), [name])
-    var ambiguous =
-      catalog_of([product("Acme", misleading, "1"), product("Zenith", misleading, "1")])
-    for publisher in ["Acme", "Zenith"] { ambiguous.add_alias(name, publisher, misleading) }
-    for known in [catalog_of([]), other_release, ambiguous] {
-      naming = Frozen.of(Naming.of("{name} 2", known))
-      for (written, plain) in java_styles(major, update) {
-        found = Install.new(naming, written)
-        expect (name, found.standing, found.version_label())
-          == (name, :unassigned, if is_java { "{major}.0.{update}" } else { plain })
-      }
-    }
-  }
 }

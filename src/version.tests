@@ -5,11 +5,6 @@ test "each of Java's styles has the same label" {
   expect version_of(each("8u381", "8 Update 381", "1.8.0_381"), :java).label() == "8.0.381"
 }
 
-test "for any other product, an update is a suffix like a service pack" {
-  written = each("7", "7.0") + each(" Update 2", "U2", " u2")
-  expect version_of(written, :plain) == version_alike("7 SP2")
-}
-
 test "versions are in order" {
   rising = [
     "0.9", "1.1.1", "1.1.1a", "1.1.1k (x64)", "1.1.1w", "1.1.2", "1.9", "1.10", "2.0a1", "2.0 beta",

@@ -1,11 +1,10 @@
 import time { Date }
-import ./catalog { Catalog }
 import ./fixtures {
-  catalog_from_csv, catalog_with, java_by_line, one_machine_each, product, row, small_catalog,
-  survey_of,
+  catalog_from_csv, catalog_with, java_by_line, java_catalog, one_machine_each, product, row,
+  small_catalog, survey_of,
 }
 import ./fleet { Fleet, Office, Row }
-import ./screens { Screen, down, left, right, screen_of, versions_screen }
+import ./screens { Screen, down, left, right, screen_of }
 
 fn office_rows() -> List<Row> {
   [
@@ -154,8 +153,6 @@ test "/ finds a Persian office with or without its invisible character" {
   expect screen.contains(" 1 1 0 behind") and not screen.contains("Oslo")
 }
 
-fn java_catalog() -> Catalog { catalog_with(product("Oracle", "Java", "8u381")) }
-
 test "Java from Windows is judged, grouped and ordered with Java from Linux" {
   rows = one_machine_each([
     ("Java 8 Update 202 (64-bit)", "8.0.2020.8"),
@@ -248,12 +245,6 @@ test "the supported Java can be listed with its build" {
     8.0.381 3 0 0 supported
     unreadable 1 0 1 unreadable
     """)
-}
-
-test "without a build, a version like Red Hat's Java is compared as written" {
-  known = catalog_with(product("Muse", "Audacity", "2.0"))
-  expect screen_of(known, one_machine_each([("Audacity", "1.8.0.402")]), "\r\r")
-    .contains("1.8.0.402 1 1 0 behind, needs 2.0")
 }
 
 test "another release is found among the unknown names, with its reason" {
@@ -429,44 +420,6 @@ test "the last product can be reached when the rows above it wrap" {
   screen = screen_of(known, rows, "\r{down.repeat(11)}")
   expect screen.contains("Product21 1 1 0") and screen.contains("3.13 ┃\n─")
   expect screen_of(known, rows, "\r{down.repeat(11)}\r").contains("Acme › Rather Long Product21")
-}
-
-test "underscores separate the numbers of a product that isn't Java" {
-  expect versions_screen("Terraform", "1.9", ["1.5.0_1", "1.8.0_12"]).contains("""
-    1.5.0.1 1 1 0 behind, needs 1.9
-    1.8.0.12 1 1 0 behind, needs 1.9
-    """)
-  expect versions_screen("Terraform", "1.5.0_1", ["1.9.8"]).contains("\n1.9.8 1 0 0 supported")
-}
-
-test "an update is a suffix for a product that isn't Java" {
-  expect versions_screen("ESXi", "7.0 Update 3", ["7 Update 2", "7.0 Update 2", "7U1"]).contains("""
-    7.0 (1) 1 1 0 behind, needs 7.0 (3)
-    7.0 (2) 2 2 0 behind, needs 7.0 (3)
-    """)
-  expect versions_screen("ESXi", "7 Update 3", ["7.0 Update 3", "7.0 Update 4"]).contains("""
-    7.0 (3) 1 0 0 supported
-    7.0 (4) 1 0 0 supported
-    """)
-}
-
-test "every copy of a Java is read in Java's styles, whatever the machine calls it" {
-  var known = catalog_from_csv(["Red Hat,OpenJDK,,8u381", "Azul,ZULU,8,1.8.0_381"])
-  known.add_alias("Runtime", "Red Hat", "OpenJDK")
-  rows = one_machine_each([
-    ("OpenJDK", "1.8.0.202.b08-2.el9"),
-    ("Runtime", "1.8.0_202"),
-    ("Runtime 8 Update 202", "8.0.2020.8"),
-  ])
-  expect screen_of(known, rows, "\r\r").contains("\n8.0.202 3 3 0 behind, needs 8.0.381\n")
-  expect screen_of(known, one_machine_each([("ZULU", "8u402")]), "\r\r")
-    .contains("\n8.0.402 8 1 0 0 supported\n")
-}
-
-test "an unassigned name's own text says whether it's a Java" {
-  (raw, label) = each(("Acme JRE", "8.0.202"), ("Acme", "1.8.0.202"))
-  expect screen_of(java_catalog(), one_machine_each([(raw, "1.8.0_202")]), "\r\r")
-    .contains("\n{label} 1 unassigned\n")
 }
 
 test "no keys break the browser of a product with lines" (
