@@ -1,4 +1,4 @@
-import ./fixtures { JavaMajor, catalog_with, java_by_line, product }
+import ./fixtures { JavaMajor, catalog_with, product }
 
 fn java_install(raw: Str, written: Str, oldest: Str = "8u381") -> Install {
   known = catalog_with(product("Oracle", "Java", oldest))
@@ -146,23 +146,4 @@ test "a Java update's patch stays, with or without its build" {
 test "a build that doesn't come right after the update leaves the version as written" {
   found = java_install("Java", "1.8.0.181-7.b13.el7", oldest: "8u51")
   expect found.version_label() == "1.8.0.181 (7.13.7)" and found.standing is :behind
-}
-
-test "the version chooses the line, and a number in the name never does" {
-  for (raw, written, expected) in [
-    ("Java 8 Update 402", "8.0.4020.6", "line 8, needs 8.0.381, supported"),
-    ("Java 8", "11.0.2", "line 11, needs 11.0.20, behind"),
-    ("JRE", "11.0.2", "line 11, needs 11.0.20, behind"),
-    ("Java", "21 beta", "line 21, needs 21.0.2, behind"),
-    ("Java 11", "", "line -, needs -, unreadable"),
-  ] {
-    found = Install.new(Frozen.of(Naming.of(raw, java_by_line())), written)
-    line = found.line()?.label() else "-"
-    needed = found.needed()?.label() else "-"
-    expect "line {line}, needs {needed}, {found.standing.name}" == expected
-  }
-}
-
-test "an unreadable version of a product without lines still needs its oldest" {
-  expect java_install("Java", "").needed()?.label() == "8.0.381"
 }

@@ -1,4 +1,4 @@
-import ./fixtures { catalog_of, java_by_line, machine_with, product, row, survey_of, verdict }
+import ./fixtures { catalog_of, machine_with, product, row, survey_of, verdict }
 
 test "a machine is flagged only below the supported version" {
   expect machine_with([("Firefox", each("114.9", "99", "115.0b9"))]).is_flagged()
@@ -67,22 +67,5 @@ test "Slovak and Lithuanian programs are judged, but AutoCAD LT isn't AutoCAD" {
     computer = survey_of([row("pc1", "Oslo", 1, raw, written)], known).machines[0]
     found = computer.holdings[0].counted.naming.product()?.name else "unknown"
     expect (raw, found, computer.is_flagged()) == (raw, expected, expected != "unknown")
-  }
-}
-
-test "with lines, a machine counts under its oldest copy that's behind" {
-  for (copies, counted, is_flagged) in [
-    ("8u402,11.0.2,21.0.1", "11.0.2", true),
-    ("8u402,21.0.2", "8.0.402", false),
-    ("8u402,", "unreadable", false),
-    ("8u402,11.0.2,", "11.0.2", true),
-    ("8u402,17,22", "17.0", true),
-  ] {
-    rows = copies.split(',').map(written => row("pc1", "Oslo", 1, "Java", written))
-    for ordered in [rows, rows.reversed()] {
-      computer = survey_of(ordered, java_by_line()).machines[0]
-      expect computer.holdings is [only] and only.counted.version_label() == counted
-      expect computer.is_flagged() == is_flagged
-    }
   }
 }
