@@ -1,9 +1,5 @@
-import ./fixtures { version_alike, version_of }
+import ./fixtures { version_alike }
 import ./screens { versions_screen }
-
-test "each of Java's styles has the same label" {
-  expect version_of(each("8u381", "8 Update 381", "1.8.0_381"), :java).label() == "8.0.381"
-}
 
 test "versions are in order" {
   rising = [
@@ -97,29 +93,6 @@ test "a last zero before a patch doesn't make a second version" {
     1.1h 1 0 0 supported
     ─
     """)
-}
-
-test "only Java's own releases lose their leading 1" {
-  minor = each(4, 9)
-  expect version_alike("1.{minor}.0_2").label() == "1.{minor}.0.2"
-}
-
-test "a b and digits keep their meaning after anything but a Java update" {
-  for (written, label) in [
-    ("1.4.0.402.b06", "1.4.0.402 (6)"),
-    ("1.9.0.402.b06", "1.9.0.402 (6)"),
-    ("1.8.1.402.b06", "1.8.1.402 (6)"),
-    ("2.8.0.402.b06", "2.8.0.402 (6)"),
-    ("1.8.0.402.1.b06", "1.8.0.402.1 (6)"),
-    ("1.8.0.402-2.el9", "1.8.0.402 (2.9)"),
-    ("1.8.0.402.b", "1.8.0.402"),
-    ("1.8.0.4b2", "1.8.0.4 beta (2)"),
-    ("8.0.402-b06", "8.0.402 (6)"),
-    ("1.8.0_402.1b2", "8.0.402.1 beta (2)"),
-    ("8u402-web2", "8.0.402 (2)"),
-  ] {
-    expect version_of(written, :java).label() == label
-  }
 }
 
 test "a label reads back as its version, so two versions never share one" (

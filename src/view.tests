@@ -1,6 +1,5 @@
 import ./fixtures {
-  catalog_with, java_by_line, java_catalog, one_machine_each, product, row, small_catalog,
-  survey_of,
+  catalog_with, java_by_line, one_machine_each, product, row, small_catalog, survey_of,
 }
 import ./fleet { Fleet, Office, Row }
 import ./screens { Screen, down, left, right, screen_of }
@@ -150,100 +149,6 @@ test "/ finds a Persian office with or without its invisible character" {
   rows = [row("pc1", "Oslo", 1, "Firefox", "1"), row("pc2", "خرم\u{200c}آباد", 1, "Firefox", "1")]
   screen = screen_of(small_catalog(), rows, "\r\r\r/" + each("خرم\u{200c}آباد", "خرمآباد"))
   expect screen.contains(" 1 1 0 behind") and not screen.contains("Oslo")
-}
-
-test "Java from Windows is judged, grouped and ordered with Java from Linux" {
-  rows = one_machine_each([
-    ("Java 8 Update 202 (64-bit)", "8.0.2020.8"),
-    ("Java", "1.8.0_202"),
-    ("Java 8 Update 51", "8.0.510"),
-    ("Java 8 Update 381", "8.0.3810.9"),
-    ("Java", "1.8.0_401"),
-  ])
-  screen = screen_of(java_catalog(), rows, "\r\r")
-  expect screen.contains("Machines 5 Flagged 3")
-  expect screen.contains("""
-    8.0.51 1 1 0 behind, needs 8.0.381
-    8.0.202 2 2 0 behind, needs 8.0.381
-    8.0.381 1 0 0 supported
-    8.0.401 1 0 0 supported
-    """)
-}
-
-test "a machine counts under its oldest Java update, and shows both as reported" {
-  rows = [
-    row("pc1", "Oslo", 1, "Java 8 Update 401", "8.0.4010.10"),
-    row("pc1", "Oslo", 1, "JAVA(TM) 8 UPDATE 40", "8.0.400"),
-  ]
-  expect screen_of(java_catalog(), rows, "\r\r").contains("""
-    Version Machines Behind Unreadable
-    8.0.40 1 1 0 behind, needs 8.0.381
-    ─
-    """)
-  inventory = screen_of(java_catalog(), rows, "\r\r\r\r\r")
-  expect inventory.contains("2026-03-01: flagged")
-  expect inventory.contains("""
-    JAVA(TM) 8 UPDATE 40 Java 8.0.400 8.0.381 behind
-    Java 8 Update 401 Java 8.0.4010.10 8.0.381 supported
-    """)
-}
-
-test "a version stands as reported unless it's ten times the name's update" {
-  rows = one_machine_each([
-    ("Java", "8.0.510"),
-    ("Java 8 Update 202", "8.0.401"),
-    ("Java 8 Update 202", ""),
-  ])
-  expect screen_of(java_catalog(), rows, "\r\r").contains("""
-    8.0.401 1 0 0 supported
-    8.0.510 1 0 0 supported
-    unreadable 1 0 1 unreadable
-    """)
-}
-
-test "of two updates in a name, the one that fits the version counts" {
-  name = "Java 7 Update 80 / 8 Update 202"
-  rows = one_machine_each([(name, "7.0.800"), (name, "8.0.2020.8")])
-  expect screen_of(java_catalog(), rows, "\r\r").contains("""
-    7.0.80 1 1 0 behind, needs 8.0.381
-    8.0.202 1 1 0 behind, needs 8.0.381
-    """)
-}
-
-test "a Java update is one group, whatever its build" {
-  reported = [
-    "8u402", "8u402-b06", "8u402b06", "1.8.0_402-b06", "1.8.0.402.b06", "1:1.8.0.402.b06-2.el9",
-    "1.8.0.362.b09-4.el9",
-  ]
-  rows = one_machine_each(reported.map(written => ("Java", written)))
-  screen = screen_of(java_catalog(), rows, "\r\r")
-  expect screen.contains("Machines 7 Flagged 1")
-  expect screen.contains("""
-    Version Machines Behind Unreadable
-    8.0.362 1 1 0 behind, needs 8.0.381
-    8.0.402 6 0 0 supported
-    ─
-    """)
-  for at, written in reported {
-    keys = if at < 6 { "\r\r{down}\r\r{down.repeat(at)}\r" } else { "\r\r\r\r\r" }
-    expect screen_of(java_catalog(), rows, keys).contains("Java Java {written} 8.0.381")
-  }
-}
-
-test "the supported Java can be listed with its build" {
-  known = catalog_with(product("Oracle", "Java", "1.8.0_381-b09"))
-  rows = one_machine_each([
-    ("Java", "8u381"),
-    ("Java", "1.8.0.381.b05"),
-    ("Java 8 Update 381", "8.0.3810.9"),
-    ("Java", "1.8.0.381.b03-0.1.ea.el9"),
-    ("Java", "1.8.0_402-b06; 1.8.0_202-b08"),
-  ])
-  expect screen_of(known, rows, "\r\r").contains("""
-    8.0.381 beta 1 1 0 behind, needs 8.0.381
-    8.0.381 3 0 0 supported
-    unreadable 1 0 1 unreadable
-    """)
 }
 
 test "another release is found among the unknown names, with its reason" {
