@@ -4,6 +4,7 @@ import ./catalog { Catalog }
 import ./fleet { Fleet, Office, Program, Row }
 import ./listing { Listing, Product }
 import ./machine { Machine }
+import ./names { Name }
 import ./numbering { Numbering }
 import ./sheets
 import ./support { Line, Support }
@@ -116,6 +117,12 @@ pub fn machine_with(programs: [(Str, Str)]) -> Frozen<Machine> {
 pub fn verdict(known: Catalog, raw: Str, written: Str) -> (Text?, Bool) {
   computer = survey_of([row("pc1", "Oslo", 1, raw, written)], known).machines[0]
   (computer.holdings[0].counted.naming.product()?.name, computer.is_flagged())
+}
+
+pub fn core_key(raw: Str) -> Text { Name.of(raw).key }
+
+pub fn noise_in(raw: Str) -> Text {
+  Name.of(raw).noise.map(piece => "{piece.kind.name}={piece.written}").join(" ")
 }
 
 pub const offices_supported = """

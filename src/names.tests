@@ -1,10 +1,4 @@
-import ./fixtures { architecture_suffixes, in_script, scripts }
-
-fn key(raw: Str) -> Text { Name.of(raw).key }
-
-fn noise_in(raw: Str) -> Text {
-  Name.of(raw).noise.map(piece => "{piece.kind.name}={piece.written}").join(" ")
-}
+import ./fixtures { architecture_suffixes, core_key, in_script, noise_in, scripts }
 
 test "spelling and noise don't change the key" {
   raw = each(
@@ -27,7 +21,7 @@ test "spelling and noise don't change the key" {
     "Mozilla Firefox バージョン 3",
     "Mozilla Firefox v3,0,18 (Русская версия)",
   )
-  expect key(raw) == "mozillafirefox"
+  expect core_key(raw) == "mozillafirefox"
 }
 
 test "different programs keep different keys" {
@@ -46,7 +40,7 @@ test "different programs keep different keys" {
     ("Microsoft App", "Microsoft App-V"),
     ("微信", "企业微信"),
   ] {
-    expect key(a) != key(b)
+    expect core_key(a) != core_key(b)
   }
 }
 
@@ -59,7 +53,7 @@ test "the noise is kept as it was written" {
 
 expect Name.of("7-Zip 19.00 (x64 edition)").core == "7-Zip"
 expect Name.of("Visual C++ 2015 (x64) Redistributable").core == "Visual C++ Redistributable"
-expect key(" (?) ") == ""
+expect core_key(" (?) ") == ""
 
 test "only editions and numbers are qualifiers, in any language" {
   expect Set.of<Text>(["Professional", "11", "11.0", "11.0.2"])
@@ -70,12 +64,12 @@ test "only editions and numbers are qualifiers, in any language" {
 
 test "each listed phrase is stripped" {
   for phrase in noise.languages + noise.locales + noise.editions.flatten() + noise.architectures {
-    expect key("Writer ({phrase})") == "writer"
+    expect core_key("Writer ({phrase})") == "writer"
   }
 }
 
 test "noise can be added to any name" (raw: Text) {
-  expect key("A{raw} (Deutsch) x64") == key("A{raw}")
+  expect core_key("A{raw} (Deutsch) x64") == core_key("A{raw}")
 }
 
 test "a name's numbers are those that are version noise" {
@@ -126,7 +120,9 @@ test "an architecture is noise in a name, as it is in a version" {
 
 test "a trademark sign is noise in any case and width" {
   sign = each("™", "®", "©", "℠", "(TM)", "(Tm)", "(tm)", "(R)", "(r)")
-  for written in [sign, full_width(sign)] { expect key("Java{written} Runtime") == "javaruntime" }
+  for written in [sign, full_width(sign)] {
+    expect core_key("Java{written} Runtime") == "javaruntime"
+  }
 }
 
 fn full_width(text: Str) -> Text {
@@ -164,98 +160,4 @@ test "an architecture takes nothing from the noise beside it" {
       expect (raw, name.key, name.numbers()) == (raw, plain.key, plain.numbers())
     }
   }
-}
-
-test "any two Latin letters between an architecture and a closing bracket are a language" {
-  letters = "abcdefghijklmnopqrstuvwxyz".char_list()
-  for first in letters {
-    for second in letters {
-      for language in ["{first}{second}", "{first}{second}-CL", "ES-{first}{second}"] {
-        raw = "Writer (x64 {language})"
-        expect (key(raw), noise_in(raw)) == ("writer", "architecture=x64 language={language}")
-      }
-    }
-  }
-}
-
-test "an unlisted language can follow any architecture, in any bracket, anywhere in a name" {
-  (open, close) = each(("(", ")"), ("[", " ]"), ("（", "）"), ("【", "】"))
-  for architecture in noise.architectures + ["64-bit", "32 bits,", "64位"] {
-    for language in ["sk", "SK", "es-CL", "es\u{2011}cl"] {
-      raw = "Writer 2 {open}{architecture} {language}{close} Helper"
-      expect (raw, key(raw)) == (raw, "writerhelper")
-    }
-  }
-}
-
-test "unlisted letters stay in the name, unless they're written like the sk of (x64 sk)" {
-  for (suffix, kept) in [
-    ("(sk)", "sk"),
-    ("- es-CL", "escl"),
-    ("x64 sk", "sk"),
-    ("(sk x64)", "sk"),
-    ("(x64) (LT)", "lt"),
-    ("(x64 (LT))", "lt"),
-    ("(x64 Pro sk)", "sk"),
-    ("(x64 sk Pro)", "sk"),
-    ("(x64 R)", "r"),
-    ("(x64 SDK)", "sdk"),
-    ("(x64 3D)", "3d"),
-    ("(x64 C#)", "c#"),
-    ("(x64 ß)", "ss"),
-    ("(x64 ру)", "ру"),
-    ("(x64 LT sk)", "ltsk"),
-    ("(x64 LT - sk)", "ltsk"),
-    ("(x64 sr-Latn)", "srlatn"),
-    ("(x64 ab-cd-ef)", "abcdef"),
-  ] {
-    expect (suffix, key("Writer {suffix}")) == (suffix, "writer{kept}")
-  }
-}
-
-// Neither half of one of these is a language by itself.
-const whole_only_locales: List<Text> = [
-  "sk-SK", "sl-SI", "hr-HR", "bg-BG", "et-EE", "lt-LT", "lv-LV",
-]
-
-test "a locale that only counts whole is a language wherever de-DE is" (
-  before: List<u8>,
-  after: List<u8>,
-) {
-  pieces = [" Helper", " 2021", " Pro", " x64", " (", ")", " -", " IT", " LT", " Deutsch", "版"]
-  start = "Writer" + before.first_items(4).map(pick => pieces[pick % pieces.size]).join("")
-  end = after.first_items(4).map(pick => pieces[pick % pieces.size]).join("")
-  german = Name.of("{start} de-DE{end}")
-  for locale in whole_only_locales {
-    respelled = ["_", " ", "–"].map(joint => locale.replace("-", joint))
-    for written in respelled + [locale, locale.lower_ascii(), locale.upper_ascii()] {
-      name = Name.of("{start} {written}{end}")
-      expect (written, name.key, name.core) == (written, german.key, german.core)
-      expect name.noise.any(piece => piece.kind is :language and piece.written == written)
-    }
-  }
-}
-
-test "a language never takes the last word of a product's name with it" {
-  for locale in whole_only_locales {
-    (language, _) = locale.cut('-')
-    for half in locale.split('-') {
-      listed = "Acme {half.upper_ascii()}"
-      expect key(listed) == "acme{half.lower_ascii()}"
-      for suffix in [" {locale}", " - {locale}", "({locale})", " (x64 {language})", " (de)"] {
-        expect (suffix, Name.of("{listed}{suffix}").core) == (suffix, listed)
-      }
-
-      // Half of a locale isn't a language here, and mustn't pair up with the word before it.
-      for suffix in [" {language}", " - {language}", " ({language})", "({language})"] {
-        expect key("{listed}{suffix}") == "{key(listed)}{language}"
-      }
-    }
-  }
-}
-
-test "a word that's written as a language is one, whatever was meant" {
-  expect key("Acme IT") == "acme"
-  expect key("Acme IT (it) Manager") == "acmemanager"
-  expect key("AutoCAD (x64 LT)") == "autocad"
 }

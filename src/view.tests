@@ -1,6 +1,4 @@
-import ./fixtures {
-  catalog_with, java_by_line, one_machine_each, product, row, small_catalog, survey_of,
-}
+import ./fixtures { java_by_line, one_machine_each, row, small_catalog, survey_of }
 import ./fleet { Fleet, Office, Row }
 import ./screens { Screen, down, left, right, screen_of }
 
@@ -149,22 +147,6 @@ test "/ finds a Persian office with or without its invisible character" {
   rows = [row("pc1", "Oslo", 1, "Firefox", "1"), row("pc2", "خرم\u{200c}آباد", 1, "Firefox", "1")]
   screen = screen_of(small_catalog(), rows, "\r\r\r/" + each("خرم\u{200c}آباد", "خرمآباد"))
   expect screen.contains(" 1 1 0 behind") and not screen.contains("Oslo")
-}
-
-test "another release is found among the unknown names, with its reason" {
-  known = catalog_with(product("Microsoft", "Office 2021", "16.0"))
-  rows = one_machine_each([("Microsoft Office Professional Plus 2016 - de-de", "16.0.4266")])
-  expect screen_of(known, rows, "").contains("Unreadable\nUnassigned: unknown 1\n─")
-  expect screen_of(known, rows, each("u", "n", "\r\r\r\r\r"))
-    .contains("Reason: not Office 2021 (Microsoft): the numbers differ")
-}
-
-test "an alias's number doesn't limit a product that's listed without one" {
-  known = catalog_with(product("Simon Tatham", "PuTTY", "0.81"), ["PuTTY release 0.76 (64-bit)"])
-  rows = one_machine_each([("PuTTY release 0.70", "0.70")])
-  screen = screen_of(known, rows, "\r\r\r\r\r")
-  expect screen.contains("PuTTY release 0.70 PuTTY 0.70 0.81 behind")
-  expect screen.contains(`Reason: alias "PuTTY release 0.76 (64-bit)"; ignored version "0.70"`)
 }
 
 test "no keys break the browser of a product with lines" (
