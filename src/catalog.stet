@@ -2,7 +2,6 @@
 import ./listing { Listing, Product, name_with_words, product_key }
 import ./matching { Match, Origin, Spelling }
 import ./names { Name, key_in, qualifiers_in }
-import ./support { Support }
 
 // `spellings` are filed under the key of their text.
 pub type Catalog { listed: Listing, spellings: Map<Text, List<Spelling>> }

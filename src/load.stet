@@ -1,6 +1,5 @@
 // Reads the files that the command line names.
 import io
-import ./catalog { Catalog }
 import ./fleet { Fleet, Office }
 import ./sheets
 import ./survey { Survey }

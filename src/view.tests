@@ -1,5 +1,5 @@
 import ./fixtures { java_by_line, one_machine_each, row, small_catalog, survey_of }
-import ./fleet { Fleet, Office, Row }
+import ./fleet { Row }
 import ./screens { Screen, down, left, right, screen_of }
 
 fn office_rows() -> List<Row> {
