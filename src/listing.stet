@@ -58,6 +58,7 @@ pub fn Listing.add(edit self, row: Product) {
   if edit @products.get(key) is some(earlier) {
     earlier = Frozen.of(earlier.merged(row))
   } else {
+    // Catalog.of would fail for this too, but by then the row's place in its file isn't known.
     for text in row.own_names() { _ = name_with_words(text) }
     @products[key] = Frozen.of(row)
   }
