@@ -81,10 +81,6 @@
   its inventory say "supported".
 
 ### Programs' names
-- Names are compared without case, accents, spacing, trademark signs or punctuation other than +
-  and #. Languages, editions, architectures and version numbers are noise, and src/noise.stet lists
-  the words. A name matches a product's name, its publisher and name, or an alias, with the noise
-  taken off both sides. Nothing is matched by likeness or by a part.
 - A name's first word is never noise. Nor is part of a word ("Office2021"), or a number of more than
   16 parts.
 - Two Latin letters between an architecture and a closing bracket aren't a language if another

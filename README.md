@@ -1,11 +1,57 @@
 # Installed Software Inventory
 
-A full-screen terminal program that folds the messy program names reported by company computers into
-products and versions. Descend from publisher to product, version, office and machine to find who is
-behind, and open any group to see the raw names in it and the reason for each. It only reads files.
+This is a full-screen terminal program for an IT analyst who needs to know which of the company's
+computers have software that's too old. Offices report the same program under different spellings,
+languages and styles of version. The program folds those names into products, and lets you descend
+from publisher to product, version, office and machine. It only reads files.
+
+## Try it
+
+Build the program, and run it on the files in sample/:
 
     stet build
     tmp/main --supported sample/supported.csv --aliases sample/aliases.csv sample/inventories
+
+The first screen has the company's totals, and a row for each publisher:
+
+```text
+Installed Software Inventory                  scanned 2026-09-16 to 2026-12-15
+Machines 21   Flagged 13   Unreadable 1   Unassigned names 4
+──────────────────────────────────────────────────────────────────────────────
+All software
+──────────────────────────────────────────────────────────────────────────────
+Publisher                Machines Behind Unreadable
+Mozilla                         9      4          1 ■■■■■·····
+Oracle                          6      3          0 ■■■■■·····
+Igor Pavlov                     3      2          0 ■■■■■■■···
+Microsoft                       6      2          0 ■■■■······
+VideoLAN                        4      2          0 ■■■■■·····
+Adobe                           2      1          0 ■■■■■·····
+Foxit                           1      1          0 ■■■■■■■■■■
+Google                          3      1          0 ■■■■······
+Unassigned: ambiguous           2
+Unassigned: unknown             2
+```
+
+Of the 21 machines, 13 are *flagged*: each has some product at a version below the oldest that you
+support. A row's bar shows the share of its machines that are behind.
+
+To reach one of them, press Enter five times. That opens Mozilla, Firefox, version 102.15.1, Berlin,
+and then the machine BER-01:
+
+```text
+Mozilla › Firefox › 102.15.1 › Berlin › BER-01
+Latest inventory 2026-12-07: flagged
+──────────────────────────────────────────────────────────────────────────────
+Raw name                        Product          Version     Needs Status
+Mozilla Firefox ESR (x64 de)    Firefox          102.15.1esr 115.3 behind
+Mozilla Firefox (x64 de)        Firefox          128.0       115.3 supported
+Microsoft Office Professional … Office           16.0.10406  16.0  supported
+Reader (Deutsch)                                 11.0.23           unassigned
+```
+
+A *raw name* is a program's name as the machine reported it. BER-01 is flagged for its old Firefox,
+though it has a newer one too. Press Escape to go back, or q to quit.
 
 | Key | What it does |
 |-|-|
@@ -20,74 +66,58 @@ behind, and open any group to see the raw names in it and the reason for each. I
 
 ## The files
 
-| File | Columns |
-|-|-|
-| Inventories: any number of files, or folders that have .csv files anywhere below them | machine, office, date, name, version |
-| `--supported`, which lists the products | publisher, product, oldest_supported, and optionally line |
-| `--aliases`, which is optional | alias, publisher, product |
+The **inventories** have a row for each program on each machine. Give any number of files, or folders
+that have .csv files anywhere below them. A machine's rows of one date are one inventory, and a row
+with no name or version records an empty one.
 
-They're CSV with a header row, in UTF-8 or Windows' UTF-16, separated by commas, semicolons or tabs.
-Columns can be in any order, and others are ignored. Dates look like 2026-12-31. A machine's rows of
-one date are one inventory, and a row with no name or version records an empty one. A bad row stops
-the program with its file and line, and exit code 1.
+    machine,office,date,name,version
+    BER-01,Berlin,2026-12-07,Mozilla Firefox ESR (x64 de),102.15.1esr
+    SHA-01,Shanghai,2026-12-14,谷歌浏览器,131.0.6778.86
 
-A cell with only spaces and invisible characters is blank. Raw names that differ only in invisible
-characters are one raw name. `/` ignores them, both in what you type and in what it searches.
-
-A product is a Java if its listed name contains Java, JDK, JRE, Temurin, Corretto, Zulu, Liberica or
-Semeru, in any case. Its publisher and aliases don't count, and an unassigned name goes by its own
-text. Only a Java is read in Java's styles. For anything else, 1.5.0_1 is 1.5.0.1, and "Update 2" or
-"U2" is a suffix like "SP2". To list another Java, put one of those words in its name, as in
-"GraalVM JDK", and add an alias for the name that the machines report, such as "GraalVM".
-
-Write Java's supported version like 8u381 or 1.8.0_381-b09, and not in Windows' numbering (8.0.3810).
-A machine that reports "Java 8 Update 202" at 8.0.2020.8 has 8.0.202, as does one that reports
-1.8.0_202 or Red Hat's 1.8.0.202.b08-2.el9. Any other product with two numberings is compared as
-written, so list it in the one that the machines report.
-
-A patch, as in OpenSSL's 1.0.2u or 1.0.2zh, is one Latin letter, or z and one more. It's joined to the
-last main number and has no digit right after it, so 2.0b2 and 9.3p1 have none. The order is no patch,
-a to z, and then za to zz. The main numbers decide first, then alpha, beta or release candidate, then
-the patch, and then a suffix's numbers. So 1.1.1-8.el8 is behind 1.1.1g.
-
-A product that's listed with a number turns away a name whose numbers all differ: "Office 2021" doesn't
-take "Office 2016", which is shown as unknown. To judge that too, list it as a product of its own. To
-let a release go by a second number, add an alias that has it, such as "Microsoft Office 16".
-
-A number in a version, a raw name, a listed name or an alias can be in any script's digits, and can have
-an Arabic or a Chinese point. So "Python ٣.١١.٤" and "Python 3。11。4" are read as "Python 3.11.4".
-
-The languages in src/noise.stet are ignored, as is any two-letter one between an architecture and a
-closing bracket, such as "(x64 sk)" or "(x86 es-CL)". Any other language needs an alias.
-
-To assign an unknown name, add an alias and start again. To settle an ambiguous one, remove the alias
-that's wrong; its reason names both. NOTES.md has the rules for matching names and reading versions.
-
-## Release lines
-
-To support several releases of a product at once, give it a row for each line, in any order:
+The **supported list** (`--supported` or `-s`) names your products, and the oldest supported version of
+each. The column `line` is only for [release lines](#release-lines), and can be left out.
 
     publisher,product,line,oldest_supported
-    Oracle,Java,8,8u381
-    Oracle,Java,11,11.0.20
-    Oracle,Java,21,21.0.2
+    Google,Chrome,,120
     Mozilla,Firefox,,115.3
 
-A line is whole numbers with dots between. A version is in it if its numbers, as they're read, begin
-with the line's. So 1.8.0_402 is in 8 and not in 1.8, and 3.10 isn't in 3.1.
+The **aliases** (`--aliases` or `-a`) give other names for those products. This file is optional.
 
-| A version that's | Needs | Status |
-|-|-|-|
-| In a listed line | That line's oldest supported version | Behind if it's below that |
-| Below or between the lines | That of the next line up | Behind |
-| Above every line | That of the highest line | "supported, newer than every line" |
-| Unreadable | Nothing | It flags nothing |
+    alias,publisher,product
+    谷歌浏览器,Google,Chrome
+    Mozila Firefox,Mozilla,Firefox
 
-A machine still counts once for the product: under its oldest version that's behind, or else under
-"unreadable" if it has such a copy, or else under its oldest. Its inventory shows what each copy needs.
+All three are CSV with a header row, in UTF-8 or Windows' UTF-16, separated by commas, semicolons or
+tabs. Columns can be in any order, and others are ignored. Dates look like 2026-12-31. A bad row stops
+the program with its file and line, and exit code 1. Without a supported list or an inventory, it
+stops with exit code 2.
 
-A product has either one row with a blank line, or lines that don't overlap as 3 and 3.12 do. Each
-oldest supported version has to be in its own line. Anything else is a bad row.
+## The everyday rules
+
+**Only a machine's latest inventory counts.** That's the one with the last date, even if the date is in
+the future. The top of the screen gives the range of the dates that count, so that a wrong clock shows.
+
+**A name is matched without its noise.** Languages, editions, architectures and version numbers are
+noise, and src/noise.stet lists the words. With the noise taken off both sides, a raw name has to be a
+product's name, its publisher and name, or an alias. Case, accents, spacing, trademark signs and
+punctuation other than + and # don't count. So "Mozilla Firefox ESR (x64 de)" is Firefox. Nothing is
+matched by likeness or by a part, so the misspelled "Mozila Firefox" needs an alias.
+
+**A name that fits no product, or two, is unassigned.** If it matches two, an edition or a number in it
+can decide, as "Acrobat Professionnel" does between Acrobat and Acrobat Pro. Otherwise it's *ambiguous*.
+A name that fits none is *unknown*. Neither kind flags a machine, and u lists them all. To assign an
+unknown name, add an alias and start again. To settle an ambiguous one, remove the alias that's wrong.
+Its reason names both.
+
+**A machine is flagged if any copy on it is behind,** which means below its product's oldest supported
+version. Versions are compared number by number, and a missing number is zero, so 3.10 is above 3.9.
+An alpha, a beta or a release candidate is below its release. A version that's blank or can't be read is
+*unreadable*, and flags nothing.
+
+**A machine counts once for each product.** It's listed under its oldest version that's behind, or else
+under "unreadable" if it has such a copy, or else under its oldest. It counts once for a publisher too,
+and is behind there only for that publisher's products. A machine that's behind isn't also counted as
+unreadable.
 
 ## One office
 
@@ -109,9 +139,71 @@ It's still a machine's whole latest inventory that counts:
 - One that two offices reported on its latest date is shown in both, with the programs from both, under
   an office such as "Berlin + Paris".
 
+## Release lines
+
+To support several releases of a product at once, give it a row for each line, in any order:
+
+    publisher,product,line,oldest_supported
+    Oracle,Java,8,8u381
+    Oracle,Java,11,11.0.20
+    Oracle,Java,21,21.0.2
+    Mozilla,Firefox,,115.3
+
+A line is whole numbers with dots between. A version is in it if its numbers, as they're read, begin
+with the line's. So 1.8.0_402 is in 8 and not in 1.8, and 3.10 isn't in 3.1.
+
+| A version that's | Needs | Status |
+|-|-|-|
+| In a listed line | That line's oldest supported version | Behind if it's below that |
+| Below or between the lines | That of the next line up | Behind |
+| Above every line | That of the highest line | "supported, newer than every line" |
+| Unreadable | Nothing | It flags nothing |
+
+A machine still counts once for the product, and its inventory shows what each copy needs.
+
+A product has either one row with a blank line, or lines that don't overlap as 3 and 3.12 do. Each
+oldest supported version has to be in its own line. Anything else is a bad row.
+
+## Special cases
+
+### Names
+
+A product that's listed with a number turns away a name whose numbers all differ: "Office 2021" doesn't
+take "Office 2016", which is shown as unknown. To judge that too, list it as a product of its own. To
+let a release go by a second number, add an alias that has it, such as "Microsoft Office 16".
+
+A number in a version, a raw name, a listed name or an alias can be in any script's digits, and can have
+an Arabic or a Chinese point. So "Python ٣.١١.٤" and "Python 3。11。4" are read as "Python 3.11.4".
+
+The languages in src/noise.stet are ignored, as is any two-letter one between an architecture and a
+closing bracket, such as "(x64 sk)" or "(x86 es-CL)". Any other language needs an alias.
+
+A cell with only spaces and invisible characters is blank. Raw names that differ only in invisible
+characters are one raw name. `/` ignores them, both in what you type and in what it searches.
+
+### Java
+
+A product is a Java if its listed name contains Java, JDK, JRE, Temurin, Corretto, Zulu, Liberica or
+Semeru, in any case. Its publisher and aliases don't count, and an unassigned name goes by its own
+text. Only a Java is read in Java's styles. For anything else, 1.5.0_1 is 1.5.0.1, and "Update 2" or
+"U2" is a suffix like "SP2". To list another Java, put one of those words in its name, as in
+"GraalVM JDK", and add an alias for the name that the machines report, such as "GraalVM".
+
+Write Java's supported version like 8u381 or 1.8.0_381-b09, and not in Windows' numbering (8.0.3810).
+A machine that reports "Java 8 Update 202" at 8.0.2020.8 has 8.0.202, as does one that reports
+1.8.0_202 or Red Hat's 1.8.0.202.b08-2.el9. Any other product with two numberings is compared as
+written, so list it in the one that the machines report.
+
+### Patch letters
+
+A patch, as in OpenSSL's 1.0.2u or 1.0.2zh, is one Latin letter, or z and one more. It's joined to the
+last main number and has no digit right after it, so 2.0b2 and 9.3p1 have none. The order is no patch,
+a to z, and then za to zz. The main numbers decide first, then alpha, beta or release candidate, then
+the patch, and then a suffix's numbers. So 1.1.1-8.el8 is behind 1.1.1g.
+
 ## Limits
 
-These can hide an old copy, or give a name to the wrong product.
+Most of these can hide an old copy, or give a name to the wrong product.
 
 A version's text can't always say what was meant:
 - A list such as "120.0; 99.0" isn't split. It's unreadable, and flags nothing. So is
@@ -149,6 +241,13 @@ Rows can be left out without a warning:
 - `--office` leaves out a machine whose latest rows have no office, or have another hyphen or
   apostrophe in it, as "Xi’an" does for "Xi'an".
 
+There are three other limits:
+- A link that points outside a folder of inventories stops the load, even if it isn't a .csv.
+- Full-width letters make a second machine. So ｐｃ１ and pc1 are both counted, and the older inventory
+  can still be flagged. They don't make a second office.
+- At 80 by 24, long products, needs and reasons can be cut. Visual C++ 2012 and 2013 can then both be
+  shown as "Microsoft Visual C++ 20…".
+
 ## What's proved, and what's tested
 
 The proofs cover what the program decides once it has read your files. They don't rule out a crash.
@@ -161,7 +260,7 @@ Every rule below also relies on these jobs, which are only tested:
 - The screen: which page a key opens, what / finds, scrolling, and all that's drawn. That includes the
   dates at the top, a reason's words, and the line and need that are shown beside a version.
 
-Proved:
+These rules are proved:
 - **The latest inventory.** Without `--office`, each machine that reported is listed once, with its
   last date and just the programs of that date, whatever the order of the rows. The office that it's
   shown under is only tested.
@@ -200,7 +299,8 @@ Proved:
 - **Your place.** When a filter or b changes a page, the selected row stays selected if it's still
   shown, and otherwise the first row is selected. Telling two identical rows apart is only tested.
 
-How the rest is tested:
+The rest is tested in these ways:
+- The example at the top is run on the files in sample/, and has to give the screens that are shown.
 - On generated inventories, every group, list of raw names and machine is opened by its keys. Its
   rows, counts, statuses, lines and needs are compared with a slow model, as are the order of the
   groups and what b hides, for the company and for one office. The reasons, / and u have examples, as

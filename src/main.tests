@@ -228,3 +228,12 @@ test "the sample's ambiguous names come before its unknown ones" {
   expect rows.map(line => line.cut_text(" 1 ").0.trim())
     == ["Reader", "Reader (Deutsch)", "DATEV Arbeitsplatz", "企业微信"]
 }
+
+const readme: Str = embed "../README.md"
+
+test "README.md shows the screens that its example gives" {
+  (picture, keys) = each((1, ""), (2, "\r\r\r\r\r"))
+  (shown, _) = readme.split_text("```text").list()[picture].cut_text("```")
+  use_sample()
+  expect squeezed(terminal_after(keys)).contains(squeezed(shown))
+}
