@@ -24,8 +24,9 @@
     open with Machines 0, and the offices' totals can add up to more than the company's.
 13. Of two releases with the same main numbers, the one with the later patch is the newer, whatever
     suffix either has.
-14. Adding an invisible character to any name, version or line, or writing a program's number in
-    another script, never changes which machines are flagged.
+14. An invisible character, such as a direction mark, counts in no name, version or line. Nor does
+    the script of a program's number. So neither changes which machines are flagged, or makes a second
+    product of a listed name.
 
 ## Other rules
 
@@ -38,8 +39,7 @@
   count, since capitals drop them.
 - Latin accents, and the kind and number of spaces, count in a machine or a publisher. In an office,
   ł is l, ø is o, and đ and ð are d, but æ isn't ae. Other marks, as in й and ガ, count in all three.
-- Each is shown in one of its spellings. So are raw names that differ only in invisible characters,
-  even in a machine's inventory.
+- Each is shown in one of its spellings.
 - "Berlin + Paris" and "(no office)" are only labels, so `--office` doesn't find them. A name of only
   spaces and invisible characters is blank. The top of the screen gives the office's name as it was
   typed, without the spaces around it, on a row of its own.
@@ -81,6 +81,8 @@
   its inventory say "supported".
 
 ### Programs' names
+- Raw names that differ only in invisible characters are shown in one of their spellings, even in a
+  machine's inventory.
 - A name's first word is never noise. Nor is part of a word ("Office2021"), or a number of more than
   16 parts.
 - Two Latin letters between an architecture and a closing bracket aren't a language if another

@@ -166,6 +166,8 @@ oldest supported version has to be in its own line. Anything else is a bad row.
 
 ## Special cases
 
+NOTES.md has the finer rules for matching names and reading versions.
+
 ### Names
 
 A product that's listed with a number turns away a name whose numbers all differ: "Office 2021" doesn't
